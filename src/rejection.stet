@@ -1,0 +1,8 @@
+// Why a command was rejected. The client gets "ERR" and the case's name.
+pub type Rejection =
+  | command  // There's no such command, or it has the wrong number of words.
+  | value    // A word is malformed or out of range.
+  | date     // The trip isn't yesterday's, today's or tomorrow's.
+  | trip     // No trip starts at that time.
+  | stop     // The trip has no such stop.
+  | order    // The bus hasn't left the stop before.

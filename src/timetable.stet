@@ -1,0 +1,98 @@
+// The route's timetable, which is the same every day.
+import error
+import json { Json }
+import settings
+import time
+import tzdata
+import zone
+import server/config
+import ./rejection { Rejection }
+import ./stop { Stop }
+import ./trip { Trip }
+import ./units { Minute, Minutes, Name, Now, Riders }
+
+// A trip is known by its service day, and the time at which it starts.
+pub type TripId = (time.Date, Minute)
+
+data ListedStop { name: Name, minutes: Minutes, slack: Minutes = 0, alighting: Riders }
+
+data TimetableFile is Json {
+  route: Name,
+  zone: Text,
+  starts: List<Text>,
+  last_bus_minutes: Minutes = 60,
+  stops: List<ListedStop>,
+}
+
+pub type Timetable {
+  pub readonly route: Name,
+  zone: zone.Zone,
+  starts: List<Minute>,
+  last_bus_minutes: Minutes,
+  stops: List<ListedStop>,
+}
+
+pub fn load(path: Path) -> Timetable { from_file(settings.json_file<TimetableFile>(path)) }
+
+fn from_file(file: TimetableFile) -> Timetable {
+  check_stops(file.stops)
+  Timetable {
+    route: file.route,
+    zone: tzdata.load(file.zone) else fail invalid("the time zone is unknown"),
+    starts: parse_starts(file.starts, file.stops[file.stops.size - 1].minutes),
+    last_bus_minutes: file.last_bus_minutes,
+    stops: file.stops,
+  }
+}
+
+fn check_stops(stops: [ListedStop]) {
+  if stops.size < 2 { fail invalid("a route needs at least two stops") }
+  var names = Set<Text>(), previous = 0
+  for stop in stops {
+    if not names.add(stop.name) { fail invalid("{stop.name} is listed twice") }
+    if stop.minutes < previous { fail invalid("{stop.name} is due before the stop above it") }
+    if stop.slack > stop.minutes - previous {
+      fail invalid("{stop.name} has more slack than the time it takes to get there")
+    }
+
+    previous = stop.minutes
+  }
+}
+
+fn parse_starts(texts: [Text], trip_length: Minutes) -> List<Minute> {
+  if texts.is_empty() { fail invalid("a route needs at least one start") }
+  var starts = List<Minute>()
+  for text in texts {
+    start = units.parse_time(text) else fail invalid("the start {text} isn't a time")
+    if starts.last() is some(previous) and start <= previous {
+      fail invalid("the start {text} is out of order")
+    }
+
+    if Minute.of(start + trip_length) is none { fail invalid("the {text} trip ends after 47:59") }
+    starts.push(start)
+  }
+
+  starts
+}
+
+fn invalid(take reason: LogLine) -> error.Error { config.invalid("--timetable", reason) }
+
+// Returns the trip that starts then, as it is before anything has happened to it.
+pub fn Timetable.trip(self, start: Minute) -> Trip {
+  index = @starts.find(start) else fail Rejection.trip
+  stops = @stops.map(stop => Stop(stop.name, start + stop.minutes, stop.slack, stop.alighting))
+  headway = if @starts.get(index + 1) is some(next) { next - start } else { @last_bus_minutes }
+  Trip(stops, headway)
+}
+
+// Returns the minute of a service day in which a moment falls, or none if it's too far from that
+// day. As in GTFS, times count from 12 hours before noon, so they don't jump when the clocks
+// change.
+pub fn Timetable.minute_of(self, day: time.Date, moment: Moment) -> Now? {
+  midday = time.TimeOfDay { hour: 12, minute: 0, second: 0, ms: 0 }
+  noon = match @zone.to_moment(zone.LocalTime { date: day, time: midday }) {
+    :unique(first) | :ambiguous(first, _) | :skipped(first, _) => first
+  }
+
+  Now.of(12 * 60 + (moment.ms() - noon.ms()).floor_div(60_000))
+}

@@ -1,0 +1,48 @@
+const sample = """
+  \{"route": "blue", "zone": "America/New_York", "starts": ["09:00", "09:45"], "stops": [
+    \{"name": "depot", "minutes": 0, "alighting": 0},
+    \{"name": "market", "minutes": 10, "slack": 2, "alighting": 3},
+    \{"name": "school", "minutes": 20, "alighting": 5}]}
+  """
+
+fn read(text: Str) -> Timetable { from_file(json.decode<TimetableFile>(text)) }
+
+fn minute_of(day: Str, moment: Str) -> Now? {
+  read(sample).minute_of(try time.Date.read(day), try time.parse(moment))
+}
+
+test "a trip has its stops' times, and the gap to the next bus" {
+  timetable = read(sample)
+  expect timetable.trip(540).stops.map(stop => stop.scheduled) == [540, 550, 560]
+  expect timetable.trip(540).headway == 45
+  expect timetable.trip(585).headway == 60
+  expect timetable.trip(541) fails :trip
+}
+
+test "a timetable that makes no sense is refused" {
+  (right, wrong) = each(
+    ("New_York", "Nowhere"),
+    ("09:45", "9:45"),
+    ("09:45", "09:00"),
+    ("09:45", "47:40"),
+    (`"09:00", "09:45"`, ""),
+    ("school", "depot"),
+    (`"minutes": 20`, `"minutes": 9`),
+    (`"slack": 2`, `"slack": 11`),
+  )
+  expect read(sample.replace(right, wrong)) fails error.Error { .. }
+}
+
+test "times are local, even on a day when the clocks change" {
+  expect minute_of("2027-03-13", "2027-03-13T13:59:59.999Z") == 539
+  expect minute_of("2027-03-13", "2027-03-13T14:00:00Z") == 540
+  expect minute_of("2027-03-14", "2027-03-14T13:00:00Z") == 540
+  expect minute_of("2027-11-07", "2027-11-07T14:00:00Z") == 540
+}
+
+test "a service day is open from the day before to the day after" {
+  expect minute_of("2027-01-10", "2027-01-09T04:59:59Z") is none
+  expect minute_of("2027-01-10", "2027-01-09T05:00:00Z") == -1440
+  expect minute_of("2027-01-10", "2027-01-12T04:59:59Z") == 2879
+  expect minute_of("2027-01-10", "2027-01-12T05:00:00Z") is none
+}
