@@ -1,10 +1,11 @@
-// holder --listen HOST:PORT --timetable FILE [--data DIR]
+// TOKENS=ROUTE:TOKEN,… holder --listen HOST:PORT --timetable FILE [--data DIR]
 //
 // One bus route's agent, which answers other routes' requests to wait. README.md has the protocol.
 import cli
 import net
 import system
 import tasks
+import server/config
 import server/listener
 import server/saved_state
 import ./state { database }
@@ -17,13 +18,13 @@ data Options is cli.Cli {
   data: cli.File?,      // the folder that holds the promises (data by default)
 }
 
-fn serve(address: net.Address, timetable: Timetable) {
+fn serve(address: net.Address, timetable: Timetable, tokens: config.Tokens) {
   has_listened = listener.serve(
     address.host,
     address.port,
     talk.options,
     port => Console.line("listening on {address.line_with_port(port)}"),
-    connection => talk.handle_connection(edit connection, timetable),
+    connection => talk.handle_connection(edit connection, timetable, tokens),
     talk.send_goodbye,
   )
   if not has_listened { tasks.quit(1) }
@@ -33,8 +34,13 @@ fn main() {
   system.private_file_modes()
   options = cli.read<Options>("holder")
   timetable = timetables.load(options.timetable.path())
+  tokens = config.tokens_from_env("TOKENS")
+  if not tokens.has(timetable.route) {
+    fail config.invalid("TOKENS", "there's none for this route's own bus")
+  }
+
   folder: Path = options.data?.path() else "data"
   with saved_state.Store = database.open_in(folder) {
-    database.upkeep().run(() => serve(options.listen, timetable))
+    database.upkeep().run(() => serve(options.listen, timetable, tokens))
   }
 }

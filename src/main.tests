@@ -12,13 +12,26 @@ with scenarios
 const timetable_file: [u8] = embed "../timetable.json"
 const trip = "2027-03-01/09:10"
 
+const routes: [Str] = ["blue", "red", "green"]
+
+fn token_of(route: Str) -> Text { "the-test-token-of-{route}" }
+
+// Each route starts out signed in, on a connection that has its name. This server's own is blue.
 fn with_server(scenario: fn()) {
+  tokens = routes.map(route => "{route}:{token_of(route)}").join(",")
   scenarios.run(
     main,
-    settings: ["--listen", "127.0.0.1:8090", "--timetable", "timetable.json"],
+    settings: ["--listen", "127.0.0.1:8090", "--timetable", "timetable.json", "TOKENS={tokens}"],
     files: [("timetable.json", timetable_file)],
-    scenario,
+    () => {
+      for route in routes { sign_in(route, route) }
+      scenario()
+    },
   )
+}
+
+fn sign_in(connection: Str, route: Str) {
+  expect send(connection, "HELLO {token_of(route)}") == "OK blue"
 }
 
 // Sends a line on the named connection, which stays open, and returns what comes back.
@@ -57,4 +70,17 @@ test "a line that isn't a command closes the connection" {
     expect reply.bytes() == "ERR command\n"
     expect reply.is_closed()
   })
+}
+
+test "a caller without a token is turned away" {
+  with_server(() => {
+    line = each("HELLO guess", "HELLO", "DEPART {trip} depot")
+    reply = write_bytes("stranger", "{line}\nDEPART {trip} depot\n", 1s)
+    expect reply.bytes() == "ERR token\n"
+    expect reply.is_closed()
+  })
+}
+
+test "only the bus speaks for the bus" {
+  with_server(() => { expect send("red", "DEPART {trip} depot") == "ERR role" })
 }

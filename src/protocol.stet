@@ -9,6 +9,12 @@ pub type Command = | change(trip: TripId, stop: Name, change: Change)
 // Something that happens at one stop of one trip.
 pub type Change = | depart
 
+// Returns the token in a connection's first line.
+pub fn parse_hello(line: [u8]) -> Text? {
+  ["HELLO", token] = (try line.utf8()).words().list() else return none
+  token
+}
+
 pub fn parse(line: [u8]) -> Command {
   text = line.utf8() else fail Rejection.command
   match text.words().list() {

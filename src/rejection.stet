@@ -2,6 +2,8 @@
 pub type Rejection =
   | command  // There's no such command, or it has the wrong number of words.
   | value    // A word is malformed or out of range.
+  | token    // The first line wasn't HELLO with a known token.
+  | role     // The command is only for this route's bus, or only for other routes.
   | date     // The trip isn't yesterday's, today's or tomorrow's.
   | trip     // No trip starts at that time.
   | stop     // The trip has no such stop.

@@ -1,9 +1,11 @@
 // Handles one connection. A change gets its reply only once it's on disk.
 import error
 import net
+import server/auth_throttle
+import server/config
 import server/listener
 import server/rules
-import ./commands
+import ./commands { Session }
 import ./protocol
 import ./rejection { Rejection }
 import ./state { database }
@@ -16,11 +18,21 @@ pub const options: listener.Options = listener.Options {
   shutdown_timeout: 4s,
 }
 
-pub fn handle_connection(edit connection: listener.Connection, timetable: Timetable) {
+pub fn handle_connection(
+  edit connection: listener.Connection,
+  timetable: Timetable,
+  tokens: config.Tokens,
+) {
+  route = sign_in(edit connection, tokens) else return connection.send("ERR token\n")
+  connection.send("OK {timetable.route}\n")
+
+  // An agent may be quiet for hours. TCP keepalive drops a dead one.
+  connection.idle_timeout = forever
+  session = Session { timetable, route }
   loop {
     connection.mark_idle()  // A shutdown doesn't wait for a connection that is between commands.
     line = connection.read_line(max_line_size)
-    reply = respond(line, timetable) catch e {
+    reply = respond(session, line) catch e {
       match e {
         // The client may be speaking another protocol, so its later lines mustn't be run.
         Rejection(:command) => return connection.send("ERR command\n")
@@ -36,10 +48,20 @@ pub fn handle_connection(edit connection: listener.Connection, timetable: Timeta
   }
 }
 
-fn respond(line: [u8], timetable: Timetable) -> Text {
+// Returns the name of the route that's calling.
+fn sign_in(edit connection: listener.Connection, tokens: config.Tokens) -> Text? {
+  connection.mark_idle()
+  token = try protocol.parse_hello(connection.read_line(max_line_size))
+  match auth_throttle.verify_token_text(connection.socket, token, tokens) {
+    :valid(route) => route
+    :invalid | :try_later => none
+  }
+}
+
+fn respond(session: Session, line: [u8]) -> Text {
   match protocol.parse(line) {
     :change(id, stop, change) => database.change(rules.no_caller(), (state, tx) => {
-      commands.apply(edit state, timetable, tx.now, id, stop, change)
+      session.apply(edit state, tx.now, id, stop, change)
     })
   }
 }
