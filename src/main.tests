@@ -84,3 +84,21 @@ test "a caller without a token is turned away" {
 test "only the bus speaks for the bus" {
   with_server(() => { expect send("red", "DEPART {trip} depot") == "ERR role" })
 }
+
+test "the plan shows the bus's delay and its latest counts" {
+  with_server(() => {
+    move_clock(13m)
+    expect send("blue", "DEPART {trip} depot") == "GO 09:13"
+    expect send("blue", "COUNT {trip} school 25") == "OK"
+    expect send("blue", "COUNT {trip} school 1001") == "ERR value"
+    expect send("red", "COUNT {trip} school 0") == "ERR role"
+    expect send("red", "PLAN {trip}") == """
+      PLAN 5
+      depot 09:10 left=09:13 alighting=0
+      market 09:20 leaves=09:23 alighting=4
+      school 09:28 leaves=09:30 alighting=25
+      station 09:40 leaves=09:40 alighting=8
+      hospital 09:52 leaves=09:52 alighting=12
+      """
+  })
+}

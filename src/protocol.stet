@@ -2,12 +2,12 @@
 import time
 import ./rejection { Rejection }
 import ./timetable { TripId }
-import ./units { Minute, Name }
+import ./units { Minute, Name, Riders }
 
-pub type Command = | change(trip: TripId, stop: Name, change: Change)
+pub type Command = plan(trip: TripId) | change(trip: TripId, stop: Name, change: Change)
 
 // Something that happens at one stop of one trip.
-pub type Change = | depart
+pub type Change = depart | count(alighting: Riders)
 
 // Returns the token in a connection's first line.
 pub fn parse_hello(line: [u8]) -> Text? {
@@ -18,7 +18,9 @@ pub fn parse_hello(line: [u8]) -> Text? {
 pub fn parse(line: [u8]) -> Command {
   text = line.utf8() else fail Rejection.command
   match text.words().list() {
+    ["PLAN", trip] => :plan(parse_trip(trip))
     ["DEPART", trip, stop] => change_at(trip, stop, :depart)
+    ["COUNT", trip, stop, riders] => change_at(trip, stop, :count(parse_riders(riders)))
     else => fail Rejection.command
   }
 }
@@ -35,3 +37,8 @@ fn parse_trip(word: Str) -> TripId {
 
 fn parse_time(word: Str) -> Minute { units.parse_time(word) else fail Rejection.value }
 fn parse_name(word: Str) -> Name { Name.of(word) else fail Rejection.value }
+
+fn parse_riders(word: Str) -> Riders {
+  number = word.parse_digits(10) else fail Rejection.value
+  Riders.of(number) else fail Rejection.value
+}

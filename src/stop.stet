@@ -16,6 +16,11 @@ pub fn Stop.new(name: Name, scheduled: Minute, slack: Minutes, alighting: Riders
   Stop { name, scheduled, slack, alighting }
 }
 
+// How late the bus gets here, if it leaves the stop before with this delay.
+pub fn Stop.remaining_delay(self, delay: Int) -> Int { max(delay - @slack, 0) }
+
+pub fn Stop.recount(edit self, alighting: Riders) { @alighting = alighting }
+
 pub type Clearance = go(left: Minute) | wait(until: Minute)
 
 // Records that the bus leaves now, if it may. It's safe to repeat after a lost reply.

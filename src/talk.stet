@@ -60,6 +60,7 @@ fn sign_in(edit connection: listener.Connection, tokens: config.Tokens) -> Text?
 
 fn respond(session: Session, line: [u8]) -> Text {
   match protocol.parse(line) {
+    :plan(id) => session.plan(database.state(), Clock.now(), id)
     :change(id, stop, change) => database.change(rules.no_caller(), (state, tx) => {
       session.apply(edit state, tx.now, id, stop, change)
     })

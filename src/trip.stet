@@ -2,7 +2,7 @@
 import server/store
 import ./rejection { Rejection }
 import ./stop { Clearance, Stop }
-import ./units { Minutes, Name, Now }
+import ./units { Minutes, Name, Now, Riders }
 
 pub type Trip {
   pub readonly stops: List<Stop>,
@@ -15,6 +15,12 @@ pub fn Trip.new(take stops: List<Stop>, headway: Minutes) -> Trip { Trip { stops
 
 pub fn Trip.find_stop(self, name: Name) -> Size {
   @stops.find_where(stop => stop.name == name) else fail Rejection.stop
+}
+
+pub fn Trip.recount(edit self, at: Size, alighting: Riders) {
+  require at < @stops.size
+
+  @stops[at].recount(alighting)
 }
 
 pub fn Trip.depart(edit self, at: Size, now: Now) -> Clearance {

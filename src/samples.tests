@@ -1,0 +1,19 @@
+// What the tests of the rules share.
+import ./stop { Stop }
+import ./units { Minute }
+
+pub fn clock(text: Str) -> Minute { units.parse_time(text) else panic("that isn't a time") }
+
+// The 09:10 trip of timetable.json.
+pub fn stops() -> List<Stop> {
+  [
+    Stop("depot", clock("09:10"), slack: 0, alighting: 0),
+    Stop("market", clock("09:20"), slack: 0, alighting: 4),
+    Stop("school", clock("09:28"), slack: 1, alighting: 10),
+    Stop("station", clock("09:40"), slack: 3, alighting: 8),
+    Stop("hospital", clock("09:52"), slack: 2, alighting: 12),
+  ]
+}
+
+pub const depot = 0
+pub const market = 1
