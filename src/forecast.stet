@@ -9,7 +9,8 @@ pub data Wait { at: Size, until: Minute }
 pub fn departures(stops: [Stop], now: Now, wait: Wait? = none) -> List<Int> {
   var times = List<Int>(), delay = 0
   for at, stop in stops {
-    var earliest = max(stop.scheduled + stop.remaining_delay(delay), now)
+    arrival = max(stop.scheduled + stop.remaining_delay(delay), now)
+    var earliest = max(arrival, stop.held_until())
     if wait is some(extra) and extra.at == at { earliest = max(earliest, extra.until) }
     time = stop.left else earliest
     times.push(time)

@@ -1,4 +1,5 @@
 // What the tests of the rules share.
+import ./request { Estimate, Feeder }
 import ./stop { Stop }
 import ./units { Minute }
 
@@ -17,3 +18,14 @@ pub fn stops() -> List<Stop> {
 
 pub const depot = 0
 pub const market = 1
+pub const school = 2
+pub const station = 3
+
+pub const red = Feeder { route: "red", bus: "r1" }
+pub const green = Feeder { route: "green", bus: "g1" }
+
+// `window` is one time, or two with a dash between them.
+pub fn estimate(riders: Int, window: Str) -> Estimate {
+  (first, last) = window.cut('-')
+  Estimate { riders, first: clock(first), last: clock(last else first) }
+}

@@ -1,5 +1,6 @@
 // One stop of one trip, and the rule for when the bus may leave it.
 import server/store
+import ./request { Estimate, Feeder }
 import ./units { Minute, Minutes, Name, Now, Riders }
 
 pub type Stop {
@@ -7,6 +8,8 @@ pub type Stop {
   pub readonly scheduled: Minute,
   pub readonly slack: Minutes,     // How much delay the bus can make up on its way here.
   pub readonly alighting: Riders,  // How many get off here, apart from riders who asked for a wait.
+  pub readonly requests: Map<Feeder, Estimate> = Map(),
+  pub readonly promises: Map<Feeder, Minute> = Map(),
   pub readonly left: Minute? = none,
 }
 
@@ -19,6 +22,27 @@ pub fn Stop.new(name: Name, scheduled: Minute, slack: Minutes, alighting: Riders
 // How late the bus gets here, if it leaves the stop before with this delay.
 pub fn Stop.remaining_delay(self, delay: Int) -> Int { max(delay - @slack, 0) }
 
+// How many riders from other routes catch the bus if it leaves at `time`.
+pub fn Stop.ready_by(self, time: Int) -> Int {
+  @requests.values().sum(estimate => estimate.ready_by(time))
+}
+
+// The earliest that the timetable and the promises let the bus leave.
+pub fn Stop.held_until(self) -> Minute {
+  var latest = @scheduled
+  for _, time in @promises { latest = max(latest, time) }
+  latest
+}
+
+pub fn Stop.record(edit self, feeder: Feeder, estimate: Estimate) { @requests[feeder] = estimate }
+
+// If the feeder already holds a longer promise, that one stands.
+pub fn Stop.promise(edit self, feeder: Feeder, until: Minute) {
+  require @left is none
+
+  @promises[feeder] = max(until, @promises.get(feeder) else until)
+}
+
 pub fn Stop.recount(edit self, alighting: Riders) { @alighting = alighting }
 
 pub type Clearance = go(left: Minute) | wait(until: Minute)
@@ -26,7 +50,7 @@ pub type Clearance = go(left: Minute) | wait(until: Minute)
 // Records that the bus leaves now, if it may. It's safe to repeat after a lost reply.
 pub fn Stop.depart(edit self, now: Now) -> Clearance {
   if @left is some(time) { return :go(time) }
-  if now < @scheduled { return :wait(@scheduled) }
+  if now < @held_until() { return :wait(@held_until()) }
   @left = now
   :go(now)
 }

@@ -1,0 +1,20 @@
+// What another route tells this one about its riders.
+import ./units { Minute, Name, Riders }
+
+// A bus of another route, which brings riders who hope to change.
+pub data Feeder { route: Text, bus: Name }
+
+// The riders reach the stop at an even pace, from the minute `first` to the minute `last`.
+pub data Estimate { riders: Riders, first: Minute, last: Minute } where riders > 0 and first <= last
+
+// How many of them catch a bus that leaves at `time`, rounded down.
+pub fn Estimate.ready_by(self, time: Int) -> Riders {
+  if time < @first { return 0 }
+  if time >= @last { return @riders }
+  @riders * (time - @first + 1) / (@last - @first + 1)
+}
+
+test "riders arrive evenly through the window" {
+  estimate = Estimate { riders: 7, first: 10, last: 12 }
+  expect [9, 10, 11, 12, 13].map(time => estimate.ready_by(time)) == [0, 2, 4, 7, 7]
+}

@@ -1,0 +1,19 @@
+import ./samples { clock, estimate, green, market, red }
+
+test "the bus waits for the longest promise, which a shorter one doesn't replace" {
+  var stop = copy samples.stops()[market]
+  stop.promise(red, clock("09:24"))
+  stop.promise(green, clock("09:22"))
+  stop.promise(red, clock("09:21"))
+  expect stop.depart(clock("09:23")) == :wait(clock("09:24"))
+  expect stop.depart(clock("09:24")) == :go(clock("09:24"))
+}
+
+test "a feeder's new estimate replaces its old one" {
+  var stop = copy samples.stops()[market]
+  stop.record(red, estimate(6, "09:22"))
+  stop.record(green, estimate(2, "09:22"))
+  stop.record(red, estimate(5, "09:23"))
+  expect stop.ready_by(clock("09:22")) == 2
+  expect stop.ready_by(clock("09:23")) == 7
+}
