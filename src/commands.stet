@@ -1,7 +1,9 @@
 // Carries out commands on the State, and returns their replies. Nothing here waits.
-import ./forecast
+import ./answer { answer }
 import ./protocol { Change }
 import ./rejection { Rejection }
+import ./replies
+import ./request { Feeder }
 import ./state { State }
 import ./timetable { Timetable, TripId }
 import ./units { format_time, Name, Now }
@@ -11,11 +13,17 @@ pub data Session { timetable: read Timetable, route: Text }
 
 fn Session.is_own_bus(self) -> Bool { @route == @timetable.route }
 
+// A caller can only name its own route's buses.
+fn Session.feeder(self, bus: Name) -> Feeder { Feeder { route: @route, bus } }
+
 fn Session.now_for(self, id: TripId, moment: Moment) -> Now {
   @timetable.minute_of(id.0, moment) else fail Rejection.date
 }
 
-table is_for_own_bus(change: Change) -> Bool { :depart or :count(_) => true }
+table is_for_own_bus(change: Change) -> Bool {
+  :depart or :count(_) => true
+  :ask(_, _)           => false
+}
 
 pub fn Session.apply(
   self,
@@ -30,13 +38,14 @@ pub fn Session.apply(
   var trip = state.trip(@timetable, id)
   at = trip.find_stop(stop)
   reply = match change {
-    :depart => match trip.depart(at, now) {
-      :go(left) => "GO {format_time(left)}"
-      :wait(until) => "WAIT {format_time(until)}"
-    }
+    :depart => replies.for_clearance(trip.depart(at, now))
     :count(alighting) => {
       trip.recount(at, alighting)
       "OK"
+    }
+    :ask(bus, estimate) => {
+      trip.ask(at, @feeder(bus), estimate, now)
+      replies.for_answer(answer(trip, at, @feeder(bus), estimate, now))
     }
   }
 
@@ -46,14 +55,5 @@ pub fn Session.apply(
 
 pub fn Session.plan(self, state: State, moment: Moment, id: TripId) -> Text {
   now = @now_for(id, moment)
-  trip = state.trip(@timetable, id)
-  times = forecast.departures(trip.stops, now)
-  var reply = "PLAN {trip.stops.size}"
-  for at, stop in trip.stops {
-    verb = if stop.left is none { "leaves" } else { "left" }
-    reply.add("\n{stop.name} {format_time(stop.scheduled)} {verb}={format_time(times[at])}")
-    reply.add(" alighting={stop.alighting}")
-  }
-
-  reply
+  replies.for_plan(state.trip(@timetable, id), now)
 }

@@ -5,7 +5,10 @@
 //     leaves     09:10  09:20   09:28   09:40    09:52
 //     slack             0       1       3        2
 //     alighting         4       10      8        12
-import server/scenarios { move_clock, power_loss, start, write_bytes }
+import tasks
+import server/scenarios {
+  close, move_clock, power_loss, set_disk_fault, start, power_loss, start, write_bytes,
+}
 
 with scenarios
 
@@ -100,5 +103,101 @@ test "the plan shows the bus's delay and its latest counts" {
       station 09:40 leaves=09:40 alighting=8
       hospital 09:52 leaves=09:52 alighting=12
       """
+  })
+}
+
+test "a promise holds the bus" {
+  with_server(() => {
+    expect send("red", "ASK {trip} market r1 6 09:24") == "PROMISE 09:24"
+    expect send("red", "PLAN {trip}")
+      .contains("market 09:20 leaves=09:24 alighting=4 promised=09:24")
+    move_clock(10m)
+    expect send("blue", "DEPART {trip} depot") == "GO 09:10"
+    move_clock(13m)
+    expect send("blue", "DEPART {trip} market") == "WAIT 09:24"
+    move_clock(1m)
+    expect send("blue", "DEPART {trip} market") == "GO 09:24"
+    expect send("green", "ASK {trip} market g1 50 09:25") == "LEFT 09:24"
+  })
+}
+
+test "a refusal says why" {
+  with_server(() => {
+    expect send("red", "ASK {trip} market r1 1 09:27") == "DECLINE cost saves=53 costs=96"
+    expect send("green", "ASK {trip} station g1 2 09:42") == "PROMISE 09:42"
+    expect send("red", "ASK {trip} market r1 40 09:27") == "DECLINE promise stop=station"
+  })
+}
+
+test "riders who are on time need no promise, and so don't block anyone" {
+  with_server(() => {
+    expect send("green", "ASK {trip} station g1 2 09:40") == "ONTIME 09:40"
+    expect send("red", "ASK {trip} market r1 40 09:27") == "PROMISE 09:27"
+  })
+}
+
+test "a new estimate can lengthen a promise, but never shortens it" {
+  with_server(() => {
+    expect send("red", "ASK {trip} market r1 2 09:23") == "PROMISE 09:23"
+    expect send("red", "ASK {trip} market r1 2 09:24") == "PROMISE 09:24"
+    expect send("red", "ASK {trip} market r1 2 09:15") == "PROMISE 09:24"
+    expect send("red", "ASK {trip} market r1 2 09:30")
+      == "DECLINE cost saves=100 costs=156 promised=09:24"
+  })
+}
+
+test "the gap to the next bus decides what a connection is worth" {
+  with_server(() => {
+    expect send("red", "ASK 2027-03-01/10:10 market r1 1 10:26") == "DECLINE cost saves=24 costs=66"
+    expect send("red", "ASK 2027-03-01/10:40 market r1 1 10:56") == "PROMISE 10:56"
+  })
+}
+
+test "a request that makes no sense is rejected" {
+  with_server(() => {
+    for rest in ["0 09:24", "-1 09:24", "99999999999999999999 09:24", "1 09:25-09:24", "1 09:24-"] {
+      expect send("red", "ASK {trip} market r1 {rest}") == "ERR value"
+    }
+
+    expect send("red", "ASK {trip} hospital r1 1 09:53") == "ERR terminus"
+    expect send("blue", "ASK {trip} market b1 1 09:21") == "ERR role"
+  })
+}
+
+test "when two routes ask at once for waits that only fit one way, no promise is broken" {
+  with_server(() => {
+    (early, late) = simulate(
+      only: [],
+      () => tasks.all(
+        () => send("red", "ASK {trip} market r1 40 09:28"),
+        () => send("green", "ASK {trip} station g1 2 09:42"),
+      ),
+    )
+    plan = send("blue", "PLAN {trip}")
+    red_was_first = early == "PROMISE 09:28" and plan.contains("station 09:40 leaves=09:44")
+    green_was_first =
+      early == "DECLINE promise stop=station" and plan.contains("station 09:40 leaves=09:42")
+    expect late == "PROMISE 09:42"
+    expect red_was_first or green_was_first
+  })
+}
+
+test "nothing is promised unless it can be saved" {
+  with_server(() => {
+    set_disk_fault(:full)
+    expect send("red", "ASK {trip} depot r1 6 09:12") == "ERR down"
+    set_disk_fault(:ok)
+    expect send("blue", "DEPART {trip} depot") == "WAIT 09:10"
+  })
+}
+
+test "whatever fails, a promise that was sent is kept" {
+  with_server(() => {
+    reply = simulate(() => send("red", "ASK {trip} depot r1 6 09:12"))
+    power_loss()
+    start([])
+    sign_in("bus", "blue")
+    clearance = send("bus", "DEPART {trip} depot")
+    expect clearance == "WAIT 09:12" or (clearance == "WAIT 09:10" and reply != "PROMISE 09:12")
   })
 }

@@ -1,13 +1,14 @@
 // Parses a line into a command. README.md lists them.
 import time
 import ./rejection { Rejection }
+import ./request { Estimate }
 import ./timetable { TripId }
 import ./units { Minute, Name, Riders }
 
 pub type Command = plan(trip: TripId) | change(trip: TripId, stop: Name, change: Change)
 
 // Something that happens at one stop of one trip.
-pub type Change = depart | count(alighting: Riders)
+pub type Change = depart | count(alighting: Riders) | ask(bus: Name, estimate: Estimate)
 
 // Returns the token in a connection's first line.
 pub fn parse_hello(line: [u8]) -> Text? {
@@ -21,6 +22,8 @@ pub fn parse(line: [u8]) -> Command {
     ["PLAN", trip] => :plan(parse_trip(trip))
     ["DEPART", trip, stop] => change_at(trip, stop, :depart)
     ["COUNT", trip, stop, riders] => change_at(trip, stop, :count(parse_riders(riders)))
+    ["ASK", trip, stop, bus, riders, window] =>
+      change_at(trip, stop, :ask(parse_name(bus), parse_estimate(riders, window)))
     else => fail Rejection.command
   }
 }
@@ -33,6 +36,14 @@ fn change_at(trip: Str, stop: Str, change: Change) -> Command {
 fn parse_trip(word: Str) -> TripId {
   (day, some(start)) = word.cut('/') else fail Rejection.value
   (time.Date.read(day) else fail Rejection.value, parse_time(start))
+}
+
+// The window is one time, such as 09:24, or a range, such as 09:22-09:26.
+fn parse_estimate(count: Str, window: Str) -> Estimate {
+  (from, to) = window.cut('-')
+  (riders, first, last) = (parse_riders(count), parse_time(from), parse_time(to else from))
+  if riders == 0 or last < first { fail Rejection.value }
+  Estimate { riders, first, last }
 }
 
 fn parse_time(word: Str) -> Minute { units.parse_time(word) else fail Rejection.value }

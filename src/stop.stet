@@ -34,6 +34,11 @@ pub fn Stop.held_until(self) -> Minute {
   latest
 }
 
+// Whether the feeder can count on the bus not leaving before `time`.
+pub fn Stop.assures(self, feeder: Feeder, time: Minute) -> Bool {
+  time <= @scheduled or (@promises.get(feeder) is some(promised) and time <= promised)
+}
+
 pub fn Stop.record(edit self, feeder: Feeder, estimate: Estimate) { @requests[feeder] = estimate }
 
 // If the feeder already holds a longer promise, that one stands.

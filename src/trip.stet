@@ -1,8 +1,13 @@
 // One journey of the bus along its route.
 import server/store
+import ./forecast { Wait }
 import ./rejection { Rejection }
+import ./request { Estimate, Feeder }
 import ./stop { Clearance, Stop }
 import ./units { Minutes, Name, Now, Riders }
+import ./weighing { Verdict }
+
+const max_requests_per_route = 32  // On one trip.
 
 pub type Trip {
   pub readonly stops: List<Stop>,
@@ -15,6 +20,38 @@ pub fn Trip.new(take stops: List<Stop>, headway: Minutes) -> Trip { Trip { stops
 
 pub fn Trip.find_stop(self, name: Name) -> Size {
   @stops.find_where(stop => stop.name == name) else fail Rejection.stop
+}
+
+pub fn Trip.weigh(self, wait: Wait, now: Now) -> Verdict {
+  weighing.weigh(@stops, @headway, now, wait)
+}
+
+// Makes the promise if the wait is allowed. Every promise is made here.
+fn Trip.grant(edit self, feeder: Feeder, wait: Wait, now: Now) -> Bool {
+  if @stops[wait.at].left is not none or @weigh(wait, now) is :refused(_) { return false }
+  @stops[wait.at].promise(feeder, wait.until)
+  true
+}
+
+// Takes a feeder's latest estimate, and promises to wait for all of its riders if that's allowed.
+pub fn Trip.ask(edit self, at: Size, feeder: Feeder, estimate: Estimate, now: Now) {
+  require at < @stops.size
+
+  if at == @stops.size - 1 { fail Rejection.terminus }
+  if @stops[at].left is not none { return }  // It's too late to change who got on.
+  if not @stops[at].requests.has(feeder)
+      and @request_count(feeder.route) >= max_requests_per_route {
+    fail Rejection.many
+  }
+
+  @stops[at].record(feeder, estimate)
+  if not @stops[at].assures(feeder, estimate.last) {
+    _ = @grant(feeder, Wait { at, until: estimate.last }, now)
+  }
+}
+
+fn Trip.request_count(self, route: Str) -> Int {
+  @stops.sum(stop => stop.requests.count((feeder, _) => feeder.route == route))
 }
 
 pub fn Trip.recount(edit self, at: Size, alighting: Riders) {

@@ -1,0 +1,32 @@
+// Works out what to tell a route about its request.
+import ./forecast { Wait }
+import ./request { Estimate, Feeder }
+import ./trip { Trip }
+import ./units { Minute, Now }
+import ./weighing { Refusal }
+
+pub type Decision =
+  | left(Minute)     // The bus has gone.
+  | on_time(Minute)  // The riders are there by the timetable, so they need no promise.
+  | promise(Minute)
+  | decline(Refusal)
+
+// `promised` is an earlier promise to this feeder, which stands whatever the decision is.
+pub data Answer { decision: Decision, promised: Minute? }
+
+// The trip has to have granted this request already, if it can.
+pub fn answer(trip: Trip, at: Size, feeder: Feeder, estimate: Estimate, now: Now) -> Answer {
+  promised = trip.stops[at].promises.get(feeder)
+  Answer { decision: decide(trip, at, estimate, promised, now), promised }
+}
+
+fn decide(trip: Trip, at: Size, estimate: Estimate, promised: Minute?, now: Now) -> Decision {
+  stop = trip.stops[at]
+  if stop.left is some(time) { return :left(time) }
+  if promised is some(time) and estimate.last <= time { return :promise(time) }
+  if estimate.last <= stop.scheduled { return :on_time(stop.scheduled) }
+
+  :refused(refusal) = trip.weigh(Wait { at, until: estimate.last }, now)
+    else panic("a wait that's allowed has been promised")
+  :decline(refusal)
+}

@@ -1,0 +1,40 @@
+// The text that the server sends.
+import ./answer { Answer }
+import ./forecast
+import ./stop { Clearance }
+import ./trip { Trip }
+import ./units { format_time, Now }
+import ./weighing { Balance }
+
+pub fn for_clearance(clearance: Clearance) -> Text {
+  match clearance {
+    :go(left) => "GO {format_time(left)}"
+    :wait(until) => "WAIT {format_time(until)}"
+  }
+}
+
+pub fn for_answer(answer: Answer) -> Text {
+  standing = if answer.promised is some(time) { " promised={format_time(time)}" } else { "" }
+  match answer.decision {
+    :left(time) => "LEFT {format_time(time)}"
+    :on_time(time) => "ONTIME {format_time(time)}"
+    :promise(time) => "PROMISE {format_time(time)}"
+    :decline(:breaks_promise(stop)) => "DECLINE promise stop={stop}{standing}"
+    :decline(:costs_too_much(balance)) => "DECLINE cost {for_balance(balance)}{standing}"
+  }
+}
+
+fn for_balance(balance: Balance) -> Text { "saves={balance.saved} costs={balance.cost}" }
+
+pub fn for_plan(trip: Trip, now: Now) -> Text {
+  times = forecast.departures(trip.stops, now)
+  var reply = "PLAN {trip.stops.size}"
+  for at, stop in trip.stops {
+    verb = if stop.left is none { "leaves" } else { "left" }
+    reply.add("\n{stop.name} {format_time(stop.scheduled)} {verb}={format_time(times[at])}")
+    reply.add(" alighting={stop.alighting}")
+    if not stop.promises.is_empty() { reply.add(" promised={format_time(stop.held_until())}") }
+  }
+
+  reply
+}
