@@ -3,12 +3,16 @@ import ./forecast { Wait }
 import ./request { Estimate, Feeder }
 import ./trip { Trip }
 import ./units { Minute, Now }
-import ./weighing { Refusal }
+import ./weighing { Balance, Refusal }
+
+// A shorter wait, which some of the riders would catch.
+pub data Offer { until: Minute, balance: Balance }
 
 pub type Decision =
   | left(Minute)     // The bus has gone.
   | on_time(Minute)  // The riders are there by the timetable, so they need no promise.
   | promise(Minute)
+  | offer(Offer)
   | decline(Refusal)
 
 // `promised` is an earlier promise to this feeder, which stands whatever the decision is.
@@ -28,5 +32,20 @@ fn decide(trip: Trip, at: Size, estimate: Estimate, promised: Minute?, now: Now)
 
   :refused(refusal) = trip.weigh(Wait { at, until: estimate.last }, now)
     else panic("a wait that's allowed has been promised")
-  :decline(refusal)
+  if best_offer(trip, at, estimate, now) is some(offer) { :offer(offer) } else { :decline(refusal) }
+}
+
+// Of the shorter waits that are allowed, returns the one that gains the most, or the first of a
+// tie.
+fn best_offer(trip: Trip, at: Size, estimate: Estimate, now: Now) -> Offer? {
+  leaves = forecast.departures(trip.stops, now)[at]
+  var offers = List<Offer>()
+  for until in max(leaves + 1, estimate.first)..estimate.last {
+    if estimate.ready_by(until) == estimate.ready_by(until - 1) { continue }  // Nobody comes then.
+    if trip.weigh(Wait { at, until }, now) is :allowed(balance) {
+      offers.push(Offer { until, balance })
+    }
+  }
+
+  offers.max_by(offer => (offer.balance.saved - offer.balance.cost, -offer.until))
 }

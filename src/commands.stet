@@ -1,12 +1,13 @@
 // Carries out commands on the State, and returns their replies. Nothing here waits.
 import ./answer { answer }
+import ./forecast { Wait }
 import ./protocol { Change }
 import ./rejection { Rejection }
 import ./replies
 import ./request { Feeder }
 import ./state { State }
 import ./timetable { Timetable, TripId }
-import ./units { format_time, Name, Now }
+import ./units { Name, Now }
 
 // `route` is the one whose token the caller gave.
 pub data Session { timetable: read Timetable, route: Text }
@@ -21,8 +22,8 @@ fn Session.now_for(self, id: TripId, moment: Moment) -> Now {
 }
 
 table is_for_own_bus(change: Change) -> Bool {
-  :depart or :count(_) => true
-  :ask(_, _)           => false
+  :depart or :count(_)        => true
+  :ask(_, _) or :accept(_, _) => false
 }
 
 pub fn Session.apply(
@@ -46,6 +47,10 @@ pub fn Session.apply(
     :ask(bus, estimate) => {
       trip.ask(at, @feeder(bus), estimate, now)
       replies.for_answer(answer(trip, at, @feeder(bus), estimate, now))
+    }
+    :accept(bus, until) => {
+      trip.accept(@feeder(bus), Wait { at, until }, now)
+      replies.for_promise(trip.stops[at].promises[@feeder(bus)])
     }
   }
 

@@ -201,3 +201,34 @@ test "whatever fails, a promise that was sent is kept" {
     expect clearance == "WAIT 09:12" or (clearance == "WAIT 09:10" and reply != "PROMISE 09:12")
   })
 }
+
+test "a shorter wait is offered, and only holds the bus once it's accepted" {
+  with_server(() => {
+    expect send("red", "ASK {trip} market r1 8 09:21-09:36") == "OFFER 09:26 saves=162 costs=66"
+    expect send("red", "PLAN {trip}").contains("market 09:20 leaves=09:20")
+    for _ in 0..2 {
+      expect send("red", "ACCEPT {trip} market r1 09:26") == "PROMISE 09:26"
+    }
+
+    expect send("red", "PLAN {trip}").contains("market 09:20 leaves=09:26")
+  })
+}
+
+test "an offer that a later promise has overtaken can't be accepted" {
+  with_server(() => {
+    expect send("red", "ASK {trip} market r1 8 09:21-09:36") == "OFFER 09:26 saves=162 costs=66"
+    expect send("green", "ASK {trip} station g1 2 09:41") == "PROMISE 09:41"
+    expect send("red", "ACCEPT {trip} market r1 09:26") == "ERR offer"
+    expect send("red", "ASK {trip} market r1 8 09:21-09:36") == "OFFER 09:24 saves=112 costs=30"
+  })
+}
+
+test "ACCEPT is no way around the rules" {
+  with_server(() => {
+    expect send("red", "ASK {trip} market r1 8 09:21-09:36").starts_with("OFFER")
+    expect send("green", "ACCEPT {trip} market r1 09:26") == "ERR request"
+    for time in ["09:00", "09:21", "09:36", "47:59"] {
+      expect send("red", "ACCEPT {trip} market r1 {time}") == "ERR offer"
+    }
+  })
+}

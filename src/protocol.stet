@@ -8,7 +8,11 @@ import ./units { Minute, Name, Riders }
 pub type Command = plan(trip: TripId) | change(trip: TripId, stop: Name, change: Change)
 
 // Something that happens at one stop of one trip.
-pub type Change = depart | count(alighting: Riders) | ask(bus: Name, estimate: Estimate)
+pub type Change =
+  | depart
+  | count(alighting: Riders)
+  | ask(bus: Name, estimate: Estimate)
+  | accept(bus: Name, until: Minute)
 
 // Returns the token in a connection's first line.
 pub fn parse_hello(line: [u8]) -> Text? {
@@ -24,6 +28,8 @@ pub fn parse(line: [u8]) -> Command {
     ["COUNT", trip, stop, riders] => change_at(trip, stop, :count(parse_riders(riders)))
     ["ASK", trip, stop, bus, riders, window] =>
       change_at(trip, stop, :ask(parse_name(bus), parse_estimate(riders, window)))
+    ["ACCEPT", trip, stop, bus, until] =>
+      change_at(trip, stop, :accept(parse_name(bus), parse_time(until)))
     else => fail Rejection.command
   }
 }

@@ -10,3 +10,5 @@ pub type Rejection =
   | order     // The bus hasn't left the stop before.
   | terminus  // Nobody boards at the last stop.
   | many      // The route has too many requests on this trip.
+  | request   // That bus hasn't asked for a wait there.
+  | offer     // That wait isn't on offer, or no longer is.

@@ -3,7 +3,7 @@ import ./answer { Answer }
 import ./forecast
 import ./stop { Clearance }
 import ./trip { Trip }
-import ./units { format_time, Now }
+import ./units { Minute, format_time, Now }
 import ./weighing { Balance }
 
 pub fn for_clearance(clearance: Clearance) -> Text {
@@ -18,11 +18,14 @@ pub fn for_answer(answer: Answer) -> Text {
   match answer.decision {
     :left(time) => "LEFT {format_time(time)}"
     :on_time(time) => "ONTIME {format_time(time)}"
-    :promise(time) => "PROMISE {format_time(time)}"
+    :promise(time) => for_promise(time)
+    :offer(offer) => "OFFER {format_time(offer.until)} {for_balance(offer.balance)}{standing}"
     :decline(:breaks_promise(stop)) => "DECLINE promise stop={stop}{standing}"
     :decline(:costs_too_much(balance)) => "DECLINE cost {for_balance(balance)}{standing}"
   }
 }
+
+pub fn for_promise(until: Minute) -> Text { "PROMISE {format_time(until)}" }
 
 fn for_balance(balance: Balance) -> Text { "saves={balance.saved} costs={balance.cost}" }
 

@@ -50,6 +50,16 @@ pub fn Trip.ask(edit self, at: Size, feeder: Feeder, estimate: Estimate, now: No
   }
 }
 
+// An offer reserves nothing, so its wait is weighed again when it's accepted.
+pub fn Trip.accept(edit self, feeder: Feeder, wait: Wait, now: Now) {
+  require wait.at < @stops.size
+
+  estimate = @stops[wait.at].requests.get(feeder) else fail Rejection.request
+  is_useful = wait.until <= estimate.last
+    and estimate.ready_by(wait.until) > estimate.ready_by(@stops[wait.at].scheduled)
+  if not is_useful or not @grant(feeder, wait, now) { fail Rejection.offer }
+}
+
 fn Trip.request_count(self, route: Str) -> Int {
   @stops.sum(stop => stop.requests.count((feeder, _) => feeder.route == route))
 }
