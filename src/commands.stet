@@ -22,8 +22,8 @@ fn Session.now_for(self, id: TripId, moment: Moment) -> Now {
 }
 
 table is_for_own_bus(change: Change) -> Bool {
-  :depart or :count(_)        => true
-  :ask(_, _) or :accept(_, _) => false
+  :depart or :count(_)                                     => true
+  :ask(_, _) or :accept(_, _) or :release(_) or :cancel(_) => false
 }
 
 pub fn Session.apply(
@@ -45,15 +45,25 @@ pub fn Session.apply(
       "OK"
     }
     :ask(bus, estimate) => {
-      trip.ask(at, @feeder(bus), estimate, now)
+      trip.ask(at, @feeder(bus), estimate)
+      trip.reconsider(now)
       replies.for_answer(answer(trip, at, @feeder(bus), estimate, now))
     }
     :accept(bus, until) => {
       trip.accept(@feeder(bus), Wait { at, until }, now)
       replies.for_promise(trip.stops[at].promises[@feeder(bus)])
     }
+    :release(bus) => {
+      trip.release(at, @feeder(bus))
+      "OK"
+    }
+    :cancel(bus) => {
+      trip.cancel(at, @feeder(bus))
+      "OK"
+    }
   }
 
+  trip.reconsider(now)
   state.save(id, trip)
   reply
 }

@@ -232,3 +232,43 @@ test "ACCEPT is no way around the rules" {
     }
   })
 }
+
+test "a refused request is granted once the promise in its way is canceled" {
+  with_server(() => {
+    expect send("green", "ASK {trip} station g1 2 09:42") == "PROMISE 09:42"
+    expect send("red", "ASK {trip} market r1 40 09:27") == "DECLINE promise stop=station"
+    expect send("green", "CANCEL {trip} station g1") == "OK"
+    expect send("red", "PLAN {trip}").contains("market 09:20 leaves=09:27")
+  })
+}
+
+test "a feeder that has made up time can hand back what it doesn't need" {
+  with_server(() => {
+    (time, expected) =
+      each(("09:22", "09:22 alighting=4 promised=09:22"), ("09:19", "09:20 alighting=4"))
+    expect send("red", "ASK {trip} market r1 6 09:25") == "PROMISE 09:25"
+    expect send("red", "ASK {trip} market r1 6 {time}") == "PROMISE 09:25"
+    expect send("red", "RELEASE {trip} market r1") == "OK"
+    expect send("red", "PLAN {trip}").contains("market 09:20 leaves={expected}\n")
+  })
+}
+
+test "nobody else can give up a route's promise" {
+  with_server(() => {
+    command = each("RELEASE", "CANCEL")
+    expect send("red", "ASK {trip} depot r1 6 09:12") == "PROMISE 09:12"
+    expect send("blue", "{command} {trip} depot r1") == "ERR role"
+    expect send("green", "{command} {trip} depot r1") == "ERR request"
+    expect send("green", "ASK {trip} depot r1 6 09:00") == "ONTIME 09:10"
+    expect send("green", "{command} {trip} depot r1") == "OK"
+    expect send("blue", "DEPART {trip} depot") == "WAIT 09:12"
+  })
+}
+
+test "a late bus reconsiders before it pulls away" {
+  with_server(() => {
+    expect send("red", "ASK {trip} depot r1 1 09:18") == "DECLINE cost saves=52 costs=158"
+    move_clock(17m)
+    expect send("blue", "DEPART {trip} depot") == "WAIT 09:18"
+  })
+}

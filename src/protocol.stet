@@ -13,6 +13,8 @@ pub type Change =
   | count(alighting: Riders)
   | ask(bus: Name, estimate: Estimate)
   | accept(bus: Name, until: Minute)
+  | release(bus: Name)
+  | cancel(bus: Name)
 
 // Returns the token in a connection's first line.
 pub fn parse_hello(line: [u8]) -> Text? {
@@ -30,6 +32,8 @@ pub fn parse(line: [u8]) -> Command {
       change_at(trip, stop, :ask(parse_name(bus), parse_estimate(riders, window)))
     ["ACCEPT", trip, stop, bus, until] =>
       change_at(trip, stop, :accept(parse_name(bus), parse_time(until)))
+    ["RELEASE", trip, stop, bus] => change_at(trip, stop, :release(parse_name(bus)))
+    ["CANCEL", trip, stop, bus] => change_at(trip, stop, :cancel(parse_name(bus)))
     else => fail Rejection.command
   }
 }

@@ -2,6 +2,7 @@
 import server/store
 import ./request { Estimate, Feeder }
 import ./units { Minute, Minutes, Name, Now, Riders }
+import ./rejection { Rejection }
 
 pub type Stop {
   pub readonly name: Name,
@@ -46,6 +47,23 @@ pub fn Stop.promise(edit self, feeder: Feeder, until: Minute) {
   require @left is none
 
   @promises[feeder] = max(until, @promises.get(feeder) else until)
+}
+
+// Gives up as much of a promise as the feeder's latest estimate doesn't need.
+pub fn Stop.release(edit self, feeder: Feeder) {
+  estimate = @requests.get(feeder) else fail Rejection.request
+  promised = @promises.get(feeder) else return
+  if estimate.last <= @scheduled {
+    @promises.retain((holder, _) => holder != feeder)
+  } else {
+    @promises[feeder] = min(promised, estimate.last)
+  }
+}
+
+pub fn Stop.cancel(edit self, feeder: Feeder) {
+  if not @requests.has(feeder) { fail Rejection.request }
+  @requests.retain((asker, _) => asker != feeder)
+  @promises.retain((holder, _) => holder != feeder)
 }
 
 pub fn Stop.recount(edit self, alighting: Riders) { @alighting = alighting }

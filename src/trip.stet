@@ -33,8 +33,37 @@ fn Trip.grant(edit self, feeder: Feeder, wait: Wait, now: Now) -> Bool {
   true
 }
 
-// Takes a feeder's latest estimate, and promises to wait for all of its riders if that's allowed.
-pub fn Trip.ask(edit self, at: Size, feeder: Feeder, estimate: Estimate, now: Now) {
+// Promises every request whose full wait is now allowed. One promise can make another cheaper, so
+// this starts again after each.
+pub fn Trip.reconsider(edit self, now: Now) {
+  while @grant_next(now) {}
+}
+
+fn Trip.grant_next(edit self, now: Now) -> Bool {
+  for (feeder, wait) in @unmet_requests() {
+    if @grant(feeder, wait, now) { return true }
+  }
+
+  false
+}
+
+// Earlier stops come first, since a promise at a later one would block them. Shorter waits come
+// first too, so that a long one can't take the credit for riders who only needed a short one.
+fn Trip.unmet_requests(self) -> List<(Feeder, Wait)> {
+  var unmet = List<(Feeder, Wait)>()
+  for at, stop in @stops {
+    for feeder, estimate in stop.requests {
+      if not stop.assures(feeder, estimate.last) {
+        unmet.push((feeder, Wait { at, until: estimate.last }))
+      }
+    }
+  }
+
+  unmet.sorted_by(((_, wait)) => (wait.at, wait.until))
+}
+
+// Takes a feeder's latest estimate, for `reconsider` to weigh.
+pub fn Trip.ask(edit self, at: Size, feeder: Feeder, estimate: Estimate) {
   require at < @stops.size
 
   if at == @stops.size - 1 { fail Rejection.terminus }
@@ -45,9 +74,6 @@ pub fn Trip.ask(edit self, at: Size, feeder: Feeder, estimate: Estimate, now: No
   }
 
   @stops[at].record(feeder, estimate)
-  if not @stops[at].assures(feeder, estimate.last) {
-    _ = @grant(feeder, Wait { at, until: estimate.last }, now)
-  }
 }
 
 // An offer reserves nothing, so its wait is weighed again when it's accepted.
@@ -64,6 +90,18 @@ fn Trip.request_count(self, route: Str) -> Int {
   @stops.sum(stop => stop.requests.count((feeder, _) => feeder.route == route))
 }
 
+pub fn Trip.release(edit self, at: Size, feeder: Feeder) {
+  require at < @stops.size
+
+  @stops[at].release(feeder)
+}
+
+pub fn Trip.cancel(edit self, at: Size, feeder: Feeder) {
+  require at < @stops.size
+
+  @stops[at].cancel(feeder)
+}
+
 pub fn Trip.recount(edit self, at: Size, alighting: Riders) {
   require at < @stops.size
 
@@ -74,5 +112,8 @@ pub fn Trip.depart(edit self, at: Size, now: Now) -> Clearance {
   require at < @stops.size
 
   if at > 0 and @stops[at - 1].left is none { fail Rejection.order }
+
+  // If the bus has been running late, a wait that was refused may have become cheap enough.
+  @reconsider(now)
   @stops[at].depart(now)
 }
