@@ -2,7 +2,7 @@
 import ./forecast { Wait }
 import ./request { Estimate, Feeder }
 import ./trip { Trip }
-import ./units { Minute, Now }
+import ./units { Minute, Name, Now }
 import ./weighing { Balance, Refusal }
 
 // A shorter wait, which some of the riders would catch.
@@ -17,6 +17,20 @@ pub type Decision =
 
 // `promised` is an earlier promise to this feeder, which stands whatever the decision is.
 pub data Answer { decision: Decision, promised: Minute? }
+
+// The answer to one of a trip's requests.
+pub data Notice { stop: Name, feeder: Feeder, answer: Answer }
+
+pub fn notices(trip: Trip, now: Now) -> List<Notice> {
+  var all = List<Notice>()
+  for at, stop in trip.stops {
+    for feeder, estimate in stop.requests {
+      all.push(Notice { stop: stop.name, feeder, answer: answer(trip, at, feeder, estimate, now) })
+    }
+  }
+
+  all
+}
 
 // The trip has to have granted this request already, if it can.
 pub fn answer(trip: Trip, at: Size, feeder: Feeder, estimate: Estimate, now: Now) -> Answer {

@@ -64,7 +64,7 @@ pub fn Session.apply(
   }
 
   trip.reconsider(now)
-  state.save(id, trip)
+  state.save(id, trip, now)
   reply
 }
 

@@ -7,7 +7,8 @@
 //     alighting         4       10      8        12
 import tasks
 import server/scenarios {
-  close, move_clock, power_loss, set_disk_fault, start, power_loss, start, write_bytes,
+  close, checkpoint, move_clock, send_sigterm, wait, power_loss, set_disk_fault, start, power_loss,
+  start, write_bytes,
 }
 
 with scenarios
@@ -40,6 +41,10 @@ fn sign_in(connection: Str, route: Str) {
 // Sends a line on the named connection, which stays open, and returns what comes back.
 fn send(connection: Str, line: Str) -> Text {
   write_bytes(connection, "{line}\n", 5s).bytes().utf8_lossy().trim_end()
+}
+
+fn receive(connection: Str) -> Text {
+  write_bytes(connection, "", 1s).bytes().utf8_lossy().trim_end()
 }
 
 test "the bus leaves each stop in turn, and not before the timetable" {
@@ -270,5 +275,43 @@ test "a late bus reconsiders before it pulls away" {
     expect send("red", "ASK {trip} depot r1 1 09:18") == "DECLINE cost saves=52 costs=158"
     move_clock(17m)
     expect send("blue", "DEPART {trip} depot") == "WAIT 09:18"
+  })
+}
+
+test "a watcher hears each change to its own route's answers, and to no others" {
+  with_server(() => {
+    sign_in("watcher", "red")
+    expect send("watcher", "WATCH") == "OK"
+    wait(2m)
+    expect send("red", "ASK {trip} market r1 1 09:27") == "DECLINE cost saves=53 costs=96"
+    expect receive("watcher") == "UPDATE {trip} market r1 DECLINE cost saves=53 costs=96"
+    expect send("green", "ASK {trip} market g1 1 09:40").starts_with("DECLINE")
+    expect receive("watcher") == ""
+
+    // With green's new estimate, the two riders together are worth the wait.
+    expect send("green", "ASK {trip} market g1 1 09:27") == "PROMISE 09:27"
+    expect receive("watcher") == "UPDATE {trip} market r1 PROMISE 09:27"
+    expect send("watcher", "CANCEL {trip} market r1") == "OK"
+  })
+}
+
+test "a watcher catches up on what was decided while it was away" {
+  with_server(() => {
+    expect send("red", "ASK {trip} market r1 1 09:27").starts_with("DECLINE")
+    expect send("blue", "COUNT {trip} school 0") == "OK"
+    power_loss()
+    start([])
+    sign_in("watcher", "red")
+    expect send("watcher", "WATCH") == "OK\nUPDATE {trip} market r1 PROMISE 09:27"
+  })
+}
+
+test "a shutdown doesn't wait for idle clients or watchers" {
+  with_server(() => {
+    expect send("red", "WATCH") == "OK"
+    since = checkpoint()
+    send_sigterm()
+    expect since.exit_codes() == [0]
+    expect checkpoint().at - since.at < 1_000
   })
 }

@@ -5,7 +5,7 @@ import ./request { Estimate }
 import ./timetable { TripId }
 import ./units { Minute, Name, Riders }
 
-pub type Command = plan(trip: TripId) | change(trip: TripId, stop: Name, change: Change)
+pub type Command = watch | plan(trip: TripId) | change(trip: TripId, stop: Name, change: Change)
 
 // Something that happens at one stop of one trip.
 pub type Change =
@@ -25,6 +25,7 @@ pub fn parse_hello(line: [u8]) -> Text? {
 pub fn parse(line: [u8]) -> Command {
   text = line.utf8() else fail Rejection.command
   match text.words().list() {
+    ["WATCH"] => :watch
     ["PLAN", trip] => :plan(parse_trip(trip))
     ["DEPART", trip, stop] => change_at(trip, stop, :depart)
     ["COUNT", trip, stop, riders] => change_at(trip, stop, :count(parse_riders(riders)))

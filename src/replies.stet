@@ -2,8 +2,9 @@
 import ./answer { Answer }
 import ./forecast
 import ./stop { Clearance }
+import ./timetable { TripId }
 import ./trip { Trip }
-import ./units { Minute, format_time, Now }
+import ./units { Minute, Name, format_time, Now }
 import ./weighing { Balance }
 
 pub fn for_clearance(clearance: Clearance) -> Text {
@@ -23,6 +24,10 @@ pub fn for_answer(answer: Answer) -> Text {
     :decline(:breaks_promise(stop)) => "DECLINE promise stop={stop}{standing}"
     :decline(:costs_too_much(balance)) => "DECLINE cost {for_balance(balance)}{standing}"
   }
+}
+
+pub fn for_update(id: TripId, stop: Name, bus: Name, answer: Answer) -> Text {
+  "UPDATE {id.0}/{format_time(id.1)} {stop} {bus} {for_answer(answer)}"
 }
 
 pub fn for_promise(until: Minute) -> Text { "PROMISE {format_time(until)}" }

@@ -1,10 +1,15 @@
 // The saved data: each trip that something has happened to.
 import server/saved_state
 import server/store
+import ./answer { Answer, Notice }
 import ./timetable { Timetable, TripId }
 import ./trip { Trip }
+import ./units { Name, Now }
 
-pub type State { trips: store.Table<TripId, Trip> = store.Table() }
+pub type State {
+  trips: store.Table<TripId, Trip> = store.Table(),
+  notices: store.Table<TripId, List<Notice>> = store.Table(),  // As of each trip's last change.
+}
 
 pub State is store.Tables
 
@@ -19,4 +24,22 @@ pub fn State.trip(self, timetable: Timetable, id: TripId) -> Trip {
   @trips.get(id) else timetable.trip(id.1)
 }
 
-pub fn State.save(edit self, id: TripId, take trip: Trip) { @trips.put(id, trip) }
+pub fn State.save(edit self, id: TripId, take trip: Trip, now: Now) {
+  @notices.put(id, answer.notices(trip, now))
+  @trips.put(id, trip)
+}
+
+// One route's answers, by trip, stop and bus.
+pub type Answers = Map<(TripId, Name, Name), Answer>
+
+pub fn State.answers_for(self, route: Str) -> Answers {
+  var answers: Answers = Map()
+  for row in @notices.all() {
+    for notice in row.value() {
+      if notice.feeder.route != route { continue }
+      answers[(row.key(), notice.stop, notice.feeder.bus)] = notice.answer
+    }
+  }
+
+  answers
+}

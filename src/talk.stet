@@ -8,7 +8,8 @@ import server/rules
 import ./commands { Session }
 import ./protocol
 import ./rejection { Rejection }
-import ./state { database }
+import ./replies
+import ./state { Answers, database }
 import ./timetable { Timetable }
 
 const max_line_size = 1_024
@@ -29,10 +30,10 @@ pub fn handle_connection(
   // An agent may be quiet for hours. TCP keepalive drops a dead one.
   connection.idle_timeout = forever
   session = Session { timetable, route }
+  var watcher: Watcher? = none
   loop {
-    connection.mark_idle()  // A shutdown doesn't wait for a connection that is between commands.
-    line = connection.read_line(max_line_size)
-    reply = respond(session, line) catch e {
+    line = next_line(edit connection, edit watcher)
+    reply = respond(session, edit watcher, line) catch e {
       match e {
         // The client may be speaking another protocol, so its later lines mustn't be run.
         Rejection(:command) => return connection.send("ERR command\n")
@@ -58,8 +59,42 @@ fn sign_in(edit connection: listener.Connection, tokens: config.Tokens) -> Text?
   }
 }
 
-fn respond(session: Session, line: [u8]) -> Text {
+fn next_line(edit connection: listener.Connection, edit watcher: Watcher?) -> List<u8> {
+  if edit watcher is some(active) { return active.send_updates_until_line(edit connection) }
+  connection.mark_idle()  // A shutdown doesn't wait for a connection that is between commands.
+  connection.read_line(max_line_size)
+}
+
+// A connection that has sent WATCH, and the answers that it has been sent since.
+type Watcher { route: Text, sent: Answers = Map() }
+
+// A client that falls behind skips to the latest answers, so nothing queues up for it.
+fn Watcher.send_updates_until_line(edit self, edit connection: listener.Connection) -> List<u8> {
+  loop {
+    answers = database.state().answers_for(@route)
+    for (id, stop, bus), answer in answers {
+      if @sent.get((id, stop, bus)) != answer {
+        connection.send("{replies.for_update(id, stop, bus, answer)}\n")
+      }
+    }
+
+    @sent = answers
+    news = database.watch(state => state.answers_for(@route) != @sent) catch e {
+      Log.line("can't watch for changes: {e}")
+      fail listener.EndReason.aborted
+    }
+
+    connection.mark_idle()
+    return connection.read_line_or(max_line_size, news.key, () => news.is_due()) else continue
+  }
+}
+
+fn respond(session: Session, edit watcher: Watcher?, line: [u8]) -> Text {
   match protocol.parse(line) {
+    :watch => {
+      watcher = Watcher { route: session.route }
+      "OK"
+    }
     :plan(id) => session.plan(database.state(), Clock.now(), id)
     :change(id, stop, change) => database.change(rules.no_caller(), (state, tx) => {
       session.apply(edit state, tx.now, id, stop, change)
