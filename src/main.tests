@@ -315,3 +315,15 @@ test "a shutdown doesn't wait for idle clients or watchers" {
     expect checkpoint().at - since.at < 1_000
   })
 }
+
+test "yesterday's promises are kept, and last week's are forgotten" {
+  with_server(() => {
+    expect send("red", "ASK {trip} market r1 6 09:24") == "PROMISE 09:24"
+    move_clock(24h)
+    expect send("blue", "COUNT 2027-03-03/09:10 school 1") == "OK"
+    expect send("blue", "PLAN {trip}").contains("promised=09:24")
+    move_clock(24h * 6)
+    expect send("blue", "COUNT 2027-03-08/09:10 school 1") == "OK"
+    expect send("red", "WATCH") == "OK"
+  })
+}

@@ -1,4 +1,5 @@
 // The saved data: each trip that something has happened to.
+import time
 import server/saved_state
 import server/store
 import ./answer { Answer, Notice }
@@ -27,6 +28,16 @@ pub fn State.trip(self, timetable: Timetable, id: TripId) -> Trip {
 pub fn State.save(edit self, id: TripId, take trip: Trip, now: Now) {
   @notices.put(id, answer.notices(trip, now))
   @trips.put(id, trip)
+  @forget_days_long_before(id.0)
+}
+
+// `open_day` may be tomorrow, while yesterday's last trip is still running.
+fn State.forget_days_long_before(edit self, open_day: time.Date) {
+  oldest_kept = open_day.plus_days(-3) else panic("an open day is close to today")
+  for id in @trips.all().before(oldest_kept).keys() {
+    @trips.remove(id)
+    @notices.remove(id)
+  }
 }
 
 // One route's answers, by trip, stop and bus.
