@@ -1,0 +1,62 @@
+#!/bin/bash
+# Runs the built server on a long route: a promise survives a kill, and the other two routes fill
+# their quotas with the largest requests. The test runner sets PROGRAM and PORT.
+set -e
+trap 'kill "$pid" 2> /dev/null || true' EXIT
+
+export TOKENS=blue:the-test-token-of-blue,red:the-test-token-of-red,green:the-test-token-of-green
+trip=$(TZ=UTC-24 date +%F)/12:00  # Tomorrow's, so that the time of day doesn't matter.
+
+stops='{"name": "s0", "minutes": 0, "alighting": 0}'
+for at in $(seq 199); do
+  stops+=", {\"name\": \"s$at\", \"minutes\": $((2 * at)), \"slack\": 1, \"alighting\": 100}"
+done
+echo "{\"route\": \"blue\", \"zone\": \"UTC\", \"starts\": [\"12:00\"], \"last_bus_minutes\": 2879,
+  \"stops\": [$stops]}" > timetable.json
+
+connect() { exec 3<> "/dev/tcp/127.0.0.1/$PORT"; }
+
+start_server() {
+  "$PROGRAM" --listen "127.0.0.1:$PORT" --timetable timetable.json &
+  pid=$!
+  for _ in $(seq 100); do
+    (connect) 2> /dev/null && break
+    sleep 0.1
+  done
+}
+
+# Sends the line $1, and exits with an error unless the reply matches the pattern $2.
+expect_reply() {
+  printf '%s\n' "$1" >&3
+  read -r -t 20 reply <&3 || reply='no reply'
+  [[ $reply == $2 ]] || { echo "$1 gave $reply"; exit 1; }
+}
+
+sign_in() {
+  connect
+  expect_reply "HELLO the-test-token-of-$1" 'OK blue'
+}
+
+start_server
+sign_in red
+expect_reply "ASK $trip s0 r1 6 12:02" 'PROMISE 12:02'
+
+kill -9 "$pid"
+wait "$pid" 2> /dev/null || true
+start_server
+sign_in blue
+expect_reply "DEPART $trip s0" 'WAIT 12:02'
+sign_in red
+expect_reply "CANCEL $trip s0 r1" OK
+
+for route in red green; do
+  sign_in $route
+  for bus in $(seq 32); do
+    due=$(printf %02d:%02d $((12 + bus / 30)) $((2 * bus % 60)))
+    expect_reply "ASK $trip s$bus b$bus 1000 $due-47:59" 'OFFER *'
+  done
+  expect_reply "ASK $trip s0 extra 1 12:01" 'ERR many'
+done
+
+kill "$pid"
+wait "$pid" || { echo "the server didn't exit cleanly on SIGTERM"; exit 1; }
