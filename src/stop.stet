@@ -1,8 +1,8 @@
 // One stop of one trip, and the rule for when the bus may leave it.
 import server/store
+import ./rejection { Rejection }
 import ./request { Estimate, Feeder }
 import ./units { Minute, Minutes, Name, Now, Riders }
-import ./rejection { Rejection }
 
 pub type Stop {
   pub readonly name: Name,
@@ -12,6 +12,32 @@ pub type Stop {
   pub readonly requests: Map<Feeder, Estimate> = Map(),
   pub readonly promises: Map<Feeder, Minute> = Map(),
   pub readonly left: Minute? = none,
+}
+  // The bus never leaves before its timetable, or before a wait that it has promised.
+  claim if @left is some(time) {
+    time >= @scheduled and every _, promised in @promises { time >= promised }
+  }
+  claim every method { keeps_history(old self, self) }
+  claim every method except [release, cancel] { keeps_promises(old self, self) }
+
+// Neither the timetable nor a departure is ever rewritten.
+spec fn keeps_history(before: Stop, after: Stop) -> Bool {
+  after.scheduled == before.scheduled and (before.left is none or after.left == before.left)
+}
+
+pub spec fn keeps_promises(before: Stop, after: Stop) -> Bool {
+  every feeder, time in before.promises {
+    after.promises.get(feeder) is some(kept) and kept >= time
+  }
+}
+
+spec fn changes_only(feeder: Feeder, before: Stop, after: Stop) -> Bool {
+  every other: Feeder {
+    if other != feeder {
+      after.promises.get(other) == before.promises.get(other)
+        and after.requests.get(other) == before.requests.get(other)
+    }
+  }
 }
 
 pub Stop is store.Row
@@ -30,6 +56,9 @@ pub fn Stop.ready_by(self, time: Int) -> Int {
 
 // The earliest that the timetable and the promises let the bus leave.
 pub fn Stop.held_until(self) -> Minute {
+  claim result >= @scheduled and every _, time in @promises { result >= time }
+  claim result == @scheduled or any _, time in @promises { result == time }
+
   var latest = @scheduled
   for _, time in @promises { latest = max(latest, time) }
   latest
@@ -46,11 +75,16 @@ pub fn Stop.record(edit self, feeder: Feeder, estimate: Estimate) { @requests[fe
 pub fn Stop.promise(edit self, feeder: Feeder, until: Minute) {
   require @left is none
 
+  claim @promises.get(feeder) is some(time) and time >= until
+  claim @held_until() == max(old @held_until(), until)
+
   @promises[feeder] = max(until, @promises.get(feeder) else until)
 }
 
 // Gives up as much of a promise as the feeder's latest estimate doesn't need.
 pub fn Stop.release(edit self, feeder: Feeder) {
+  claim changes_only(feeder, old self, self)
+
   estimate = @requests.get(feeder) else fail Rejection.request
   promised = @promises.get(feeder) else return
   if estimate.last <= @scheduled {
@@ -61,6 +95,8 @@ pub fn Stop.release(edit self, feeder: Feeder) {
 }
 
 pub fn Stop.cancel(edit self, feeder: Feeder) {
+  claim changes_only(feeder, old self, self)
+
   if not @requests.has(feeder) { fail Rejection.request }
   @requests.retain((asker, _) => asker != feeder)
   @promises.retain((holder, _) => holder != feeder)
@@ -72,6 +108,11 @@ pub type Clearance = go(left: Minute) | wait(until: Minute)
 
 // Records that the bus leaves now, if it may. It's safe to repeat after a lost reply.
 pub fn Stop.depart(edit self, now: Now) -> Clearance {
+  claim match result {
+    :go(time) => @left == time and time == ((old @left) else now)
+    :wait(_) => @left is none and (now < @scheduled or any _, time in @promises { now < time })
+  }
+
   if @left is some(time) { return :go(time) }
   if now < @held_until() { return :wait(@held_until()) }
   @left = now
