@@ -18,17 +18,15 @@ pub type Stop {
     time >= @scheduled and every _, promised in @promises { time >= promised }
   }
   claim every method { keeps_history(old self, self) }
-  claim every method except [release, cancel] { keeps_promises(old self, self) }
+  claim every method except [release, cancel] { @keeps_promises_of(old self) }
 
 // Neither the timetable nor a departure is ever rewritten.
 spec fn keeps_history(before: Stop, after: Stop) -> Bool {
   after.scheduled == before.scheduled and (before.left is none or after.left == before.left)
 }
 
-pub spec fn keeps_promises(before: Stop, after: Stop) -> Bool {
-  every feeder, time in before.promises {
-    after.promises.get(feeder) is some(kept) and kept >= time
-  }
+pub spec fn Stop.keeps_promises_of(self, before: Stop) -> Bool {
+  every feeder, time in before.promises { @promises.get(feeder) is some(kept) and kept >= time }
 }
 
 spec fn changes_only(feeder: Feeder, before: Stop, after: Stop) -> Bool {

@@ -1,6 +1,6 @@
 // One journey of the bus along its route.
 import server/store
-import ./forecast { Wait }
+import ./forecast { departure, Wait }
 import ./rejection { Rejection }
 import ./request { Estimate, Feeder }
 import ./stop { Clearance, Stop }
@@ -12,6 +12,13 @@ const max_requests_per_route = 32  // On one trip.
 pub type Trip {
   pub readonly stops: List<Stop>,
   pub readonly headway: Minutes,  // How long after this bus the next one is due.
+}
+  // Only the two methods by which a feeder gives up its promise can remove or shorten one.
+  claim every method except [release, cancel] { keeps_promises(old self, self) }
+
+spec fn keeps_promises(before: Trip, after: Trip) -> Bool {
+  after.stops.size == before.stops.size
+    and every at in 0..before.stops.size { after.stops[at].keeps_promises_of(before.stops[at]) }
 }
 
 pub Trip is store.Row
@@ -28,8 +35,23 @@ pub fn Trip.weigh(self, wait: Wait, now: Now) -> Verdict {
 
 // Makes the promise if the wait is allowed. Every promise is made here.
 fn Trip.grant(edit self, feeder: Feeder, wait: Wait, now: Now) -> Bool {
+  // A new promise never changes when the bus leaves a later stop that has an earlier one.
+  claim every at in wait.at + 1..@stops.size {
+    (old @stops)[at].promises.is_empty()
+      or departure(@stops, now, none, at) == departure(old @stops, now, none, at)
+  }
+
   if @stops[wait.at].left is not none or @weigh(wait, now) is :refused(_) { return false }
   @stops[wait.at].promise(feeder, wait.until)
+  prove every at in 0..@stops.size {
+    departure(@stops, now, none, at) == departure(old @stops, now, wait, at)
+      and (weighing.delays_bus(old @stops, now, wait)
+        or departure(@stops, now, none, at) == departure(old @stops, now, none, at))
+  } by {
+    forecast.promise_has_projected_effect(old @stops, @stops, now, wait, at)
+    weighing.free_wait_changes_nothing(old @stops, now, wait, at)
+  }
+
   true
 }
 

@@ -1,5 +1,5 @@
 // Decides whether the bus may make a wait. Nothing here changes a trip.
-import ./forecast { departures, Wait }
+import ./forecast { departure, departures, Wait }
 import ./stop { Stop }
 import ./units { Minute, Minutes, Name, Now }
 
@@ -9,9 +9,33 @@ pub data Balance { saved: Int, cost: Int }
 pub type Refusal = breaks_promise(stop: Name) | costs_too_much(Balance)
 pub type Verdict = allowed(Balance) | refused(Refusal)
 
+pub spec fn delays_bus(stops: [Stop], now: Now, wait: Wait) -> Bool {
+  wait.until > departure(stops, now, none, wait.at)
+}
+
+spec fn added_delay(stops: [Stop], now: Now, wait: Wait, at: Int) -> Int {
+  departure(stops, now, wait, at) - departure(stops, now, none, at)
+}
+
+pub spec fn spares_later_promises(stops: [Stop], now: Now, wait: Wait) -> Bool {
+  every at in wait.at + 1..stops.size {
+    stops[at].promises.is_empty() or added_delay(stops, now, wait, at) == 0
+  }
+}
+
+pub proof fn free_wait_changes_nothing(stops: [Stop], now: Now, wait: Wait, at: Int) {
+  claim delays_bus(stops, now, wait) or added_delay(stops, now, wait, at) == 0
+
+  if 0 < at < stops.size { free_wait_changes_nothing(stops, now, wait, at - 1) }
+}
+
 // Compares the trip with this wait to the trip without it.
 pub fn weigh(stops: [Stop], headway: Minutes, now: Now, wait: Wait) -> Verdict {
   require wait.at < stops.size
+
+  claim if result is :allowed(_) and delays_bus(stops, now, wait) {
+    spares_later_promises(stops, now, wait)
+  }
 
   before = departures(stops, now)
 
