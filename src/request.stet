@@ -7,8 +7,15 @@ pub data Feeder { route: Text, bus: Name }
 // The riders reach the stop at an even pace, from the minute `first` to the minute `last`.
 pub data Estimate { riders: Riders, first: Minute, last: Minute } where riders > 0 and first <= last
 
+pub spec fn Estimate.share_by(self, time: Int) -> Int {
+  minutes = @last - @first + 1
+  @riders * max(0, min(time - @first + 1, minutes)) / minutes
+}
+
 // How many of them catch a bus that leaves at `time`, rounded down.
 pub fn Estimate.ready_by(self, time: Int) -> Riders {
+  claim result == @share_by(time)
+
   if time < @first { return 0 }
   if time >= @last { return @riders }
   @riders * (time - @first + 1) / (@last - @first + 1)

@@ -47,8 +47,16 @@ pub fn Stop.new(name: Name, scheduled: Minute, slack: Minutes, alighting: Riders
 // How late the bus gets here, if it leaves the stop before with this delay.
 pub fn Stop.remaining_delay(self, delay: Int) -> Int { max(delay - @slack, 0) }
 
+pub spec fn Stop.changing_by(self, time: Int) -> Int {
+  claim result >= 0
+
+  @requests.values().sum(estimate => estimate.share_by(time))
+}
+
 // How many riders from other routes catch the bus if it leaves at `time`.
 pub fn Stop.ready_by(self, time: Int) -> Int {
+  claim result == @changing_by(time)
+
   @requests.values().sum(estimate => estimate.ready_by(time))
 }
 

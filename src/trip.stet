@@ -35,11 +35,24 @@ pub fn Trip.weigh(self, wait: Wait, now: Now) -> Verdict {
 
 // Makes the promise if the wait is allowed. Every promise is made here.
 fn Trip.grant(edit self, feeder: Feeder, wait: Wait, now: Now) -> Bool {
+  require wait.at < @stops.size
+
   // A new promise never changes when the bus leaves a later stop that has an earlier one.
   claim every at in wait.at + 1..@stops.size {
     (old @stops)[at].promises.is_empty()
       or departure(@stops, now, none, at) == departure(old @stops, now, none, at)
   }
+
+  // If it changes when the bus leaves any stop, it saves more than it costs.
+  claim weighing.saving(old @stops, @headway, now, wait) > weighing.cost(old @stops, now, wait)
+    or every at in 0..@stops.size {
+      departure(@stops, now, none, at) == departure(old @stops, now, none, at)
+    }
+
+  // Nobody is refused a wait that's allowed.
+  claim result
+    == ((old @stops)[wait.at].left is none and weighing.is_allowed(old @stops, @headway, now, wait))
+  claim if result { @stops[wait.at].assures(feeder, wait.until) } else { identical(self, old self) }
 
   if @stops[wait.at].left is not none or @weigh(wait, now) is :refused(_) { return false }
   @stops[wait.at].promise(feeder, wait.until)

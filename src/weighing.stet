@@ -9,33 +9,11 @@ pub data Balance { saved: Int, cost: Int }
 pub type Refusal = breaks_promise(stop: Name) | costs_too_much(Balance)
 pub type Verdict = allowed(Balance) | refused(Refusal)
 
-pub spec fn delays_bus(stops: [Stop], now: Now, wait: Wait) -> Bool {
-  wait.until > departure(stops, now, none, wait.at)
-}
-
-spec fn added_delay(stops: [Stop], now: Now, wait: Wait, at: Int) -> Int {
-  departure(stops, now, wait, at) - departure(stops, now, none, at)
-}
-
-pub spec fn spares_later_promises(stops: [Stop], now: Now, wait: Wait) -> Bool {
-  every at in wait.at + 1..stops.size {
-    stops[at].promises.is_empty() or added_delay(stops, now, wait, at) == 0
-  }
-}
-
-pub proof fn free_wait_changes_nothing(stops: [Stop], now: Now, wait: Wait, at: Int) {
-  claim delays_bus(stops, now, wait) or added_delay(stops, now, wait, at) == 0
-
-  if 0 < at < stops.size { free_wait_changes_nothing(stops, now, wait, at - 1) }
-}
-
 // Compares the trip with this wait to the trip without it.
 pub fn weigh(stops: [Stop], headway: Minutes, now: Now, wait: Wait) -> Verdict {
   require wait.at < stops.size
 
-  claim if result is :allowed(_) and delays_bus(stops, now, wait) {
-    spares_later_promises(stops, now, wait)
-  }
+  claim (result is :allowed(_)) == is_allowed(stops, headway, now, wait)
 
   before = departures(stops, now)
 
@@ -51,7 +29,7 @@ pub fn weigh(stops: [Stop], headway: Minutes, now: Now, wait: Wait) -> Verdict {
 
   balance = Balance {
     saved: minutes_saved(stops[wait.at], headway, before[wait.at], wait.until),
-    cost: minutes_lost(stops, wait.at, before, after),
+    cost: minutes_lost(stops, now, wait, before, after),
   }
 
   if balance.saved > balance.cost { :allowed(balance) } else { :refused(:costs_too_much(balance)) }
@@ -62,20 +40,109 @@ fn minutes_saved(stop: Stop, headway: Minutes, from: Int, until: Minute) -> Int 
   (stop.ready_by(until) - stop.ready_by(from)) * max(stop.scheduled + headway - until, 0)
 }
 
-fn minutes_lost(stops: [Stop], held_at: Size, before: [Int], after: [Int]) -> Int {
+fn minutes_lost(stops: [Stop], now: Now, wait: Wait, before: [Int], after: [Int]) -> Int {
+  proved require wait.at < stops.size and before.size == stops.size and after.size == stops.size
+  proved require every at in 0..stops.size {
+    before[at] == departure(stops, now, none, at) and after[at] == departure(stops, now, wait, at)
+  }
+
+  claim result == cost(stops, now, wait)
+
   var total = 0
   for at, stop in stops {
+    invariant total == range_list(0, at).sum(i => cost_at(stops, now, wait, i))
+
+    proof wait_only_delays_what_follows(stops, now, wait, at - 1)
+
     // Riders lose whatever the slack hasn't made up by the time that they get off.
-    if at > held_at {
+    if at > wait.at {
       due = stops[at - 1].scheduled
       added = stop.remaining_delay(after[at - 1] - due) - stop.remaining_delay(before[at - 1] - due)
       total += stop.alighting * added
     }
 
     // Nobody says where riders who change get off, so they lose the most that they could.
-    worst = max(at, held_at)
+    worst = max(at, wait.at)
     total += stop.ready_by(before[at]) * (after[worst] - before[worst])
   }
 
   total
+}
+
+// ## The terms of the claims
+
+pub spec fn delays_bus(stops: [Stop], now: Now, wait: Wait) -> Bool {
+  wait.until > departure(stops, now, none, wait.at)
+}
+
+spec fn added_delay(stops: [Stop], now: Now, wait: Wait, at: Int) -> Int {
+  departure(stops, now, wait, at) - departure(stops, now, none, at)
+}
+
+pub spec fn spares_later_promises(stops: [Stop], now: Now, wait: Wait) -> Bool {
+  every at in wait.at + 1..stops.size {
+    stops[at].promises.is_empty() or added_delay(stops, now, wait, at) == 0
+  }
+}
+
+spec fn riders_gained(stops: [Stop], now: Now, wait: Wait) -> Int {
+  stop = stops.get(wait.at) else return 0
+  stop.changing_by(wait.until) - stop.changing_by(departure(stops, now, none, wait.at))
+}
+
+pub spec fn saving(stops: [Stop], headway: Minutes, now: Now, wait: Wait) -> Int {
+  stop = stops.get(wait.at) else return 0
+  riders_gained(stops, now, wait) * max(stop.scheduled + headway - wait.until, 0)
+}
+
+spec fn lateness_on_arrival(stops: [Stop], now: Now, wait: Wait?, at: Int) -> Int {
+  if not (0 < at < stops.size) { return 0 }
+  max(departure(stops, now, wait, at - 1) - stops[at - 1].scheduled - stops[at].slack, 0)
+}
+
+// What the riders who get off at a stop lose, and those who change onto the bus there.
+spec fn cost_at(stops: [Stop], now: Now, wait: Wait, at: Int) -> Int {
+  stop = stops.get(at) else return 0
+  later_by = lateness_on_arrival(stops, now, wait, at) - lateness_on_arrival(stops, now, none, at)
+  changing = stop.changing_by(departure(stops, now, none, at))
+  stop.alighting * later_by + changing * added_delay(stops, now, wait, max(at, wait.at))
+}
+
+pub spec fn cost(stops: [Stop], now: Now, wait: Wait) -> Int {
+  range_list(0, stops.size).sum(at => cost_at(stops, now, wait, at))
+}
+
+pub spec fn is_allowed(stops: [Stop], headway: Minutes, now: Now, wait: Wait) -> Bool {
+  not delays_bus(stops, now, wait)
+    or (spares_later_promises(stops, now, wait)
+      and saving(stops, headway, now, wait) > cost(stops, now, wait))
+}
+
+// Even an empty bus is never held for nobody, or until the next one is due.
+pub proof fn no_wait_is_pointless(stops: [Stop], headway: Minutes, now: Now, wait: Wait) {
+  require wait.at < stops.size
+  require is_allowed(stops, headway, now, wait) and delays_bus(stops, now, wait)
+
+  claim riders_gained(stops, now, wait) > 0
+  claim wait.until < stops[wait.at].scheduled + headway
+
+  prove every at in 0..stops.size { cost_at(stops, now, wait, at) >= 0 } by {
+    wait_only_delays_what_follows(stops, now, wait, at - 1)
+    wait_only_delays_what_follows(stops, now, wait, max(at, wait.at))
+  }
+
+  prove cost(stops, now, wait) >= 0
+}
+
+proof fn wait_only_delays_what_follows(stops: [Stop], now: Now, wait: Wait, at: Int) {
+  claim added_delay(stops, now, wait, at) >= 0
+  claim if at < wait.at { added_delay(stops, now, wait, at) == 0 }
+
+  if 0 < at < stops.size { wait_only_delays_what_follows(stops, now, wait, at - 1) }
+}
+
+pub proof fn free_wait_changes_nothing(stops: [Stop], now: Now, wait: Wait, at: Int) {
+  claim delays_bus(stops, now, wait) or added_delay(stops, now, wait, at) == 0
+
+  if 0 < at < stops.size { free_wait_changes_nothing(stops, now, wait, at - 1) }
 }
