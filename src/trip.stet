@@ -61,7 +61,10 @@ fn Trip.grant(edit self, feeder: Feeder, wait: Wait, now: Now) -> Bool {
       and (weighing.delays_bus(old @stops, now, wait)
         or departure(@stops, now, none, at) == departure(old @stops, now, none, at))
   } by {
+    // The trip that was weighed is the one that the promise brings about.
     forecast.promise_has_projected_effect(old @stops, @stops, now, wait, at)
+
+    // A wait that wasn't weighed, because the bus is there anyway, moves no later departure.
     weighing.free_wait_changes_nothing(old @stops, now, wait, at)
   }
 

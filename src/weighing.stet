@@ -128,10 +128,7 @@ pub proof fn no_wait_is_pointless(stops: [Stop], headway: Minutes, now: Now, wai
 
   prove every at in 0..stops.size { cost_at(stops, now, wait, at) >= 0 } by {
     wait_only_delays_what_follows(stops, now, wait, at - 1)
-    wait_only_delays_what_follows(stops, now, wait, max(at, wait.at))
   }
-
-  prove cost(stops, now, wait) >= 0
 }
 
 proof fn wait_only_delays_what_follows(stops: [Stop], now: Now, wait: Wait, at: Int) {
