@@ -9,8 +9,13 @@ import server/config
 import server/listener
 import server/saved_state
 import ./state { database }
+import ./stop
 import ./talk
 import ./timetable as timetables { Timetable }
+import ./trip as trips
+
+// No command can make a promise without weighing it.
+claim never uses stop.Stop.promise except [trips.Trip.grant]
 
 data Options is cli.Cli {
   listen: net.Address,  // where the bus and the other routes' agents connect
