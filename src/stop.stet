@@ -29,7 +29,7 @@ pub spec fn Stop.keeps_promises_of(self, before: Stop) -> Bool {
   every feeder, time in before.promises { @promises.get(feeder) is some(kept) and kept >= time }
 }
 
-spec fn changes_only(feeder: Feeder, before: Stop, after: Stop) -> Bool {
+pub spec fn changes_only(feeder: Feeder, before: Stop, after: Stop) -> Bool {
   every other: Feeder {
     if other != feeder {
       after.promises.get(other) == before.promises.get(other)

@@ -3,7 +3,7 @@ import server/store
 import ./forecast { departure, Wait }
 import ./rejection { Rejection }
 import ./request { Estimate, Feeder }
-import ./stop { Clearance, Stop }
+import ./stop { changes_only, Clearance, Stop }
 import ./units { Minutes, Name, Now, Riders }
 import ./weighing { Verdict }
 
@@ -19,6 +19,11 @@ pub type Trip {
 spec fn keeps_promises(before: Trip, after: Trip) -> Bool {
   after.stops.size == before.stops.size
     and every at in 0..before.stops.size { after.stops[at].keeps_promises_of(before.stops[at]) }
+}
+
+spec fn affects_only(feeder: Feeder, before: Trip, after: Trip) -> Bool {
+  after.stops.size == before.stops.size
+    and every at in 0..before.stops.size { changes_only(feeder, before.stops[at], after.stops[at]) }
 }
 
 pub Trip is store.Row
@@ -44,14 +49,15 @@ fn Trip.grant(edit self, feeder: Feeder, wait: Wait, now: Now) -> Bool {
   }
 
   // If it changes when the bus leaves any stop, it saves more than it costs.
-  claim weighing.saving(old @stops, @headway, now, wait) > weighing.cost(old @stops, now, wait)
+  claim weighing.saving(old @stops, old @headway, now, wait) > weighing.cost(old @stops, now, wait)
     or every at in 0..@stops.size {
       departure(@stops, now, none, at) == departure(old @stops, now, none, at)
     }
 
   // Nobody is refused a wait that's allowed.
   claim result
-    == ((old @stops)[wait.at].left is none and weighing.is_allowed(old @stops, @headway, now, wait))
+    == ((old @stops)[wait.at].left is none
+      and weighing.is_allowed(old @stops, old @headway, now, wait))
   claim if result { @stops[wait.at].assures(feeder, wait.until) } else { identical(self, old self) }
 
   if @stops[wait.at].left is not none or @weigh(wait, now) is :refused(_) { return false }
@@ -131,11 +137,15 @@ fn Trip.request_count(self, route: Str) -> Int {
 pub fn Trip.release(edit self, at: Size, feeder: Feeder) {
   require at < @stops.size
 
+  claim affects_only(feeder, old self, self)
+
   @stops[at].release(feeder)
 }
 
 pub fn Trip.cancel(edit self, at: Size, feeder: Feeder) {
   require at < @stops.size
+
+  claim affects_only(feeder, old self, self)
 
   @stops[at].cancel(feeder)
 }
@@ -148,6 +158,11 @@ pub fn Trip.recount(edit self, at: Size, alighting: Riders) {
 
 pub fn Trip.depart(edit self, at: Size, now: Now) -> Clearance {
   require at < @stops.size
+
+  spec before = (old @stops)[at]
+  claim if succeeds and result is :go(_) and before.left is none {
+    now >= before.scheduled and every _, promised in before.promises { now >= promised }
+  }
 
   if at > 0 and @stops[at - 1].left is none { fail Rejection.order }
 

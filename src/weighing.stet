@@ -17,7 +17,7 @@ pub fn weigh(stops: [Stop], headway: Minutes, now: Now, wait: Wait) -> Verdict {
 
   before = departures(stops, now)
 
-  // It's there anyway.
+  // If the bus will be there until then anyway, there's no wait to weigh.
   if wait.until <= before[wait.at] { return :allowed(Balance { saved: 0, cost: 0 }) }
 
   after = departures(stops, now, wait)
