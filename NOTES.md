@@ -13,3 +13,16 @@
 5. I'm not turned down for a wait that those rules allow, even if it only became possible after I asked.
 6. A promise that I was told of survives a crash or a power cut.
 7. No other route can change my request or release my promise, and only the bus itself can say that it's leaving.
+
+## Other rules
+- A full wait is judged as a whole, so it's promised even if a shorter one would gain more. Lengthening a wait is judged on just the added minutes.
+- When several requests could be granted together, earlier stops go first, and then shorter waits.
+- A promise stands even if it's no longer worth its cost, as when the crowd that it shared a wait with cancels.
+- Riders who arrive through a range are counted in whole riders, rounded down.
+- The next bus is taken to be on time, and one trip's delay doesn't carry over to the next.
+- Until a bus is told GO at a stop, it's taken not to have left there, however late that makes it. It isn't told GO unless that can be saved.
+- Time passing doesn't send an UPDATE by itself. Requests are reconsidered at each change to their trip, which includes every DEPART.
+- A trip keeps the timetable that it had at its first change, even if the server restarts with another.
+- Times count from 12 hours before local noon, as in GTFS, so on a night when the clocks change, some in the small hours differ from the wall clock by an hour.
+- A route may have 32 requests on one trip, a count of riders is at most 1,000, a name is at most 40 characters, and a line at most 1,024 bytes.
+- WATCH also lists the answers of recent days, until a change to a trip four or more days later removes them. It sends nothing for a canceled request.
