@@ -1,6 +1,7 @@
 // Runs the real trip and the model through the same days, and compares them after every step.
 import random
 import ./model { Model, Party, Place }
+import ./replies
 import ./stop { Stop }
 
 const stop_count = 5
@@ -12,11 +13,12 @@ type Day { trip: Trip, model: Model, rng: random.Rng }
 fn Day.new(seed: u64) -> Day {
   var rng = random.new(seed), places = List<Place>()
   for at in 0..stop_count {
-    places.push(Place { due: 10 + 6 * at, slack: rng.below(4), alighting: rng.below(7) })
+    (slack, alighting) = (rng.below(4), rng.below(7))
+    places.push(Place { name: "stop-{at}", due: 10 + 6 * at, slack, alighting })
   }
 
   headway = 5 + rng.below(40)
-  stops = places.map(place => Stop("at-{place.due}", place.due, place.slack, place.alighting))
+  stops = places.map(place => Stop(place.name, place.due, place.slack, place.alighting))
   Day { trip: Trip(stops, headway), model: Model { places, headway }, rng }
 }
 
@@ -64,10 +66,14 @@ fn Day.ask(edit self, at: Int, who: Int) {
 fn Day.depart(edit self) {
   at = @model.places.find_where(place => place.left is none) else return
   now = @model.now
-  may_leave = now >= @model.places[at].due
-    and @model.parties.all(party => party.at != at or now >= (party.promised else 0))
-  expect (@trip.depart(at, now) is :go(_)) == may_leave
-  if may_leave { @model.places[at].left = now }
+  var until = @model.places[at].due
+  for party in @model.parties {
+    if party.at == at { until = max(until, party.promised else 0) }
+  }
+
+  expected = if now < until { "WAIT {model.shown(until)}" } else { "GO {model.shown(now)}" }
+  expect replies.for_clearance(@trip.depart(at, now)) == expected
+  if now >= until { @model.places[at].left = now }
 }
 
 fn Day.expect_agreement(self) {
@@ -76,12 +82,7 @@ fn Day.expect_agreement(self) {
     feeder = feeder_of(party.who)
     real = answer(@trip, party.at, feeder, @trip.stops[party.at].requests[feeder], @model.now)
     expect real.promised == party.promised
-    match real.decision {
-      :left(time) => expect @model.places[party.at].left == time
-      :on_time(_) | :promise(_) => expect @model.is_met(party)
-      :offer(offer) => expect @model.offer(party) == offer.until
-      :decline(_) => expect not @model.is_met(party) and @model.offer(party) is none
-    }
+    expect replies.for_answer(real) == @model.reply(party)
   }
 }
 

@@ -1,7 +1,7 @@
 // A slow, plain version of the agent, which drives the bus a minute at a time and follows each
 // rider. It calls none of the real code.
 
-pub data Place { due: Int, slack: Int, alighting: Int, left: Int? = none }
+pub data Place { name: Text, due: Int, slack: Int, alighting: Int, left: Int? = none }
 pub data Party { at: Int, who: Int, riders: Int, first: Int, last: Int, promised: Int? = none }
 pub data Model { places: List<Place>, headway: Int, parties: List<Party> = [], now: Int = 0 }
 
@@ -32,25 +32,21 @@ pub fn Model.drive(self, held_at: Int = 0, until: Int = 0) -> List<Int> {
   times
 }
 
-// Returns the rider-minutes that a wait gains, or none if it isn't allowed.
-fn Model.gain(self, at: Int, until: Int) -> Int? {
-  if @places[at].left is not none { return none }
+data Tally { saved: Int = 0, lost: Int = 0 }
+type Ruling = allowed(Tally) | too_costly(Tally) | blocked(by: Text)
+
+// The rider-minutes that are saved and lost if the bus is held at `at` until `until`.
+fn Model.tally(self, at: Int, until: Int) -> Tally {
   (usual, held) = (@drive(), @drive(at, until))
-  if usual == held { return 0 }
-
-  var gain = 0
+  var tally = Tally {}
   for party in @parties {
-    if party.at > at and party.promised is not none and held[party.at] > usual[party.at] {
-      return none
-    }
-
     for arrival in party.arrivals() {
       if arrival <= usual[party.at] {
         var worst = 0
         for later in party.at..usual.size { worst = max(worst, held[later] - usual[later]) }
-        gain -= worst
+        tally.lost += worst
       } else if party.at == at and arrival <= until {
-        gain += @places[at].due + @headway - until
+        tally.saved += max(@places[at].due + @headway - until, 0)
       }
     }
   }
@@ -58,14 +54,33 @@ fn Model.gain(self, at: Int, until: Int) -> Int? {
   for next in 1..usual.size {
     place = @places[next]
     ride = place.due - @places[next - 1].due - place.slack
-    lost = max(held[next - 1] + ride, place.due) - max(usual[next - 1] + ride, place.due)
-    gain -= place.alighting * lost
+    late = max(held[next - 1] + ride, place.due) - max(usual[next - 1] + ride, place.due)
+    tally.lost += place.alighting * late
   }
 
-  if gain > 0 { gain } else { none }
+  tally
 }
 
-pub fn Model.is_met(self, party: Party) -> Bool {
+fn Model.rule_on(self, at: Int, until: Int) -> Ruling {
+  (usual, held) = (@drive(), @drive(at, until))
+  if usual == held { return :allowed(Tally {}) }
+  for later in at + 1..@places.size {
+    is_promised = @parties.any(party => party.at == later and party.promised is not none)
+    if is_promised and held[later] > usual[later] { return :blocked(@places[later].name) }
+  }
+
+  tally = @tally(at, until)
+  if tally.saved > tally.lost { :allowed(tally) } else { :too_costly(tally) }
+}
+
+// Returns the rider-minutes that a wait gains, or none if it isn't allowed.
+fn Model.gain(self, at: Int, until: Int) -> Int? {
+  if @places[at].left is not none { return none }
+  :allowed(tally) = @rule_on(at, until) else return none
+  tally.saved - tally.lost
+}
+
+fn Model.is_met(self, party: Party) -> Bool {
   party.last <= max(@places[party.at].due, party.promised else 0)
 }
 
@@ -80,6 +95,24 @@ pub fn Model.offer(self, party: Party) -> Int? {
   }
 
   best
+}
+
+pub fn shown(time: Int) -> Text { "{(time / 60).zero_pad(2)}:{(time % 60).zero_pad(2)}" }
+
+// The answer to a request, in README.md's words.
+pub fn Model.reply(self, party: Party) -> Text {
+  place = @places[party.at]
+  if place.left is some(time) { return "LEFT {shown(time)}" }
+  if party.promised is some(time) and party.last <= time { return "PROMISE {shown(time)}" }
+  if party.last <= place.due { return "ONTIME {shown(place.due)}" }
+
+  standing = if party.promised is some(time) { " promised={shown(time)}" } else { "" }
+  until = @offer(party) else party.last
+  match @rule_on(party.at, until) {
+    :allowed(tally) => "OFFER {shown(until)} saves={tally.saved} costs={tally.lost}{standing}"
+    :too_costly(tally) => "DECLINE cost saves={tally.saved} costs={tally.lost}{standing}"
+    :blocked(name) => "DECLINE promise stop={name}{standing}"
+  }
 }
 
 pub fn Model.settle(edit self) {
