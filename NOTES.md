@@ -2,13 +2,13 @@
 
 ## Open questions
 - **Should a promise lapse when its feeder's estimate changes?** The spec says both that the agent reconsiders, and that a bus never leaves before a wait it has promised. The second wins here: a new estimate can lengthen a promise but never shortens it. Only the route that holds a promise can give it up, so a bus waits for nothing if that route forgets to.
-- **What breaks a promise at a later stop?** It's taken to be any wait that makes the bus leave that stop later than it otherwise would. A longer wait at the promise's own stop is allowed, and the riders who are kept waiting count against it.
+- **What breaks a promise at a later stop?** It's taken to be any newer wait that, by itself, would make the bus leave that stop after the promised time, and later than it otherwise could. A promise can't be taken back, so a wait that was promised first may still make the bus later, and so may one that fitted my promise before I shortened it. A longer wait at the promise's own stop is allowed, and the riders who are kept waiting count against it.
 - **What does it cost to miss the day's last bus?** The spec doesn't say, so the timetable does, and it's an hour unless it's set.
 
 ## Rules that must always hold
 1. My bus never leaves a stop before the timetable says.
 2. If I was promised a wait, the bus doesn't leave before it's over, unless my own route gives it up.
-3. A wait for someone else never makes the bus leave later from a stop farther along where I hold a promise.
+3. A wait that's promised after mine, at an earlier stop, never makes the bus leave my stop later than I was promised, whatever other promises are given up.
 4. The bus only waits if that saves more rider-minutes than it costs.
 5. I'm not turned down for a wait that those rules allow, even if it only became possible after I asked.
 6. A promise that I was told of survives a crash or a power cut.

@@ -8,7 +8,16 @@ const stop_count = 5
 
 fn feeder_of(who: Int) -> Feeder { Feeder { route: "route-{who}", bus: "bus" } }
 
-type Day { trip: Trip, model: Model, rng: random.Rng }
+// A promise as it was when it was made, or last lengthened.
+data Grant { until: Int, step: Int }
+
+type Day {
+  trip: Trip,
+  model: Model,
+  rng: random.Rng,
+  steps: Int = 0,
+  grants: Map<(Int, Int), Grant> = Map(),  // By stop and party.
+}
 
 fn Day.new(seed: u64) -> Day {
   var rng = random.new(seed), places = List<Place>()
@@ -23,6 +32,8 @@ fn Day.new(seed: u64) -> Day {
 }
 
 fn Day.step(edit self) {
+  before = copy @model
+  @steps += 1
   at = @rng.below(stop_count - 1)
   who = @rng.below(3)
   match (@rng.below(10), @model.find(at, who)) {
@@ -51,6 +62,12 @@ fn Day.step(edit self) {
 
   @trip.reconsider(@model.now)
   @model.settle()
+  for party in @model.parties {
+    if party.promised is some(until)
+        and until > (before.find(party.at, party.who)?.promised else 0) {
+      @grants[(party.at, party.who)] = Grant { until, step: @steps }
+    }
+  }
 }
 
 fn Day.ask(edit self, at: Int, who: Int) {
@@ -73,7 +90,28 @@ fn Day.depart(edit self) {
 
   expected = if now < until { "WAIT {model.shown(until)}" } else { "GO {model.shown(now)}" }
   expect replies.for_clearance(@trip.depart(at, now)) == expected
-  if now >= until { @model.places[at].left = now }
+  if now < until { return }
+
+  // Earlier grants assumed that the bus can't make up more than its slack, as this one has.
+  if now < @model.keeping(_ => false).drive()[at] {
+    for key in @grants.keys() { @grants[key] = Grant { ..@grants[key], step: @steps } }
+  }
+
+  @model.places[at].left = now
+}
+
+// This doesn't use the rule for granting a wait, so it would notice if that allowed too much.
+fn Day.expect_no_promise_is_overtaken(self) {
+  leaves = forecast.departures(@trip.stops, @model.now)
+  for holder in @model.parties {
+    if holder.promised is none { continue }
+    grant = @grants[(holder.at, holder.who)]
+    without_newer = @model.keeping(party => {
+      party.at == holder.at or (@grants.get((party.at, party.who))?.step else 0) <= grant.step
+    })
+
+    expect leaves[holder.at] <= max(grant.until, without_newer.drive()[holder.at])
+  }
 }
 
 fn Day.expect_agreement(self) {
@@ -91,5 +129,13 @@ test "every promise, offer, refusal and departure is the model's" (seed: u64) {
   for _ in 0..60 {
     day.step()
     day.expect_agreement()
+  }
+}
+
+test "whatever is given up, no wait delays an older promise farther along" (seed: u64) {
+  var day = Day(seed)
+  for _ in 0..60 {
+    day.step()
+    day.expect_no_promise_is_overtaken()
   }
 }

@@ -5,33 +5,50 @@ import ./units { Minute, Now }
 // Holding the bus at the stop with index `at`.
 pub data Wait { at: Size, until: Minute }
 
+// Any promise may yet be given up, so a trip is also projected as if they all had been.
+pub type Basis = as_promised | unpromised
+
+fn hold(stop: Stop, basis: Basis) -> Minute {
+  match basis {
+    :as_promised => stop.held_until()
+    :unpromised => stop.scheduled
+  }
+}
+
 // The bus leaves as soon as it has got there and nothing holds it.
-pub spec fn departure(stops: [Stop], now: Now, wait: Wait?, at: Int) -> Int {
+pub spec fn departure(stops: [Stop], now: Now, basis: Basis, wait: Wait?, at: Int) -> Int {
   stop = stops.get(at) else return 0
   if stop.left is some(time) { return time }
 
   delay = if at == 0 {
     0
   } else {
-    departure(stops, now, wait, at - 1) - stops[at - 1].scheduled
+    departure(stops, now, basis, wait, at - 1) - stops[at - 1].scheduled
   }
 
-  ready = max(max(stop.scheduled + delay - stop.slack, now), stop.held_until())
+  held = if basis is :as_promised { stop.held_until() } else { stop.scheduled }
+  ready = max(max(stop.scheduled + delay - stop.slack, now), held)
   if wait is some(extra) and extra.at == at { max(ready, extra.until) } else { ready }
 }
 
 // Returns when the bus leaves each stop, or would leave it if it also made `wait`.
-pub fn departures(stops: [Stop], now: Now, wait: Wait? = none) -> List<Int> {
+pub fn departures(
+  stops: [Stop],
+  now: Now,
+  wait: Wait? = none,
+  basis: Basis = :as_promised,
+) -> List<Int> {
   claim result.size == stops.size
-  claim every at, time in result { time == departure(stops, now, wait, at) }
+  claim every at, time in result { time == departure(stops, now, basis, wait, at) }
 
   var times = List<Int>(), delay = 0
   for at, stop in stops {
-    invariant times.size == at and every i in 0..at { times[i] == departure(stops, now, wait, i) }
+    invariant times.size == at
+      and every i in 0..at { times[i] == departure(stops, now, basis, wait, i) }
     invariant delay == if at == 0 { 0 } else { times[at - 1] - stops[at - 1].scheduled }
 
     arrival = max(stop.scheduled + stop.remaining_delay(delay), now)
-    var earliest = max(arrival, stop.held_until())
+    var earliest = max(arrival, hold(stop, basis))
     if wait is some(extra) and extra.at == at { earliest = max(earliest, extra.until) }
     time = stop.left else earliest
     times.push(time)
@@ -58,9 +75,44 @@ pub proof fn promise_has_projected_effect(
         == if i == wait.at { max(stop.held_until(), wait.until) } else { stop.held_until() }
   }
 
-  claim departure(after, now, none, at) == departure(before, now, wait, at)
+  claim departure(after, now, :as_promised, none, at)
+    == departure(before, now, :as_promised, wait, at)
 
   if 0 < at < before.size {
     promise_has_projected_effect(before, after, now, wait, at - 1)
+  }
+}
+
+// Whether `later` is the same trip, with any promises at all, after time has passed in which the
+// bus has made up no more delay than its slack.
+pub spec fn may_follow(stops: [Stop], now: Now, later: [Stop], then: Now) -> Bool {
+  now <= then and later.size == stops.size and every at, stop in stops {
+    later[at].scheduled == stop.scheduled
+      and later[at].slack == stop.slack
+      and (stop.left is none or later[at].left == stop.left)
+      and (if later[at].left is some(time) { time >= departure(stops, now, :unpromised, none, at) })
+  }
+}
+
+// Whatever else is promised or given up, a wait never holds the bus for longer than it would have
+// by itself.
+pub proof fn wait_does_no_more_than_alone(
+  stops: [Stop],
+  now: Now,
+  later: [Stop],
+  then: Now,
+  wait: Wait,
+  at: Int,
+) {
+  require may_follow(stops, now, later, then)
+
+  spec without = departure(later, then, :as_promised, none, at)
+  claim without >= departure(stops, now, :unpromised, none, at)
+  claim without
+    <= departure(later, then, :as_promised, wait, at)
+    <= max(without, departure(stops, now, :unpromised, wait, at))
+
+  if 0 < at < stops.size {
+    wait_does_no_more_than_alone(stops, now, later, then, wait, at - 1)
   }
 }

@@ -228,6 +228,15 @@ test "an offer that a later promise has overtaken can't be accepted" {
   })
 }
 
+test "ACCEPT is safe to repeat after a promise has been made farther along" {
+  with_server(() => {
+    expect send("red", "ASK {trip} market r1 8 09:21-09:36").starts_with("OFFER 09:26")
+    expect send("red", "ACCEPT {trip} market r1 09:26") == "PROMISE 09:26"
+    expect send("green", "ASK {trip} station g1 2 09:41") == "PROMISE 09:41"
+    expect send("red", "ACCEPT {trip} market r1 09:26") == "PROMISE 09:26"
+  })
+}
+
 test "ACCEPT is no way around the rules" {
   with_server(() => {
     expect send("red", "ASK {trip} market r1 8 09:21-09:36").starts_with("OFFER")
@@ -244,6 +253,28 @@ test "a refused request is granted once the promise in its way is canceled" {
     expect send("red", "ASK {trip} market r1 40 09:27") == "DECLINE promise stop=station"
     expect send("green", "CANCEL {trip} station g1") == "OK"
     expect send("red", "PLAN {trip}").contains("market 09:20 leaves=09:27")
+  })
+}
+
+test "a newer wait can't hide behind an older one, and break a promise once that's canceled" {
+  with_server(() => {
+    expect send("red", "ASK {trip} depot r1 40 09:20") == "PROMISE 09:20"
+    expect send("green", "ASK {trip} station g1 2 09:41") == "PROMISE 09:41"
+    (stop, riders, time) =
+      each(("market", 1, "09:30"), ("market", 40, "09:30"), ("depot", 1, "09:20"))
+    expect send("red", "ASK {trip} {stop} r2 {riders} {time}") == "DECLINE promise stop=station"
+    expect send("red", "CANCEL {trip} depot r1") == "OK"
+    expect send("green", "PLAN {trip}").contains("station 09:40 leaves=09:41")
+  })
+}
+
+test "a wait can't hide behind a longer promise at the later stop either" {
+  with_server(() => {
+    expect send("green", "ASK {trip} station g1 2 09:41") == "PROMISE 09:41"
+    expect send("red", "ASK {trip} station r1 40 09:46") == "PROMISE 09:46"
+    expect send("red", "ASK {trip} market r2 40 09:30") == "DECLINE promise stop=station"
+    expect send("green", "CANCEL {trip} station g1") == "OK"
+    expect send("red", "ASK {trip} market r2 40 09:30") == "PROMISE 09:30"
   })
 }
 

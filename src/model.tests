@@ -32,6 +32,13 @@ pub fn Model.drive(self, held_at: Int = 0, until: Int = 0) -> List<Int> {
   times
 }
 
+// The same trip, if only the chosen parties still held their promises.
+pub fn Model.keeping(self, is_kept: fn(Party) -> Bool) -> Model {
+  parties =
+    @parties.map(party => if is_kept(party) { party } else { Party { ..party, promised: none } })
+  Model { ..self, parties }
+}
+
 data Tally { saved: Int = 0, lost: Int = 0 }
 type Ruling = allowed(Tally) | too_costly(Tally) | blocked(by: Text)
 
@@ -62,13 +69,17 @@ fn Model.tally(self, at: Int, until: Int) -> Tally {
 }
 
 fn Model.rule_on(self, at: Int, until: Int) -> Ruling {
-  (usual, held) = (@drive(), @drive(at, until))
-  if usual == held { return :allowed(Tally {}) }
-  for later in at + 1..@places.size {
-    is_promised = @parties.any(party => party.at == later and party.promised is not none)
-    if is_promised and held[later] > usual[later] { return :blocked(@places[later].name) }
+  bare = @keeping(_ => false)
+  (soonest, alone) = (bare.drive(), bare.drive(at, until))
+  for party in @parties.sorted_by(party => party.at) {
+    if party.at > at
+        and party.promised is some(time)
+        and alone[party.at] > max(time, soonest[party.at]) {
+      return :blocked(@places[party.at].name)
+    }
   }
 
+  if @drive() == @drive(at, until) { return :allowed(Tally {}) }
   tally = @tally(at, until)
   if tally.saved > tally.lost { :allowed(tally) } else { :too_costly(tally) }
 }

@@ -70,6 +70,10 @@ pub fn Stop.held_until(self) -> Minute {
   latest
 }
 
+pub fn Stop.has_promise_before(self, time: Int) -> Bool {
+  @promises.any((_, promised) => promised < time)
+}
+
 // Whether the feeder can count on the bus not leaving before `time`.
 pub fn Stop.assures(self, feeder: Feeder, time: Minute) -> Bool {
   time <= @scheduled or (@promises.get(feeder) is some(promised) and time <= promised)

@@ -45,13 +45,15 @@ fn Trip.grant(edit self, feeder: Feeder, wait: Wait, now: Now) -> Bool {
   // A new promise never changes when the bus leaves a later stop that has an earlier one.
   claim every at in wait.at + 1..@stops.size {
     (old @stops)[at].promises.is_empty()
-      or departure(@stops, now, none, at) == departure(old @stops, now, none, at)
+      or departure(@stops, now, :as_promised, none, at)
+        == departure(old @stops, now, :as_promised, none, at)
   }
 
   // If it changes when the bus leaves any stop, it saves more than it costs.
   claim weighing.saving(old @stops, old @headway, now, wait) > weighing.cost(old @stops, now, wait)
     or every at in 0..@stops.size {
-      departure(@stops, now, none, at) == departure(old @stops, now, none, at)
+      departure(@stops, now, :as_promised, none, at)
+        == departure(old @stops, now, :as_promised, none, at)
     }
 
   // Nobody is refused a wait that's allowed.
@@ -62,10 +64,21 @@ fn Trip.grant(edit self, feeder: Feeder, wait: Wait, now: Now) -> Bool {
 
   if @stops[wait.at].left is not none or @weigh(wait, now) is :refused(_) { return false }
   @stops[wait.at].promise(feeder, wait.until)
+  prove every at in wait.at + 1..@stops.size {
+    (old @stops)[at].promises.is_empty()
+      or departure(old @stops, now, :as_promised, wait, at)
+        == departure(old @stops, now, :as_promised, none, at)
+  } by {
+    // The trip as it stands is one of those in which the wait is harmless.
+    forecast.wait_does_no_more_than_alone(old @stops, now, old @stops, now, wait, at)
+  }
+
   prove every at in 0..@stops.size {
-    departure(@stops, now, none, at) == departure(old @stops, now, wait, at)
+    departure(@stops, now, :as_promised, none, at)
+        == departure(old @stops, now, :as_promised, wait, at)
       and (weighing.delays_bus(old @stops, now, wait)
-        or departure(@stops, now, none, at) == departure(old @stops, now, none, at))
+        or departure(@stops, now, :as_promised, none, at)
+          == departure(old @stops, now, :as_promised, none, at))
   } by {
     // The trip that was weighed is the one that the promise brings about.
     forecast.promise_has_projected_effect(old @stops, @stops, now, wait, at)
@@ -127,7 +140,11 @@ pub fn Trip.accept(edit self, feeder: Feeder, wait: Wait, now: Now) {
   estimate = @stops[wait.at].requests.get(feeder) else fail Rejection.request
   is_useful = wait.until <= estimate.last
     and estimate.ready_by(wait.until) > estimate.ready_by(@stops[wait.at].scheduled)
-  if not is_useful or not @grant(feeder, wait, now) { fail Rejection.offer }
+  if not is_useful or @stops[wait.at].left is not none { fail Rejection.offer }
+
+  // A repeat isn't weighed, since a promise made in between could stand in its way.
+  if @stops[wait.at].assures(feeder, wait.until) { return }
+  if not @grant(feeder, wait, now) { fail Rejection.offer }
 }
 
 fn Trip.request_count(self, route: Str) -> Int {

@@ -15,24 +15,37 @@ pub fn weigh(stops: [Stop], headway: Minutes, now: Now, wait: Wait) -> Verdict {
 
   claim (result is :allowed(_)) == is_allowed(stops, headway, now, wait)
 
+  if first_broken_promise(stops, now, wait) is some(at) {
+    return :refused(:breaks_promise(stops[at].name))
+  }
+
   before = departures(stops, now)
 
   // If the bus will be there until then anyway, there's no wait to weigh.
   if wait.until <= before[wait.at] { return :allowed(Balance { saved: 0, cost: 0 }) }
 
   after = departures(stops, now, wait)
-  for at in wait.at + 1..stops.size {
-    if after[at] != before[at] and not stops[at].promises.is_empty() {
-      return :refused(:breaks_promise(stops[at].name))
-    }
-  }
-
   balance = Balance {
     saved: minutes_saved(stops[wait.at], headway, before[wait.at], wait.until),
     cost: minutes_lost(stops, now, wait, before, after),
   }
 
   if balance.saved > balance.cost { :allowed(balance) } else { :refused(:costs_too_much(balance)) }
+}
+
+// The wait is taken by itself, so that it can't hide behind a promise that's later given up.
+fn first_broken_promise(stops: [Stop], now: Now, wait: Wait) -> Size? {
+  claim (result is none) == spares_later_promises(stops, now, wait)
+
+  soonest = departures(stops, now, basis: :unpromised)
+  alone = departures(stops, now, wait, :unpromised)
+  for at in wait.at + 1..stops.size {
+    invariant every earlier in wait.at + 1..at { spares_promises_at(stops, now, wait, earlier) }
+
+    if alone[at] > soonest[at] and stops[at].has_promise_before(alone[at]) { return at }
+  }
+
+  none
 }
 
 // Each rider who only catches the bus because it waits is spared the time until the next one.
@@ -43,7 +56,8 @@ fn minutes_saved(stop: Stop, headway: Minutes, from: Int, until: Minute) -> Int 
 fn minutes_lost(stops: [Stop], now: Now, wait: Wait, before: [Int], after: [Int]) -> Int {
   proved require wait.at < stops.size and before.size == stops.size and after.size == stops.size
   proved require every at in 0..stops.size {
-    before[at] == departure(stops, now, none, at) and after[at] == departure(stops, now, wait, at)
+    before[at] == departure(stops, now, :as_promised, none, at)
+      and after[at] == departure(stops, now, :as_promised, wait, at)
   }
 
   claim result == cost(stops, now, wait)
@@ -72,22 +86,30 @@ fn minutes_lost(stops: [Stop], now: Now, wait: Wait, before: [Int], after: [Int]
 // ## The terms of the claims
 
 pub spec fn delays_bus(stops: [Stop], now: Now, wait: Wait) -> Bool {
-  wait.until > departure(stops, now, none, wait.at)
+  wait.until > departure(stops, now, :as_promised, none, wait.at)
 }
 
 spec fn added_delay(stops: [Stop], now: Now, wait: Wait, at: Int) -> Int {
-  departure(stops, now, wait, at) - departure(stops, now, none, at)
+  departure(stops, now, :as_promised, wait, at) - departure(stops, now, :as_promised, none, at)
+}
+
+// Even as the only wait, it lets the bus leave the stop by every time that's promised there, or as
+// soon as it could have anyway.
+spec fn spares_promises_at(stops: [Stop], now: Now, wait: Wait, at: Int) -> Bool {
+  stop = stops.get(at) else return true
+  alone = departure(stops, now, :unpromised, wait, at)
+  alone <= departure(stops, now, :unpromised, none, at)
+    or every _, promised in stop.promises { alone <= promised }
 }
 
 pub spec fn spares_later_promises(stops: [Stop], now: Now, wait: Wait) -> Bool {
-  every at in wait.at + 1..stops.size {
-    stops[at].promises.is_empty() or added_delay(stops, now, wait, at) == 0
-  }
+  every at in wait.at + 1..stops.size { spares_promises_at(stops, now, wait, at) }
 }
 
 spec fn riders_gained(stops: [Stop], now: Now, wait: Wait) -> Int {
   stop = stops.get(wait.at) else return 0
-  stop.changing_by(wait.until) - stop.changing_by(departure(stops, now, none, wait.at))
+  stop.changing_by(wait.until)
+    - stop.changing_by(departure(stops, now, :as_promised, none, wait.at))
 }
 
 pub spec fn saving(stops: [Stop], headway: Minutes, now: Now, wait: Wait) -> Int {
@@ -97,14 +119,17 @@ pub spec fn saving(stops: [Stop], headway: Minutes, now: Now, wait: Wait) -> Int
 
 spec fn lateness_on_arrival(stops: [Stop], now: Now, wait: Wait?, at: Int) -> Int {
   if not (0 < at < stops.size) { return 0 }
-  max(departure(stops, now, wait, at - 1) - stops[at - 1].scheduled - stops[at].slack, 0)
+  max(
+    departure(stops, now, :as_promised, wait, at - 1) - stops[at - 1].scheduled - stops[at].slack,
+    0,
+  )
 }
 
 // What the riders who get off at a stop lose, and those who change onto the bus there.
 spec fn cost_at(stops: [Stop], now: Now, wait: Wait, at: Int) -> Int {
   stop = stops.get(at) else return 0
   later_by = lateness_on_arrival(stops, now, wait, at) - lateness_on_arrival(stops, now, none, at)
-  changing = stop.changing_by(departure(stops, now, none, at))
+  changing = stop.changing_by(departure(stops, now, :as_promised, none, at))
   stop.alighting * later_by + changing * added_delay(stops, now, wait, max(at, wait.at))
 }
 
@@ -113,9 +138,31 @@ pub spec fn cost(stops: [Stop], now: Now, wait: Wait) -> Int {
 }
 
 pub spec fn is_allowed(stops: [Stop], headway: Minutes, now: Now, wait: Wait) -> Bool {
-  not delays_bus(stops, now, wait)
-    or (spares_later_promises(stops, now, wait)
-      and saving(stops, headway, now, wait) > cost(stops, now, wait))
+  spares_later_promises(stops, now, wait)
+    and (not delays_bus(stops, now, wait)
+      or saving(stops, headway, now, wait) > cost(stops, now, wait))
+}
+
+// A wait that was allowed never makes the bus leave a later stop after a time that was promised
+// there first, whichever promises have been made or given up since.
+pub proof fn allowed_wait_stays_harmless(
+  stops: [Stop],
+  headway: Minutes,
+  now: Now,
+  wait: Wait,
+  later: [Stop],
+  then: Now,
+  at: Int,
+) {
+  require is_allowed(stops, headway, now, wait) and wait.at < at < stops.size
+  require forecast.may_follow(stops, now, later, then)
+
+  claim every _, promised in stops[at].promises {
+    departure(later, then, :as_promised, wait, at)
+      <= max(promised, departure(later, then, :as_promised, none, at))
+  }
+
+  forecast.wait_does_no_more_than_alone(stops, now, later, then, wait, at)
 }
 
 // Even an empty bus is never held for nobody, or until the next one is due.
