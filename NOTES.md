@@ -3,21 +3,22 @@
 ## Open questions
 - **Should a promise lapse when its feeder's estimate changes?** The spec says both that the agent reconsiders, and that a bus never leaves before a wait it has promised. The second wins here: a new estimate can lengthen a promise but never shortens it. Only the route that holds a promise can give it up, so a bus waits for nothing if that route forgets to.
 - **What breaks a promise at a later stop?** It's taken to be any newer wait that, by itself, would make the bus leave that stop after the promised time, and later than it otherwise could. A promise can't be taken back, so a wait that was promised first may still make the bus later, and so may one that fitted my promise before I shortened it. A longer wait at the promise's own stop is allowed, and the riders who are kept waiting count against it.
+- **Should a promise lapse when it's no longer worth its cost?** Counts and estimates change, and the crowd that a rider shared a wait with may cancel. The spec weighs a wait when it's granted, and never lets the bus leave before it, so the promise stands.
 - **What does it cost to miss the day's last bus?** The spec doesn't say, so the timetable does, and it's an hour unless it's set.
 
 ## Rules that must always hold
 1. My bus never leaves a stop before the timetable says.
 2. If I was promised a wait, the bus doesn't leave before it's over, unless my own route gives it up.
 3. A wait that's promised after mine, at an earlier stop, never makes the bus leave my stop later than I was promised, whatever other promises are given up.
-4. The bus only waits if that saves more rider-minutes than it costs.
+4. The bus only waits for a promise, and one is only made if the wait then saves more rider-minutes than it costs, both on top of the other promises and without them. A time when the bus is sure to be there anyway isn't a wait.
 5. I'm not turned down for a wait that those rules allow, even if it only became possible after I asked.
 6. A promise that I was told of survives a crash or a power cut.
 7. No other route can change my request or release my promise, and only the bus itself can say that it's leaving.
 
 ## Other rules
-- A full wait is judged as a whole, so it's promised even if a shorter one would gain more. Lengthening a wait is judged on just the added minutes.
+- A full wait is judged as a whole, so it's promised even if a shorter one would gain more. Lengthening a wait is judged both on the added minutes and as a whole.
+- A wait that's only cheap because of another promise is declined, even if PLAN shows the bus there until then. It's weighed again as the bus makes that other wait.
 - When several requests could be granted together, earlier stops go first, and then shorter waits.
-- A promise stands even if it's no longer worth its cost, as when the crowd that it shared a wait with cancels.
 - Riders who arrive through a range are counted in whole riders, rounded down.
 - The next bus is taken to be on time, and one trip's delay doesn't carry over to the next.
 - Until a bus is told GO at a stop, it's taken not to have left there, however late that makes it. It isn't told GO unless that can be saved.

@@ -278,6 +278,31 @@ test "a wait can't hide behind a longer promise at the later stop either" {
   })
 }
 
+test "a wait that's only cheap behind another isn't promised until that one has been made" {
+  with_server(() => {
+    (riders, time, figures) =
+      each((1, "09:30", "saves=50 costs=186"), (2, "09:31", "saves=98 costs=216"))
+    expect send("red", "ASK {trip} depot r1 40 09:20") == "PROMISE 09:20"
+    expect send("green", "ASK {trip} market g1 {riders} {time}") == "DECLINE cost {figures}"
+    if each(true, false) {
+      expect send("red", "CANCEL {trip} depot r1") == "OK"
+      expect send("green", "PLAN {trip}").contains("market 09:20 leaves=09:20")
+    } else {
+      move_clock(20m)
+      expect send("blue", "DEPART {trip} depot") == "GO 09:20"
+      expect send("green", "PLAN {trip}").contains("leaves={time} alighting=4 promised={time}")
+    }
+  })
+}
+
+test "asking a minute at a time doesn't get a wait that's refused as a whole" {
+  with_server(() => {
+    expect send("red", "ASK {trip} market r1 1 09:25") == "PROMISE 09:25"
+    expect send("red", "ASK {trip} market r1 1 09:26")
+      == "DECLINE cost saves=54 costs=66 promised=09:25"
+  })
+}
+
 test "a feeder that has made up time can hand back what it doesn't need" {
   with_server(() => {
     (time, expected) =

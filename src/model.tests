@@ -79,9 +79,14 @@ fn Model.rule_on(self, at: Int, until: Int) -> Ruling {
     }
   }
 
-  if @drive() == @drive(at, until) { return :allowed(Tally {}) }
-  tally = @tally(at, until)
-  if tally.saved > tally.lost { :allowed(tally) } else { :too_costly(tally) }
+  for trip in [self, bare] {
+    tally = trip.tally(at, until)
+    if trip.drive(at, until) != trip.drive() and tally.saved <= tally.lost {
+      return :too_costly(tally)
+    }
+  }
+
+  :allowed(@tally(at, until))
 }
 
 // Returns the rider-minutes that a wait gains, or none if it isn't allowed.

@@ -50,11 +50,18 @@ fn Trip.grant(edit self, feeder: Feeder, wait: Wait, now: Now) -> Bool {
   }
 
   // If it changes when the bus leaves any stop, it saves more than it costs.
-  claim weighing.saving(old @stops, old @headway, now, wait) > weighing.cost(old @stops, now, wait)
+  claim weighing.saving(old @stops, old @headway, now, :as_promised, wait)
+      > weighing.cost(old @stops, now, :as_promised, wait)
     or every at in 0..@stops.size {
       departure(@stops, now, :as_promised, none, at)
         == departure(old @stops, now, :as_promised, none, at)
     }
+
+  // So it would with no other promise, unless the bus couldn't have left by then in any case.
+  claim if result and wait.until > departure(old @stops, now, :unpromised, none, wait.at) {
+    weighing.saving(old @stops, old @headway, now, :unpromised, wait)
+      > weighing.cost(old @stops, now, :unpromised, wait)
+  }
 
   // Nobody is refused a wait that's allowed.
   claim result
@@ -76,7 +83,7 @@ fn Trip.grant(edit self, feeder: Feeder, wait: Wait, now: Now) -> Bool {
   prove every at in 0..@stops.size {
     departure(@stops, now, :as_promised, none, at)
         == departure(old @stops, now, :as_promised, wait, at)
-      and (weighing.delays_bus(old @stops, now, wait)
+      and (weighing.delays_bus(old @stops, now, :as_promised, wait)
         or departure(@stops, now, :as_promised, none, at)
           == departure(old @stops, now, :as_promised, none, at))
   } by {
@@ -84,7 +91,7 @@ fn Trip.grant(edit self, feeder: Feeder, wait: Wait, now: Now) -> Bool {
     forecast.promise_has_projected_effect(old @stops, @stops, now, wait, at)
 
     // A wait that wasn't weighed, because the bus is there anyway, moves no later departure.
-    weighing.free_wait_changes_nothing(old @stops, now, wait, at)
+    weighing.free_wait_changes_nothing(old @stops, now, :as_promised, wait, at)
   }
 
   true

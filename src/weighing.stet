@@ -1,5 +1,5 @@
 // Decides whether the bus may make a wait. Nothing here changes a trip.
-import ./forecast { departure, departures, Wait }
+import ./forecast { Basis, departure, departures, Wait }
 import ./stop { Stop }
 import ./units { Minute, Minutes, Name, Now }
 
@@ -9,7 +9,8 @@ pub data Balance { saved: Int, cost: Int }
 pub type Refusal = breaks_promise(stop: Name) | costs_too_much(Balance)
 pub type Verdict = allowed(Balance) | refused(Refusal)
 
-// Compares the trip with this wait to the trip without it.
+// A wait has to be worth adding to the promises that stand, and also be worth making without them,
+// since it will still hold the bus if they're given up. An allowed one's balance is what it adds.
 pub fn weigh(stops: [Stop], headway: Minutes, now: Now, wait: Wait) -> Verdict {
   require wait.at < stops.size
 
@@ -19,15 +20,27 @@ pub fn weigh(stops: [Stop], headway: Minutes, now: Now, wait: Wait) -> Verdict {
     return :refused(:breaks_promise(stops[at].name))
   }
 
-  before = departures(stops, now)
+  added = weigh_cost(stops, headway, now, :as_promised, wait)
+  if added is :refused(_) { return added }
+  alone = weigh_cost(stops, headway, now, :unpromised, wait)
+  if alone is :refused(_) { alone } else { added }
+}
+
+// Compares the trip with this wait to the trip without it.
+fn weigh_cost(stops: [Stop], headway: Minutes, now: Now, basis: Basis, wait: Wait) -> Verdict {
+  require wait.at < stops.size
+
+  claim (result is :allowed(_)) == is_worth_it(stops, headway, now, basis, wait)
+
+  before = departures(stops, now, none, basis)
 
   // If the bus will be there until then anyway, there's no wait to weigh.
   if wait.until <= before[wait.at] { return :allowed(Balance { saved: 0, cost: 0 }) }
 
-  after = departures(stops, now, wait)
+  after = departures(stops, now, wait, basis)
   balance = Balance {
     saved: minutes_saved(stops[wait.at], headway, before[wait.at], wait.until),
-    cost: minutes_lost(stops, now, wait, before, after),
+    cost: minutes_lost(stops, now, basis, wait, before, after),
   }
 
   if balance.saved > balance.cost { :allowed(balance) } else { :refused(:costs_too_much(balance)) }
@@ -53,20 +66,27 @@ fn minutes_saved(stop: Stop, headway: Minutes, from: Int, until: Minute) -> Int 
   (stop.ready_by(until) - stop.ready_by(from)) * max(stop.scheduled + headway - until, 0)
 }
 
-fn minutes_lost(stops: [Stop], now: Now, wait: Wait, before: [Int], after: [Int]) -> Int {
+fn minutes_lost(
+  stops: [Stop],
+  now: Now,
+  basis: Basis,
+  wait: Wait,
+  before: [Int],
+  after: [Int],
+) -> Int {
   proved require wait.at < stops.size and before.size == stops.size and after.size == stops.size
   proved require every at in 0..stops.size {
-    before[at] == departure(stops, now, :as_promised, none, at)
-      and after[at] == departure(stops, now, :as_promised, wait, at)
+    before[at] == departure(stops, now, basis, none, at)
+      and after[at] == departure(stops, now, basis, wait, at)
   }
 
-  claim result == cost(stops, now, wait)
+  claim result == cost(stops, now, basis, wait)
 
   var total = 0
   for at, stop in stops {
-    invariant total == range_list(0, at).sum(i => cost_at(stops, now, wait, i))
+    invariant total == range_list(0, at).sum(i => cost_at(stops, now, basis, wait, i))
 
-    proof wait_only_delays_what_follows(stops, now, wait, at - 1)
+    proof wait_only_delays_what_follows(stops, now, basis, wait, at - 1)
 
     // Riders lose whatever the slack hasn't made up by the time that they get off.
     if at > wait.at {
@@ -85,12 +105,12 @@ fn minutes_lost(stops: [Stop], now: Now, wait: Wait, before: [Int], after: [Int]
 
 // ## The terms of the claims
 
-pub spec fn delays_bus(stops: [Stop], now: Now, wait: Wait) -> Bool {
-  wait.until > departure(stops, now, :as_promised, none, wait.at)
+pub spec fn delays_bus(stops: [Stop], now: Now, basis: Basis, wait: Wait) -> Bool {
+  wait.until > departure(stops, now, basis, none, wait.at)
 }
 
-spec fn added_delay(stops: [Stop], now: Now, wait: Wait, at: Int) -> Int {
-  departure(stops, now, :as_promised, wait, at) - departure(stops, now, :as_promised, none, at)
+spec fn added_delay(stops: [Stop], now: Now, basis: Basis, wait: Wait, at: Int) -> Int {
+  departure(stops, now, basis, wait, at) - departure(stops, now, basis, none, at)
 }
 
 // Even as the only wait, it lets the bus leave the stop by every time that's promised there, or as
@@ -106,41 +126,49 @@ pub spec fn spares_later_promises(stops: [Stop], now: Now, wait: Wait) -> Bool {
   every at in wait.at + 1..stops.size { spares_promises_at(stops, now, wait, at) }
 }
 
-spec fn riders_gained(stops: [Stop], now: Now, wait: Wait) -> Int {
+spec fn riders_gained(stops: [Stop], now: Now, basis: Basis, wait: Wait) -> Int {
   stop = stops.get(wait.at) else return 0
-  stop.changing_by(wait.until)
-    - stop.changing_by(departure(stops, now, :as_promised, none, wait.at))
+  stop.changing_by(wait.until) - stop.changing_by(departure(stops, now, basis, none, wait.at))
 }
 
-pub spec fn saving(stops: [Stop], headway: Minutes, now: Now, wait: Wait) -> Int {
+pub spec fn saving(stops: [Stop], headway: Minutes, now: Now, basis: Basis, wait: Wait) -> Int {
   stop = stops.get(wait.at) else return 0
-  riders_gained(stops, now, wait) * max(stop.scheduled + headway - wait.until, 0)
+  riders_gained(stops, now, basis, wait) * max(stop.scheduled + headway - wait.until, 0)
 }
 
-spec fn lateness_on_arrival(stops: [Stop], now: Now, wait: Wait?, at: Int) -> Int {
+spec fn lateness_on_arrival(stops: [Stop], now: Now, basis: Basis, wait: Wait?, at: Int) -> Int {
   if not (0 < at < stops.size) { return 0 }
-  max(
-    departure(stops, now, :as_promised, wait, at - 1) - stops[at - 1].scheduled - stops[at].slack,
-    0,
-  )
+  max(departure(stops, now, basis, wait, at - 1) - stops[at - 1].scheduled - stops[at].slack, 0)
 }
 
 // What the riders who get off at a stop lose, and those who change onto the bus there.
-spec fn cost_at(stops: [Stop], now: Now, wait: Wait, at: Int) -> Int {
+spec fn cost_at(stops: [Stop], now: Now, basis: Basis, wait: Wait, at: Int) -> Int {
   stop = stops.get(at) else return 0
-  later_by = lateness_on_arrival(stops, now, wait, at) - lateness_on_arrival(stops, now, none, at)
-  changing = stop.changing_by(departure(stops, now, :as_promised, none, at))
-  stop.alighting * later_by + changing * added_delay(stops, now, wait, max(at, wait.at))
+  later_by = lateness_on_arrival(stops, now, basis, wait, at)
+    - lateness_on_arrival(stops, now, basis, none, at)
+  changing = stop.changing_by(departure(stops, now, basis, none, at))
+  stop.alighting * later_by + changing * added_delay(stops, now, basis, wait, max(at, wait.at))
 }
 
-pub spec fn cost(stops: [Stop], now: Now, wait: Wait) -> Int {
-  range_list(0, stops.size).sum(at => cost_at(stops, now, wait, at))
+pub spec fn cost(stops: [Stop], now: Now, basis: Basis, wait: Wait) -> Int {
+  range_list(0, stops.size).sum(at => cost_at(stops, now, basis, wait, at))
+}
+
+pub spec fn is_worth_it(
+  stops: [Stop],
+  headway: Minutes,
+  now: Now,
+  basis: Basis,
+  wait: Wait,
+) -> Bool {
+  not delays_bus(stops, now, basis, wait)
+    or saving(stops, headway, now, basis, wait) > cost(stops, now, basis, wait)
 }
 
 pub spec fn is_allowed(stops: [Stop], headway: Minutes, now: Now, wait: Wait) -> Bool {
   spares_later_promises(stops, now, wait)
-    and (not delays_bus(stops, now, wait)
-      or saving(stops, headway, now, wait) > cost(stops, now, wait))
+    and is_worth_it(stops, headway, now, :as_promised, wait)
+    and is_worth_it(stops, headway, now, :unpromised, wait)
 }
 
 // A wait that was allowed never makes the bus leave a later stop after a time that was promised
@@ -166,27 +194,35 @@ pub proof fn allowed_wait_stays_harmless(
 }
 
 // Even an empty bus is never held for nobody, or until the next one is due.
-pub proof fn no_wait_is_pointless(stops: [Stop], headway: Minutes, now: Now, wait: Wait) {
+pub proof fn no_wait_is_pointless(
+  stops: [Stop],
+  headway: Minutes,
+  now: Now,
+  basis: Basis,
+  wait: Wait,
+) {
   require wait.at < stops.size
-  require is_allowed(stops, headway, now, wait) and delays_bus(stops, now, wait)
+  require is_allowed(stops, headway, now, wait) and delays_bus(stops, now, basis, wait)
 
-  claim riders_gained(stops, now, wait) > 0
+  claim riders_gained(stops, now, basis, wait) > 0
   claim wait.until < stops[wait.at].scheduled + headway
 
-  prove every at in 0..stops.size { cost_at(stops, now, wait, at) >= 0 } by {
-    wait_only_delays_what_follows(stops, now, wait, at - 1)
+  prove every at in 0..stops.size { cost_at(stops, now, basis, wait, at) >= 0 } by {
+    wait_only_delays_what_follows(stops, now, basis, wait, at - 1)
   }
 }
 
-proof fn wait_only_delays_what_follows(stops: [Stop], now: Now, wait: Wait, at: Int) {
-  claim added_delay(stops, now, wait, at) >= 0
-  claim if at < wait.at { added_delay(stops, now, wait, at) == 0 }
+proof fn wait_only_delays_what_follows(stops: [Stop], now: Now, basis: Basis, wait: Wait, at: Int) {
+  claim added_delay(stops, now, basis, wait, at) >= 0
+  claim if at < wait.at { added_delay(stops, now, basis, wait, at) == 0 }
 
-  if 0 < at < stops.size { wait_only_delays_what_follows(stops, now, wait, at - 1) }
+  if 0 < at < stops.size {
+    wait_only_delays_what_follows(stops, now, basis, wait, at - 1)
+  }
 }
 
-pub proof fn free_wait_changes_nothing(stops: [Stop], now: Now, wait: Wait, at: Int) {
-  claim delays_bus(stops, now, wait) or added_delay(stops, now, wait, at) == 0
+pub proof fn free_wait_changes_nothing(stops: [Stop], now: Now, basis: Basis, wait: Wait, at: Int) {
+  claim delays_bus(stops, now, basis, wait) or added_delay(stops, now, basis, wait, at) == 0
 
-  if 0 < at < stops.size { free_wait_changes_nothing(stops, now, wait, at - 1) }
+  if 0 < at < stops.size { free_wait_changes_nothing(stops, now, basis, wait, at - 1) }
 }
