@@ -18,6 +18,7 @@
 ## Other rules
 - A full wait is judged as a whole, so it's promised even if a shorter one would gain more. Lengthening a wait is judged both on the added minutes and as a whole.
 - A wait that's only cheap because of another promise is declined, even if PLAN shows the bus there until then. It's weighed again as the bus makes that other wait.
+- ACCEPT takes any wait that could have been offered, and not just the best one.
 - When several requests could be granted together, earlier stops go first, and then shorter waits.
 - Riders who arrive through a range are counted in whole riders, rounded down.
 - The next bus is taken to be on time, and one trip's delay doesn't carry over to the next.

@@ -34,32 +34,41 @@ pub fn notices(trip: Trip, now: Now) -> List<Notice> {
 
 // The trip has to have granted this request already, if it can.
 pub fn answer(trip: Trip, at: Size, feeder: Feeder, estimate: Estimate, now: Now) -> Answer {
-  promised = trip.stops[at].promises.get(feeder)
-  Answer { decision: decide(trip, at, estimate, promised, now), promised }
+  Answer {
+    decision: decide(trip, at, feeder, estimate, now),
+    promised: trip.stops[at].promises.get(feeder),
+  }
 }
 
-fn decide(trip: Trip, at: Size, estimate: Estimate, promised: Minute?, now: Now) -> Decision {
+fn decide(trip: Trip, at: Size, feeder: Feeder, estimate: Estimate, now: Now) -> Decision {
   stop = trip.stops[at]
   if stop.left is some(time) { return :left(time) }
-  if promised is some(time) and estimate.last <= time { return :promise(time) }
+  if stop.promises.get(feeder) is some(time) and estimate.last <= time { return :promise(time) }
   if estimate.last <= stop.scheduled { return :on_time(stop.scheduled) }
 
   :refused(refusal) = trip.weigh(Wait { at, until: estimate.last }, now)
     else panic("a wait that's allowed has been promised")
-  if best_offer(trip, at, estimate, now) is some(offer) { :offer(offer) } else { :decline(refusal) }
+  if best_offer(trip, at, feeder, estimate, now) is some(offer) {
+    :offer(offer)
+  } else {
+    :decline(refusal)
+  }
 }
 
 // Of the shorter waits that are allowed, returns the one that gains the most, or the first of a
-// tie.
-fn best_offer(trip: Trip, at: Size, estimate: Estimate, now: Now) -> Offer? {
-  leaves = forecast.departures(trip.stops, now)[at]
+// tie. Those that the bus is making anyway gain nothing, and go by how many of the riders they
+// bring.
+fn best_offer(trip: Trip, at: Size, feeder: Feeder, estimate: Estimate, now: Now) -> Offer? {
   var offers = List<Offer>()
-  for until in max(leaves + 1, estimate.first)..estimate.last {
-    if estimate.ready_by(until) == estimate.ready_by(until - 1) { continue }  // Nobody comes then.
+  for until in estimate.first..estimate.last {
+    if not trip.stops[at].helps(feeder, estimate, until) { continue }
     if trip.weigh(Wait { at, until }, now) is :allowed(balance) {
       offers.push(Offer { until, balance })
     }
   }
 
-  offers.max_by(offer => (offer.balance.saved - offer.balance.cost, -offer.until))
+  offers.max_by(offer => {
+    gain = offer.balance.saved - offer.balance.cost
+    (gain, if gain == 0 { estimate.ready_by(offer.until) } else { 0 }, -offer.until)
+  })
 }

@@ -53,10 +53,8 @@ fn Day.step(edit self) {
       promised = if is_needed { party.promised.map(time => min(time, party.last)) } else { none }
       @model.put(Party { ..party, promised })
     }
-    (5..=7, some(party)) => if @model.offer(party) is some(until) {
-      @trip.accept(feeder_of(who), Wait { at, until }, @model.now)
-      @model.put(Party { ..party, promised: until })
-    }
+    (5..=6, some(party)) => if @model.offer(party) is some(until) { @accept(party, until) }
+    (7, some(party)) => @accept(party, party.first - 1 + @rng.below(party.last - party.first + 3))
     else => @ask(at, who)
   }
 
@@ -77,6 +75,30 @@ fn Day.ask(edit self, at: Int, who: Int) {
   @trip.ask(at, feeder_of(who), Estimate { riders, first, last })
   if @model.places[at].left is none {
     @model.put(Party { at, who, riders, first, last, promised: @model.find(at, who)?.promised })
+  }
+}
+
+fn Day.accept(edit self, party: Party, until: Int) {
+  (feeder, wait) = (feeder_of(party.who), Wait { at: party.at, until })
+  if @model.may_accept(party, until) {
+    @trip.accept(feeder, wait, @model.now)
+    @model.put(Party { ..party, promised: max(until, party.promised else 0) })
+  } else {
+    expect @trip.accept(feeder, wait, @model.now) fails :offer
+  }
+}
+
+// This doesn't use the model's choice of an offer, so it would notice if that missed one too.
+fn Day.expect_no_refusal_hides_an_offer(self) {
+  for at, stop in @trip.stops {
+    for feeder, estimate in stop.requests {
+      if answer(@trip, at, feeder, estimate, @model.now).decision is not :decline(_) { continue }
+      for until in estimate.first..=estimate.last {
+        var trip = copy @trip
+        trip.accept(feeder, Wait { at, until }, @model.now) catch _ { continue }
+        expect trip == @trip
+      }
+    }
   }
 }
 
@@ -137,5 +159,13 @@ test "whatever is given up, no wait delays an older promise farther along" (seed
   for _ in 0..60 {
     day.step()
     day.expect_no_promise_is_overtaken()
+  }
+}
+
+test "a route that's declined can't get a longer promise by ACCEPT" (seed: u64) {
+  var day = Day(seed)
+  for _ in 0..60 {
+    day.step()
+    day.expect_no_refusal_hides_an_offer()
   }
 }

@@ -219,6 +219,26 @@ test "a shorter wait is offered, and only holds the bus once it's accepted" {
   })
 }
 
+test "a shorter wait is offered even if the bus is already held until then" {
+  with_server(() => {
+    (held, offered) = each(("09:26", "09:26"), ("09:27", "09:26"), ("09:28", "09:28"))
+    expect send("green", "ASK {trip} market g1 30 {held}") == "PROMISE {held}"
+    expect send("red", "ASK {trip} market r1 8 09:21-09:36") == "OFFER {offered} saves=0 costs=0"
+    expect send("red", "ACCEPT {trip} market r1 {offered}") == "PROMISE {offered}"
+    expect send("green", "CANCEL {trip} market g1") == "OK"
+    expect send("red", "PLAN {trip}").contains("market 09:20 leaves={offered}")
+  })
+}
+
+test "an offer may end when another route's riders come, if it's only worth it with them" {
+  with_server(() => {
+    // Red's first rider comes at 09:26, and green's at 09:27.
+    expect send("red", "ASK {trip} market r1 2 09:00-09:53") == "DECLINE cost saves=54 costs=876"
+    expect send("green", "ASK {trip} market g1 2 09:00-09:55") == "OFFER 09:27 saves=106 costs=96"
+    expect send("red", "ASK {trip} market r1 2 09:00-09:53") == "OFFER 09:27 saves=106 costs=96"
+  })
+}
+
 test "an offer that a later promise has overtaken can't be accepted" {
   with_server(() => {
     expect send("red", "ASK {trip} market r1 8 09:21-09:36") == "OFFER 09:26 saves=162 costs=66"

@@ -100,13 +100,29 @@ fn Model.is_met(self, party: Party) -> Bool {
   party.last <= max(@places[party.at].due, party.promised else 0)
 }
 
+// Whether the wait brings any of the party's riders who can't count on the bus yet.
+fn Model.helps(self, party: Party, until: Int) -> Bool {
+  assured = max(@places[party.at].due, party.promised else 0)
+  party.arrivals().any(arrival => assured < arrival <= until)
+}
+
+pub fn Model.may_accept(self, party: Party, until: Int) -> Bool {
+  if @places[party.at].left is not none or until > party.last { return false }
+  if until <= (party.promised else 0) { return @helps(Party { ..party, promised: none }, until) }
+  @helps(party, until) and @gain(party.at, until) is not none
+}
+
 pub fn Model.offer(self, party: Party) -> Int? {
-  if @is_met(party) { return none }
-  var best: Int? = none, best_gain = 0
-  for arrival in party.arrivals() {
-    if @gain(party.at, arrival) is some(gain) and gain > best_gain {
-      best = arrival
+  var best: Int? = none, best_gain = -1, best_riders = 0
+  for until in 0..party.last {
+    if not @helps(party, until) { continue }
+    gain = @gain(party.at, until) else continue
+    riders = party.arrivals().count(arrival => arrival <= until)
+    is_free = until <= @drive()[party.at]
+    if gain > best_gain or (is_free and riders > best_riders) {
+      best = until
       best_gain = gain
+      best_riders = riders
     }
   }
 

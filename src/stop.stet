@@ -79,6 +79,12 @@ pub fn Stop.assures(self, feeder: Feeder, time: Minute) -> Bool {
   time <= @scheduled or (@promises.get(feeder) is some(promised) and time <= promised)
 }
 
+// Whether a wait until then brings any of the feeder's riders who can't count on the bus yet.
+pub fn Stop.helps(self, feeder: Feeder, estimate: Estimate, until: Minute) -> Bool {
+  assured = max(@scheduled, @promises.get(feeder) else 0)
+  estimate.ready_by(until) > estimate.ready_by(assured)
+}
+
 pub fn Stop.record(edit self, feeder: Feeder, estimate: Estimate) { @requests[feeder] = estimate }
 
 // If the feeder already holds a longer promise, that one stands.

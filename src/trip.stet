@@ -151,7 +151,9 @@ pub fn Trip.accept(edit self, feeder: Feeder, wait: Wait, now: Now) {
 
   // A repeat isn't weighed, since a promise made in between could stand in its way.
   if @stops[wait.at].assures(feeder, wait.until) { return }
-  if not @grant(feeder, wait, now) { fail Rejection.offer }
+  if not @stops[wait.at].helps(feeder, estimate, wait.until) or not @grant(feeder, wait, now) {
+    fail Rejection.offer
+  }
 }
 
 fn Trip.request_count(self, route: Str) -> Int {
