@@ -3,7 +3,7 @@ import ./forecast { Wait }
 import ./request { Estimate, Feeder }
 import ./trip { Trip }
 import ./units { Minute, Name, Now }
-import ./weighing { Balance, Refusal }
+import ./weighing { Balance, Refusal, Scales }
 
 // A shorter wait, which some of the riders would catch.
 pub data Offer { until: Minute, balance: Balance }
@@ -46,9 +46,10 @@ fn decide(trip: Trip, at: Size, feeder: Feeder, estimate: Estimate, now: Now) ->
   if stop.promises.get(feeder) is some(time) and estimate.last <= time { return :promise(time) }
   if estimate.last <= stop.scheduled { return :on_time(stop.scheduled) }
 
-  :refused(refusal) = trip.weigh(Wait { at, until: estimate.last }, now)
+  scales = trip.scales(now)
+  :refused(refusal) = scales.weigh(Wait { at, until: estimate.last })
     else panic("a wait that's allowed has been promised")
-  if best_offer(trip, at, feeder, estimate, now) is some(offer) {
+  if best_offer(scales, at, feeder, estimate) is some(offer) {
     :offer(offer)
   } else {
     :decline(refusal)
@@ -58,11 +59,16 @@ fn decide(trip: Trip, at: Size, feeder: Feeder, estimate: Estimate, now: Now) ->
 // Of the shorter waits that are allowed, returns the one that gains the most, or the first of a
 // tie. Those that the bus is making anyway gain nothing, and go by how many of the riders they
 // bring.
-fn best_offer(trip: Trip, at: Size, feeder: Feeder, estimate: Estimate, now: Now) -> Offer? {
+fn best_offer(scales: Scales, at: Size, feeder: Feeder, estimate: Estimate) -> Offer? {
+  stop = scales.stops[at]
   var offers = List<Offer>()
   for until in estimate.first..estimate.last {
-    if not trip.stops[at].helps(feeder, estimate, until) { continue }
-    if trip.weigh(Wait { at, until }, now) is :allowed(balance) {
+    // If nobody comes in the last minute, the wait is better without it.
+    if not stop.helps(feeder, estimate, until) or stop.ready_by(until) == stop.ready_by(until - 1) {
+      continue
+    }
+
+    if scales.weigh(Wait { at, until }) is :allowed(balance) {
       offers.push(Offer { until, balance })
     }
   }

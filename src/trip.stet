@@ -5,7 +5,7 @@ import ./rejection { Rejection }
 import ./request { Estimate, Feeder }
 import ./stop { changes_only, Clearance, Stop }
 import ./units { Minutes, Name, Now, Riders }
-import ./weighing { Verdict }
+import ./weighing { Scales }
 
 const max_requests_per_route = 32  // On one trip.
 
@@ -34,9 +34,7 @@ pub fn Trip.find_stop(self, name: Name) -> Size {
   @stops.find_where(stop => stop.name == name) else fail Rejection.stop
 }
 
-pub fn Trip.weigh(self, wait: Wait, now: Now) -> Verdict {
-  weighing.weigh(@stops, @headway, now, wait)
-}
+pub fn Trip.scales(self, now: Now) -> Scales { Scales(@stops, @headway, now) }
 
 // Makes the promise if the wait is allowed. Every promise is made here.
 fn Trip.grant(edit self, feeder: Feeder, wait: Wait, now: Now) -> Bool {
@@ -69,7 +67,7 @@ fn Trip.grant(edit self, feeder: Feeder, wait: Wait, now: Now) -> Bool {
       and weighing.is_allowed(old @stops, old @headway, now, wait))
   claim if result { @stops[wait.at].assures(feeder, wait.until) } else { identical(self, old self) }
 
-  if @stops[wait.at].left is not none or @weigh(wait, now) is :refused(_) { return false }
+  if @stops[wait.at].left is not none or @scales(now).weigh(wait) is :refused(_) { return false }
   @stops[wait.at].promise(feeder, wait.until)
   prove every at in wait.at + 1..@stops.size {
     (old @stops)[at].promises.is_empty()

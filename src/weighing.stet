@@ -9,56 +9,95 @@ pub data Balance { saved: Int, cost: Int }
 pub type Refusal = breaks_promise(stop: Name) | costs_too_much(Balance)
 pub type Verdict = allowed(Balance) | refused(Refusal)
 
+// The trip without any further wait: when the bus leaves each stop, and how many change onto it.
+type Baseline { times: List<Int>, changing: List<Int> }
+
+fn Baseline.new(stops: [Stop], now: Now, basis: Basis) -> Baseline {
+  claim result.describes(stops, now, basis)
+
+  times = departures(stops, now, none, basis)
+  Baseline { changing: List.filled_by(stops.size, at => stops[at].ready_by(times[at])), times }
+}
+
+spec fn Baseline.describes(self, stops: [Stop], now: Now, basis: Basis) -> Bool {
+  @times.size == stops.size and @changing.size == stops.size and every at, stop in stops {
+    @times[at] == departure(stops, now, basis, none, at)
+      and @changing[at] == stop.changing_by(@times[at])
+  }
+}
+
+// A trip that's ready to have waits tried on it. Finding one offer may try thousands.
+pub type Scales {
+  pub readonly stops: [Stop],
+  pub readonly headway: Minutes,
+  pub readonly now: Now,
+  as_promised: Baseline,
+  unpromised: Baseline,
+}
+  claim @as_promised.describes(@stops, @now, :as_promised)
+  claim @unpromised.describes(@stops, @now, :unpromised)
+
+pub fn Scales.new(stops: [Stop], headway: Minutes, now: Now) -> Scales {
+  as_promised = Baseline(stops, now, :as_promised)
+  Scales { stops, headway, now, as_promised, unpromised: Baseline(stops, now, :unpromised) }
+}
+
 // A wait has to be worth adding to the promises that stand, and also be worth making without them,
 // since it will still hold the bus if they're given up. An allowed one's balance is what it adds.
-pub fn weigh(stops: [Stop], headway: Minutes, now: Now, wait: Wait) -> Verdict {
-  require wait.at < stops.size
+pub fn Scales.weigh(self, wait: Wait) -> Verdict {
+  require wait.at < @stops.size and @stops[wait.at].left is none
 
-  claim (result is :allowed(_)) == is_allowed(stops, headway, now, wait)
+  claim (result is :allowed(_)) == is_allowed(@stops, @headway, @now, wait)
 
-  if first_broken_promise(stops, now, wait) is some(at) {
-    return :refused(:breaks_promise(stops[at].name))
-  }
-
-  added = weigh_cost(stops, headway, now, :as_promised, wait)
+  if @first_broken_promise(wait) is some(at) { return :refused(:breaks_promise(@stops[at].name)) }
+  added = @weigh_cost(:as_promised, @as_promised, wait)
   if added is :refused(_) { return added }
-  alone = weigh_cost(stops, headway, now, :unpromised, wait)
+  alone = @weigh_cost(:unpromised, @unpromised, wait)
   if alone is :refused(_) { alone } else { added }
 }
 
-// Compares the trip with this wait to the trip without it.
-fn weigh_cost(stops: [Stop], headway: Minutes, now: Now, basis: Basis, wait: Wait) -> Verdict {
-  require wait.at < stops.size
-
-  claim (result is :allowed(_)) == is_worth_it(stops, headway, now, basis, wait)
-
-  before = departures(stops, now, none, basis)
-
-  // If the bus will be there until then anyway, there's no wait to weigh.
-  if wait.until <= before[wait.at] { return :allowed(Balance { saved: 0, cost: 0 }) }
-
-  after = departures(stops, now, wait, basis)
-  balance = Balance {
-    saved: minutes_saved(stops[wait.at], headway, before[wait.at], wait.until),
-    cost: minutes_lost(stops, now, basis, wait, before, after),
-  }
-
-  if balance.saved > balance.cost { :allowed(balance) } else { :refused(:costs_too_much(balance)) }
-}
-
 // The wait is taken by itself, so that it can't hide behind a promise that's later given up.
-fn first_broken_promise(stops: [Stop], now: Now, wait: Wait) -> Size? {
-  claim (result is none) == spares_later_promises(stops, now, wait)
+fn Scales.first_broken_promise(self, wait: Wait) -> Size? {
+  require wait.at < @stops.size and @stops[wait.at].left is none
 
-  soonest = departures(stops, now, basis: :unpromised)
-  alone = departures(stops, now, wait, :unpromised)
-  for at in wait.at + 1..stops.size {
-    invariant every earlier in wait.at + 1..at { spares_promises_at(stops, now, wait, earlier) }
+  claim (result is none) == spares_later_promises(@stops, @now, wait)
 
-    if alone[at] > soonest[at] and stops[at].has_promise_before(alone[at]) { return at }
+  soonest = @unpromised.times
+  var leaves = max(wait.until, soonest[wait.at])
+  proof wait_only_delays_what_follows(@stops, @now, :unpromised, wait, wait.at - 1)
+  for at in wait.at + 1..@stops.size {
+    invariant leaves == departure(@stops, @now, :unpromised, wait, at - 1)
+    invariant every earlier in wait.at + 1..at { spares_promises_at(@stops, @now, wait, earlier) }
+
+    proof wait_only_delays_what_follows(@stops, @now, :unpromised, wait, at - 1)
+    leaves = delayed_departure(@stops[at], soonest[at], leaves - @stops[at - 1].scheduled)
+    if leaves > soonest[at] and @stops[at].has_promise_before(leaves) { return at }
   }
 
   none
+}
+
+// When the bus leaves a stop that it would have left at `usual`, if it left the one before late.
+fn delayed_departure(stop: Stop, usual: Int, delay: Int) -> Int {
+  stop.left else max(usual, stop.scheduled + stop.remaining_delay(delay))
+}
+
+// Compares the trip with this wait to the trip without it.
+fn Scales.weigh_cost(self, basis: Basis, before: Baseline, wait: Wait) -> Verdict {
+  require wait.at < @stops.size and @stops[wait.at].left is none
+  proved require before.describes(@stops, @now, basis)
+
+  claim (result is :allowed(_)) == is_worth_it(@stops, @headway, @now, basis, wait)
+
+  // If the bus will be there until then anyway, there's no wait to weigh.
+  if wait.until <= before.times[wait.at] { return :allowed(Balance { saved: 0, cost: 0 }) }
+
+  balance = Balance {
+    saved: minutes_saved(@stops[wait.at], @headway, before.times[wait.at], wait.until),
+    cost: minutes_lost(@stops, @now, basis, before, wait),
+  }
+
+  if balance.saved > balance.cost { :allowed(balance) } else { :refused(:costs_too_much(balance)) }
 }
 
 // Each rider who only catches the bus because it waits is spared the time until the next one.
@@ -66,38 +105,30 @@ fn minutes_saved(stop: Stop, headway: Minutes, from: Int, until: Minute) -> Int 
   (stop.ready_by(until) - stop.ready_by(from)) * max(stop.scheduled + headway - until, 0)
 }
 
-fn minutes_lost(
-  stops: [Stop],
-  now: Now,
-  basis: Basis,
-  wait: Wait,
-  before: [Int],
-  after: [Int],
-) -> Int {
-  proved require wait.at < stops.size and before.size == stops.size and after.size == stops.size
-  proved require every at in 0..stops.size {
-    before[at] == departure(stops, now, basis, none, at)
-      and after[at] == departure(stops, now, basis, wait, at)
-  }
+fn minutes_lost(stops: [Stop], now: Now, basis: Basis, before: Baseline, wait: Wait) -> Int {
+  proved require wait.at < stops.size and stops[wait.at].left is none
+  proved require before.describes(stops, now, basis) and delays_bus(stops, now, basis, wait)
 
   claim result == cost(stops, now, basis, wait)
 
-  var total = 0
+  var total = 0, leaves: Int = wait.until
+  proof wait_only_delays_what_follows(stops, now, basis, wait, wait.at - 1)
   for at, stop in stops {
     invariant total == range_list(0, at).sum(i => cost_at(stops, now, basis, wait, i))
+    invariant leaves == departure(stops, now, basis, wait, max(at - 1, wait.at))
 
     proof wait_only_delays_what_follows(stops, now, basis, wait, at - 1)
 
     // Riders lose whatever the slack hasn't made up by the time that they get off.
     if at > wait.at {
       due = stops[at - 1].scheduled
-      added = stop.remaining_delay(after[at - 1] - due) - stop.remaining_delay(before[at - 1] - due)
+      added = stop.remaining_delay(leaves - due) - stop.remaining_delay(before.times[at - 1] - due)
       total += stop.alighting * added
+      leaves = delayed_departure(stop, before.times[at], leaves - due)
     }
 
     // Nobody says where riders who change get off, so they lose the most that they could.
-    worst = max(at, wait.at)
-    total += stop.ready_by(before[at]) * (after[worst] - before[worst])
+    total += before.changing[at] * (leaves - before.times[max(at, wait.at)])
   }
 
   total
