@@ -57,24 +57,88 @@ fn decide(trip: Trip, at: Size, feeder: Feeder, estimate: Estimate, now: Now) ->
 }
 
 // Of the shorter waits that are allowed, returns the one that gains the most, or the first of a
-// tie. Those that the bus is making anyway gain nothing, and go by how many of the riders they
-// bring.
+// tie.
 fn best_offer(scales: Scales, at: Size, feeder: Feeder, estimate: Estimate) -> Offer? {
-  stop = scales.stops[at]
-  var offers = List<Offer>()
-  for until in estimate.first..estimate.last {
-    // If nobody comes in the last minute, the wait is better without it.
-    if not stop.helps(feeder, estimate, until) or stop.ready_by(until) == stop.ready_by(until - 1) {
-      continue
-    }
+  require at < scales.stops.size and scales.stops[at].left is none
 
-    if scales.weigh(Wait { at, until }) is :allowed(balance) {
-      offers.push(Offer { until, balance })
+  claim if result is some(offer) {
+    offer.until < estimate.last and is_open(scales, at, feeder, estimate, offer.until)
+  }
+
+  claim every until: Minute {
+    if until < estimate.last and is_open(scales, at, feeder, estimate, until) {
+      result is some(offer) and gain(scales, at, offer.until) >= gain(scales, at, until)
     }
   }
 
-  offers.max_by(offer => {
-    gain = offer.balance.saved - offer.balance.cost
-    (gain, if gain == 0 { estimate.ready_by(offer.until) } else { 0 }, -offer.until)
-  })
+  stop = scales.stops[at]
+  var best: Offer? = none
+  for until in estimate.first..estimate.last {
+    invariant if best is some(offer) {
+      offer.until < until
+        and is_open(scales, at, feeder, estimate, offer.until)
+        and offer.gain() == gain(scales, at, offer.until)
+    }
+
+    invariant every tried: Minute {
+      if tried < until and is_open(scales, at, feeder, estimate, tried) {
+        best is some(offer) and offer.gain() >= gain(scales, at, tried)
+      }
+    }
+
+    if not stop.helps(feeder, estimate, until) { continue }
+    if estimate.ready_by(until) == estimate.ready_by(until - 1)
+        and stop.ready_by(until) == stop.ready_by(until - 1) {
+      // Nobody comes in the last minute, so the wait is better without it.
+      prove if is_open(scales, at, feeder, estimate, until) {
+        is_open(scales, at, feeder, estimate, until - 1)
+          and gain(scales, at, until - 1) >= gain(scales, at, until)
+      } by {
+        weighing.idle_minutes_gain_nothing(
+          scales.stops,
+          scales.headway,
+          scales.now,
+          Wait { at, until: until - 1 },
+          Wait { at, until },
+        )
+      }
+
+      continue
+    }
+
+    :allowed(balance) = scales.weigh(Wait { at, until }) else continue
+    offer = Offer { until, balance }
+    if best is some(rival) and not offer.beats(rival, estimate) { continue }
+    best = offer
+  }
+
+  best
+}
+
+fn Offer.gain(self) -> Int { @balance.saved - @balance.cost }
+
+// Waits that the bus is making anyway gain nothing, so they go by how many of the riders they
+// bring.
+fn Offer.beats(self, rival: Offer, estimate: Estimate) -> Bool {
+  if @gain() != rival.gain() { return @gain() > rival.gain() }
+  @gain() == 0 and estimate.ready_by(@until) > estimate.ready_by(rival.until)
+}
+
+// ## The terms of the claims
+
+// Whether the feeder could be promised this wait.
+spec fn is_open(
+  scales: Scales,
+  at: Size,
+  feeder: Feeder,
+  estimate: Estimate,
+  until: Minute,
+) -> Bool {
+  stop = scales.stops.get(at) else return false
+  stop.helps(feeder, estimate, until)
+    and weighing.is_allowed(scales.stops, scales.headway, scales.now, Wait { at, until })
+}
+
+spec fn gain(scales: Scales, at: Size, until: Minute) -> Int {
+  weighing.gain(scales.stops, scales.headway, scales.now, :as_promised, Wait { at, until })
 }

@@ -53,6 +53,14 @@ pub spec fn Stop.changing_by(self, time: Int) -> Int {
   @requests.values().sum(estimate => estimate.share_by(time))
 }
 
+pub proof fn riders_only_gather(stop: Stop, from: Int, until: Int) {
+  claim if from <= until { stop.changing_by(from) <= stop.changing_by(until) }
+
+  prove every estimate in stop.requests.values() {
+    from > until or estimate.share_by(from) <= estimate.share_by(until)
+  }
+}
+
 // How many riders from other routes catch the bus if it leaves at `time`.
 pub fn Stop.ready_by(self, time: Int) -> Int {
   claim result == @changing_by(time)

@@ -1,6 +1,6 @@
 // Decides whether the bus may make a wait. Nothing here changes a trip.
 import ./forecast { Basis, departure, departures, Wait }
-import ./stop { Stop }
+import ./stop { riders_only_gather, Stop }
 import ./units { Minute, Minutes, Name, Now }
 
 // Both are in rider-minutes.
@@ -48,6 +48,9 @@ pub fn Scales.weigh(self, wait: Wait) -> Verdict {
   require wait.at < @stops.size and @stops[wait.at].left is none
 
   claim (result is :allowed(_)) == is_allowed(@stops, @headway, @now, wait)
+  claim if result is :allowed(balance) {
+    balance.saved - balance.cost == gain(@stops, @headway, @now, :as_promised, wait)
+  }
 
   if @first_broken_promise(wait) is some(at) { return :refused(:breaks_promise(@stops[at].name)) }
   added = @weigh_cost(:as_promised, @as_promised, wait)
@@ -88,6 +91,9 @@ fn Scales.weigh_cost(self, basis: Basis, before: Baseline, wait: Wait) -> Verdic
   proved require before.describes(@stops, @now, basis)
 
   claim (result is :allowed(_)) == is_worth_it(@stops, @headway, @now, basis, wait)
+  claim if result is :allowed(balance) {
+    balance.saved - balance.cost == gain(@stops, @headway, @now, basis, wait)
+  }
 
   // If the bus will be there until then anyway, there's no wait to weigh.
   if wait.until <= before.times[wait.at] { return :allowed(Balance { saved: 0, cost: 0 }) }
@@ -185,6 +191,11 @@ pub spec fn cost(stops: [Stop], now: Now, basis: Basis, wait: Wait) -> Int {
   range_list(0, stops.size).sum(at => cost_at(stops, now, basis, wait, at))
 }
 
+pub spec fn gain(stops: [Stop], headway: Minutes, now: Now, basis: Basis, wait: Wait) -> Int {
+  if not delays_bus(stops, now, basis, wait) { return 0 }
+  saving(stops, headway, now, basis, wait) - cost(stops, now, basis, wait)
+}
+
 pub spec fn is_worth_it(
   stops: [Stop],
   headway: Minutes,
@@ -241,6 +252,73 @@ pub proof fn no_wait_is_pointless(
   prove every at in 0..stops.size { cost_at(stops, now, basis, wait, at) >= 0 } by {
     wait_only_delays_what_follows(stops, now, basis, wait, at - 1)
   }
+}
+
+// A wait that's allowed is still allowed, and gains no less, without minutes in which nobody comes.
+pub proof fn idle_minutes_gain_nothing(
+  stops: [Stop],
+  headway: Minutes,
+  now: Now,
+  short: Wait,
+  long: Wait,
+) {
+  require short.at == long.at < stops.size and short.until <= long.until
+  require stops[long.at].changing_by(short.until) == stops[long.at].changing_by(long.until)
+  require is_allowed(stops, headway, now, long)
+
+  claim is_allowed(stops, headway, now, short)
+  claim gain(stops, headway, now, :as_promised, short)
+    >= gain(stops, headway, now, :as_promised, long)
+
+  shorter_gains_no_less(stops, headway, now, :as_promised, short, long)
+  shorter_gains_no_less(stops, headway, now, :unpromised, short, long)
+  prove every at in short.at + 1..stops.size { spares_promises_at(stops, now, short, at) } by {
+    shorter_is_no_later(stops, now, :unpromised, short, long, at)
+  }
+}
+
+proof fn shorter_gains_no_less(
+  stops: [Stop],
+  headway: Minutes,
+  now: Now,
+  basis: Basis,
+  short: Wait,
+  long: Wait,
+) {
+  require short.at == long.at < stops.size and short.until <= long.until
+  require stops[long.at].changing_by(short.until) == stops[long.at].changing_by(long.until)
+  require is_allowed(stops, headway, now, long)
+
+  claim gain(stops, headway, now, basis, short) >= gain(stops, headway, now, basis, long)
+
+  if delays_bus(stops, now, basis, long) {
+    no_wait_is_pointless(stops, headway, now, basis, long)
+    riders_only_gather(stops[long.at], short.until, departure(stops, now, basis, none, long.at))
+    prove every at in 0..stops.size {
+      cost_at(stops, now, basis, short, at) <= cost_at(stops, now, basis, long, at)
+    } by {
+      shorter_is_no_later(stops, now, basis, short, long, at - 1)
+      shorter_is_no_later(stops, now, basis, short, long, max(at, long.at))
+    }
+
+    prove cost(stops, now, basis, short) <= cost(stops, now, basis, long)
+    prove saving(stops, headway, now, basis, short) >= saving(stops, headway, now, basis, long)
+  }
+}
+
+proof fn shorter_is_no_later(
+  stops: [Stop],
+  now: Now,
+  basis: Basis,
+  short: Wait,
+  long: Wait,
+  at: Int,
+) {
+  require short.at == long.at and short.until <= long.until
+
+  claim departure(stops, now, basis, short, at) <= departure(stops, now, basis, long, at)
+
+  if 0 < at < stops.size { shorter_is_no_later(stops, now, basis, short, long, at - 1) }
 }
 
 proof fn wait_only_delays_what_follows(stops: [Stop], now: Now, basis: Basis, wait: Wait, at: Int) {
