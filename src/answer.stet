@@ -34,6 +34,10 @@ pub fn notices(trip: Trip, now: Now) -> List<Notice> {
 
 // The trip has to have granted this request already, if it can.
 pub fn answer(trip: Trip, at: Size, feeder: Feeder, estimate: Estimate, now: Now) -> Answer {
+  require at < trip.stops.size
+
+  claim result.is_true_of(trip, at, feeder, estimate, now)
+
   Answer {
     decision: decide(trip, at, feeder, estimate, now),
     promised: trip.stops[at].promises.get(feeder),
@@ -41,6 +45,10 @@ pub fn answer(trip: Trip, at: Size, feeder: Feeder, estimate: Estimate, now: Now
 }
 
 fn decide(trip: Trip, at: Size, feeder: Feeder, estimate: Estimate, now: Now) -> Decision {
+  require at < trip.stops.size
+
+  claim result.is_true_of(trip, at, feeder, estimate, now)
+
   stop = trip.stops[at]
   if stop.left is some(time) { return :left(time) }
   if stop.promises.get(feeder) is some(time) and estimate.last <= time { return :promise(time) }
@@ -125,6 +133,51 @@ fn Offer.beats(self, rival: Offer, estimate: Estimate) -> Bool {
 }
 
 // ## The terms of the claims
+
+pub spec fn Answer.is_true_of(
+  self,
+  trip: Trip,
+  at: Size,
+  feeder: Feeder,
+  estimate: Estimate,
+  now: Now,
+) -> Bool {
+  stop = trip.stops.get(at) else return false
+  @promised == stop.promises.get(feeder) and @decision.is_true_of(trip, at, feeder, estimate, now)
+}
+
+spec fn Decision.is_true_of(
+  self,
+  trip: Trip,
+  at: Size,
+  feeder: Feeder,
+  estimate: Estimate,
+  now: Now,
+) -> Bool {
+  stop = trip.stops.get(at) else return false
+  is_unmet = stop.left is none and not stop.assures(feeder, estimate.last)
+  match self {
+    :left(time) => stop.left == time
+    :on_time(time) => stop.left is none and estimate.last <= time == stop.scheduled
+    :promise(time) =>
+      stop.left is none and stop.promises.get(feeder) == time and estimate.last <= time
+    :offer(offer) => is_unmet
+      and offer.until < estimate.last
+      and is_best(trip, feeder, estimate, Wait { at, until: offer.until }, now)
+    :decline(_) => is_unmet and every until: Minute {
+      not trip.could_promise(feeder, estimate, Wait { at, until }, now)
+    }
+  }
+}
+
+spec fn is_best(trip: Trip, feeder: Feeder, estimate: Estimate, wait: Wait, now: Now) -> Bool {
+  most = weighing.gain(trip.stops, trip.headway, now, :as_promised, wait)
+  trip.could_promise(feeder, estimate, wait, now) and every until: Minute {
+    other = Wait { at: wait.at, until }
+    not trip.could_promise(feeder, estimate, other, now)
+      or weighing.gain(trip.stops, trip.headway, now, :as_promised, other) <= most
+  }
+}
 
 // Whether the feeder could be promised this wait.
 spec fn is_open(

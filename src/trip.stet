@@ -98,11 +98,32 @@ fn Trip.grant(edit self, feeder: Feeder, wait: Wait, now: Now) -> Bool {
 // Promises every request whose full wait is now allowed. One promise can make another cheaper, so
 // this starts again after each.
 pub fn Trip.reconsider(edit self, now: Now) {
+  claim @is_settled(now)
+
   while @grant_next(now) {}
 }
 
+// No request is left without a promise if its full wait is allowed.
+pub spec fn Trip.is_settled(self, now: Now) -> Bool {
+  every at, stop in @stops {
+    every feeder, estimate in stop.requests {
+      stop.left is not none
+        or stop.assures(feeder, estimate.last)
+        or not weighing.is_allowed(@stops, @headway, now, Wait { at, until: estimate.last })
+    }
+  }
+}
+
 fn Trip.grant_next(edit self, now: Now) -> Bool {
-  for (feeder, wait) in @unmet_requests() {
+  claim result or @is_settled(now)
+
+  unmet = @unmet_requests()
+  for tried, (feeder, wait) in unmet {
+    invariant identical(self, old self)
+    invariant every (_, refused) in unmet[..tried] {
+      @stops[refused.at].left is not none or not weighing.is_allowed(@stops, @headway, now, refused)
+    }
+
     if @grant(feeder, wait, now) { return true }
   }
 
@@ -112,6 +133,13 @@ fn Trip.grant_next(edit self, now: Now) -> Bool {
 // Earlier stops come first, since a promise at a later one would block them. Shorter waits come
 // first too, so that a long one can't take the credit for riders who only needed a short one.
 fn Trip.unmet_requests(self) -> List<(Feeder, Wait)> {
+  claim every (_, wait) in result { wait.at < @stops.size }
+  claim every at, stop in @stops {
+    every feeder, estimate in stop.requests {
+      stop.assures(feeder, estimate.last) or result.has((feeder, Wait { at, until: estimate.last }))
+    }
+  }
+
   var unmet = List<(Feeder, Wait)>()
   for at, stop in @stops {
     for feeder, estimate in stop.requests {
@@ -138,9 +166,32 @@ pub fn Trip.ask(edit self, at: Size, feeder: Feeder, estimate: Estimate) {
   @stops[at].record(feeder, estimate)
 }
 
+// Whether the bus may make this wait, and it would bring more of the feeder's riders.
+pub spec fn Trip.could_promise(
+  self,
+  feeder: Feeder,
+  estimate: Estimate,
+  wait: Wait,
+  now: Now,
+) -> Bool {
+  stop = @stops.get(wait.at) else return false
+  stop.left is none
+    and wait.until <= estimate.last
+    and stop.helps(feeder, estimate, wait.until)
+    and weighing.is_allowed(@stops, @headway, now, wait)
+}
+
 // An offer reserves nothing, so its wait is weighed again when it's accepted.
 pub fn Trip.accept(edit self, feeder: Feeder, wait: Wait, now: Now) {
   require wait.at < @stops.size
+
+  // It takes just the waits that could be offered, and never succeeds without a promise.
+  spec is_on_offer = (old @stops)[wait.at].requests.get(feeder) is some(asked)
+    and (old self).could_promise(feeder, asked, wait, now)
+  claim if is_on_offer { succeeds } else { identical(self, old self) }
+  claim if succeeds {
+    @stops[wait.at].promises.get(feeder) is some(time) and time >= wait.until
+  }
 
   estimate = @stops[wait.at].requests.get(feeder) else fail Rejection.request
   is_useful = wait.until <= estimate.last
