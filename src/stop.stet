@@ -19,6 +19,7 @@ pub type Stop {
   }
   claim every method { keeps_history(old self, self) }
   claim every method except [release, cancel] { @keeps_promises_of(old self) }
+  claim every method except [promise] { (old self).keeps_promises_of(self) }
 
 // Neither the timetable nor a departure is ever rewritten.
 spec fn keeps_history(before: Stop, after: Stop) -> Bool {
@@ -68,10 +69,15 @@ pub fn Stop.ready_by(self, time: Int) -> Int {
   @requests.values().sum(estimate => estimate.ready_by(time))
 }
 
-// The earliest that the timetable and the promises let the bus leave.
+// Whether `time` is the earliest that the timetable and the promises let the bus leave.
+pub spec fn Stop.is_held_until(self, time: Int) -> Bool {
+  time >= @scheduled
+    and (every _, promised in @promises { time >= promised })
+    and (time == @scheduled or any _, promised in @promises { time == promised })
+}
+
 pub fn Stop.held_until(self) -> Minute {
-  claim result >= @scheduled and every _, time in @promises { result >= time }
-  claim result == @scheduled or any _, time in @promises { result == time }
+  claim @is_held_until(result)
 
   var latest = @scheduled
   for _, time in @promises { latest = max(latest, time) }
@@ -105,9 +111,24 @@ pub fn Stop.promise(edit self, feeder: Feeder, until: Minute) {
   @promises[feeder] = max(until, @promises.get(feeder) else until)
 }
 
+// The feeder can still count on each minute that its latest estimate needs, and on no others. If
+// the timetable covers them all, it holds no promise that could be in another wait's way.
+pub spec fn keeps_what_is_needed(feeder: Feeder, before: Stop, after: Stop) -> Bool {
+  estimate = before.requests.get(feeder) else return false
+  needed = max(estimate.last, before.scheduled)
+  (needed > before.scheduled or not after.promises.has(feeder)) and every time: Minute {
+    after.assures(feeder, time) == (before.assures(feeder, time) and time <= needed)
+  }
+}
+
 // Gives up as much of a promise as the feeder's latest estimate doesn't need.
 pub fn Stop.release(edit self, feeder: Feeder) {
   claim changes_only(feeder, old self, self)
+  claim if (old @requests).has(feeder) {
+    succeeds and keeps_what_is_needed(feeder, old self, self)
+  } else {
+    fails
+  }
 
   estimate = @requests.get(feeder) else fail Rejection.request
   promised = @promises.get(feeder) else return
@@ -120,6 +141,11 @@ pub fn Stop.release(edit self, feeder: Feeder) {
 
 pub fn Stop.cancel(edit self, feeder: Feeder) {
   claim changes_only(feeder, old self, self)
+  claim if (old @requests).has(feeder) {
+    succeeds and not @requests.has(feeder) and not @promises.has(feeder)
+  } else {
+    fails
+  }
 
   if not @requests.has(feeder) { fail Rejection.request }
   @requests.retain((asker, _) => asker != feeder)
@@ -130,12 +156,18 @@ pub fn Stop.recount(edit self, alighting: Riders) { @alighting = alighting }
 
 pub type Clearance = go(left: Minute) | wait(until: Minute)
 
+// GO gives the time that's recorded, and WAIT the very minute from which the bus may leave.
+pub spec fn Stop.bears_out(self, clearance: Clearance, now: Now) -> Bool {
+  match clearance {
+    :go(time) => @left == time
+    :wait(until) => @left is none and now < until and @is_held_until(until)
+  }
+}
+
 // Records that the bus leaves now, if it may. It's safe to repeat after a lost reply.
 pub fn Stop.depart(edit self, now: Now) -> Clearance {
-  claim match result {
-    :go(time) => @left == time and time == ((old @left) else now)
-    :wait(_) => @left is none and (now < @scheduled or any _, time in @promises { now < time })
-  }
+  claim @bears_out(result, now)
+  claim if result is :go(time) { time == ((old @left) else now) }
 
   if @left is some(time) { return :go(time) }
   if now < @held_until() { return :wait(@held_until()) }

@@ -3,7 +3,7 @@ import server/store
 import ./forecast { departure, Wait }
 import ./rejection { Rejection }
 import ./request { Estimate, Feeder }
-import ./stop { changes_only, Clearance, Stop }
+import ./stop { changes_only, Clearance, keeps_what_is_needed, Stop }
 import ./units { Minutes, Name, Now, Riders }
 import ./weighing { Scales }
 
@@ -213,6 +213,8 @@ pub fn Trip.release(edit self, at: Size, feeder: Feeder) {
   require at < @stops.size
 
   claim affects_only(feeder, old self, self)
+  claim succeeds == (old @stops)[at].requests.has(feeder)
+  claim if succeeds { keeps_what_is_needed(feeder, (old @stops)[at], @stops[at]) }
 
   @stops[at].release(feeder)
 }
@@ -238,6 +240,9 @@ pub fn Trip.depart(edit self, at: Size, now: Now) -> Clearance {
   claim if succeeds and result is :go(_) and before.left is none {
     now >= before.scheduled and every _, promised in before.promises { now >= promised }
   }
+
+  claim succeeds == (at == 0 or (old @stops)[at - 1].left is not none)
+  claim if succeeds { @stops[at].bears_out(result, now) }
 
   if at > 0 and @stops[at - 1].left is none { fail Rejection.order }
 
