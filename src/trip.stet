@@ -16,14 +16,46 @@ pub type Trip {
   // Only the two methods by which a feeder gives up its promise can remove or shorten one.
   claim every method except [release, cancel] { keeps_promises(old self, self) }
 
+  // Only a feeder changes a request, and only the bus changes a count or leaves a stop.
+  claim every method except [ask, cancel] { keeps_requests(old self, self) }
+  claim every method except [recount, depart] { keeps_reports(old self, self) }
+  claim every method { keeps_timetable(old self, self) }
+
+pub spec fn keeps_timetable(before: Trip, after: Trip) -> Bool {
+  after.headway == before.headway
+    and after.stops.size == before.stops.size
+    and every at, stop in before.stops {
+      after.stops[at].name == stop.name
+        and after.stops[at].scheduled == stop.scheduled
+        and after.stops[at].slack == stop.slack
+    }
+}
+
+// What the bus has reported: its counts and its departures.
+pub spec fn keeps_reports(before: Trip, after: Trip) -> Bool {
+  after.stops.size == before.stops.size and every at, stop in before.stops {
+    after.stops[at].alighting == stop.alighting and after.stops[at].left == stop.left
+  }
+}
+
+spec fn keeps_requests(before: Trip, after: Trip) -> Bool {
+  after.stops.size == before.stops.size
+    and every at, stop in before.stops { identical(after.stops[at].requests, stop.requests) }
+}
+
 spec fn keeps_promises(before: Trip, after: Trip) -> Bool {
   after.stops.size == before.stops.size
     and every at in 0..before.stops.size { after.stops[at].keeps_promises_of(before.stops[at]) }
 }
 
-spec fn affects_only(feeder: Feeder, before: Trip, after: Trip) -> Bool {
-  after.stops.size == before.stops.size
-    and every at in 0..before.stops.size { changes_only(feeder, before.stops[at], after.stops[at]) }
+spec fn affects_only(feeder: Feeder, at: Size, before: Trip, after: Trip) -> Bool {
+  after.stops.size == before.stops.size and every i, stop in before.stops {
+    if i == at {
+      changes_only(feeder, stop, after.stops[i])
+    } else {
+      identical(after.stops[i], stop)
+    }
+  }
 }
 
 pub Trip is store.Row
@@ -156,6 +188,9 @@ fn Trip.unmet_requests(self) -> List<(Feeder, Wait)> {
 pub fn Trip.ask(edit self, at: Size, feeder: Feeder, estimate: Estimate) {
   require at < @stops.size
 
+  claim affects_only(feeder, at, old self, self)
+  claim if succeeds and @stops[at].left is none { @stops[at].requests.get(feeder) == estimate }
+
   if at == @stops.size - 1 { fail Rejection.terminus }
   if @stops[at].left is not none { return }  // It's too late to change who got on.
   if not @stops[at].requests.has(feeder)
@@ -212,7 +247,7 @@ fn Trip.request_count(self, route: Str) -> Int {
 pub fn Trip.release(edit self, at: Size, feeder: Feeder) {
   require at < @stops.size
 
-  claim affects_only(feeder, old self, self)
+  claim affects_only(feeder, at, old self, self)
   claim succeeds == (old @stops)[at].requests.has(feeder)
   claim if succeeds { keeps_what_is_needed(feeder, (old @stops)[at], @stops[at]) }
 
@@ -222,7 +257,7 @@ pub fn Trip.release(edit self, at: Size, feeder: Feeder) {
 pub fn Trip.cancel(edit self, at: Size, feeder: Feeder) {
   require at < @stops.size
 
-  claim affects_only(feeder, old self, self)
+  claim affects_only(feeder, at, old self, self)
 
   @stops[at].cancel(feeder)
 }
