@@ -65,6 +65,7 @@ pub fn Session.apply(
 
   trip.reconsider(now)
   state.save(id, trip, now)
+  state.forget_days_long_before(id.0, @timetable, moment)
   reply
 }
 

@@ -403,3 +403,13 @@ test "yesterday's promises are kept, and last week's are forgotten" {
     expect send("red", "WATCH") == "OK"
   })
 }
+
+test "a trip's answers are kept until a change to a trip four days later" {
+  with_server(() => {
+    expect send("red", "ASK {trip} market r1 6 09:24") == "PROMISE 09:24"
+    move_clock(24h * 3)
+    (day, expected) = each(("04", "OK\nUPDATE {trip} market r1 PROMISE 09:24"), ("05", "OK"))
+    expect send("blue", "COUNT 2027-03-{day}/09:10 school 1") == "OK"
+    expect send("red", "WATCH") == expected
+  })
+}

@@ -21,20 +21,51 @@ pub State is saved_state.Stored {
 
 pub const database = saved_state.Database<State>.new()
 
+pub spec fn State.saved(self, id: TripId) -> Trip? { @trips.row(id) }
+
 pub fn State.trip(self, timetable: Timetable, id: TripId) -> Trip {
+  claim if @saved(id) is some(trip) { succeeds and identical(result, trip) }
+
   @trips.get(id) else timetable.trip(id.1)
 }
 
 pub fn State.save(edit self, id: TripId, take trip: Trip, now: Now) {
+  proved require trip.is_settled(now)
+
+  claim identical(@saved(id), some(old trip))
+  claim every other: TripId {
+    other == id or identical(@saved(other), (old self).saved(other))
+  }
+
   @notices.put(id, answer.notices(trip, now))
   @trips.put(id, trip)
-  @forget_days_long_before(id.0)
+}
+
+// The trip is as it was, unless it has been forgotten and can never be named again.
+pub spec fn State.spares(
+  self,
+  before: State,
+  id: TripId,
+  timetable: Timetable,
+  moment: Moment,
+) -> Bool {
+  identical(@saved(id), before.saved(id))
+    or (@saved(id) is none and timetable.is_never_open(id.0, moment))
 }
 
 // `open_day` may be tomorrow, while yesterday's last trip is still running.
-fn State.forget_days_long_before(edit self, open_day: time.Date) {
+pub fn State.forget_days_long_before(
+  edit self,
+  open_day: time.Date,
+  timetable: Timetable,
+  moment: Moment,
+) {
+  claim every id: TripId { @spares(old self, id, timetable, moment) }
+
   oldest_kept = open_day.plus_days(-3) else panic("an open day is close to today")
   for id in @trips.all().before(oldest_kept).keys() {
+    // Three days is enough in any real time zone, but no promise should depend on that.
+    if not timetable.is_over(id.0, moment) { continue }
     @trips.remove(id)
     @notices.remove(id)
   }

@@ -9,7 +9,7 @@ import server/config
 import ./rejection { Rejection }
 import ./stop { Stop }
 import ./trip { Trip }
-import ./units { Minute, Minutes, Name, Now, Riders }
+import ./units { Minute, Minutes, minutes_per_day, Name, Now, Riders }
 
 // A trip is known by its service day, and the time at which it starts.
 pub type TripId = (time.Date, Minute)
@@ -86,13 +86,28 @@ pub fn Timetable.trip(self, start: Minute) -> Trip {
 }
 
 // Returns the minute of a service day in which a moment falls, or none if it's too far from that
-// day. As in GTFS, times count from 12 hours before noon, so they don't jump when the clocks
-// change.
+// day for a command to name its trips.
 pub fn Timetable.minute_of(self, day: time.Date, moment: Moment) -> Now? {
+  Now.of(@minutes_into(day, moment))
+}
+
+pub fn Timetable.is_over(self, day: time.Date, moment: Moment) -> Bool {
+  claim if result { @is_never_open(day, moment) }
+
+  @minutes_into(day, moment) >= 2 * minutes_per_day
+}
+
+// Whether no command can name the day's trips, at this moment or any later one.
+pub spec fn Timetable.is_never_open(self, day: time.Date, from: Moment) -> Bool {
+  every moment: Moment { moment < from or @minute_of(day, moment) is none }
+}
+
+// As in GTFS, times count from 12 hours before noon, so they don't jump when the clocks change.
+fn Timetable.minutes_into(self, day: time.Date, moment: Moment) -> Int {
   midday = time.TimeOfDay { hour: 12, minute: 0, second: 0, ms: 0 }
   noon = match @zone.to_moment(zone.LocalTime { date: day, time: midday }) {
     :unique(first) | :ambiguous(first, _) | :skipped(first, _) => first
   }
 
-  Now.of(12 * 60 + (moment.ms() - noon.ms()).floor_div(60_000))
+  12 * 60 + (moment.ms() - noon.ms()).floor_div(60_000)
 }

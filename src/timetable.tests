@@ -46,3 +46,14 @@ test "a service day is open from the day before to the day after" {
   expect minute_of("2027-01-10", "2027-01-12T04:59:59Z") == 2879
   expect minute_of("2027-01-10", "2027-01-12T05:00:00Z") is none
 }
+
+test "a day is over from the moment that it closes" {
+  day = time.Date { year: 2027, month: 1, day: 10 }
+  (text, is_over) = each(
+    ("2027-01-01T00:00:00Z", false),
+    ("2027-01-12T04:59:59Z", false),
+    ("2027-01-12T05:00:00Z", true),
+  )
+  moment = time.parse(text) else panic("that isn't a time")
+  expect read(sample).is_over(day, moment) == is_over
+}
