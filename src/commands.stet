@@ -3,10 +3,11 @@ import ./answer { answer }
 import ./forecast { Wait }
 import ./protocol { Change }
 import ./rejection { Rejection }
-import ./replies
+import ./replies { Reply }
 import ./request { Feeder }
 import ./state { State }
 import ./timetable { Timetable, TripId }
+import ./trip { keeps_reports, keeps_timetable, Trip }
 import ./units { Name, Now }
 
 // `route` is the one whose token the caller gave.
@@ -33,43 +34,126 @@ pub fn Session.apply(
   id: TripId,
   stop: Name,
   change: Change,
-) -> Text {
+) -> Reply {
+  // No other trip is touched, and a command that's rejected changes nothing.
+  claim every other: TripId {
+    other == id or state.spares(old state, other, @timetable, moment)
+  }
+
+  claim if fails { identical(state, old state) }
+
+  // What's saved for this trip is what the caller may do to it, and what the caller is told.
+  claim if succeeds {
+    state.saved(id) is some(after)
+      and @timetable.minute_of(id.0, moment) is some(now)
+      and after.is_settled(now)
+      and any at, named in after.stops {
+        named.name == stop
+          and @is_told_the_truth(result, change, after, at, now)
+          and @may_make(change, at, (old state).trip(@timetable, id), after)
+      }
+  }
+
   if is_for_own_bus(change) != @is_own_bus() { fail Rejection.role }
   now = @now_for(id, moment)
   var trip = state.trip(@timetable, id)
   at = trip.find_stop(stop)
-  reply = match change {
-    :depart => replies.for_clearance(trip.depart(at, now))
+  reply = @change_trip(edit trip, at, change, now)
+  state.save(id, trip, now)
+  state.forget_days_long_before(id.0, @timetable, moment)
+  reply
+}
+
+fn Session.change_trip(self, edit trip: Trip, at: Size, change: Change, now: Now) -> Reply {
+  require at < trip.stops.size
+  proved require is_for_own_bus(change) == @is_own_bus()
+
+  claim if succeeds { @may_make(change, at, old trip, trip) }
+  claim if succeeds {
+    trip.is_settled(now) and @is_told_the_truth(result, change, trip, at, now)
+  }
+
+  reply: Reply = match change {
+    :depart => :clearance(trip.depart(at, now))
     :count(alighting) => {
       trip.recount(at, alighting)
-      "OK"
+      :done
     }
     :ask(bus, estimate) => {
       trip.ask(at, @feeder(bus), estimate)
       trip.reconsider(now)
-      replies.for_answer(answer(trip, at, @feeder(bus), estimate, now))
+      :answer(answer(trip, at, @feeder(bus), estimate, now))
     }
     :accept(bus, until) => {
       trip.accept(@feeder(bus), Wait { at, until }, now)
-      replies.for_promise(trip.stops[at].promises[@feeder(bus)])
+      :promise(trip.stops[at].promises[@feeder(bus)])
     }
     :release(bus) => {
       trip.release(at, @feeder(bus))
-      "OK"
+      :done
     }
     :cancel(bus) => {
       trip.cancel(at, @feeder(bus))
-      "OK"
+      :done
     }
   }
 
   trip.reconsider(now)
-  state.save(id, trip, now)
-  state.forget_days_long_before(id.0, @timetable, moment)
   reply
 }
 
 pub fn Session.plan(self, state: State, moment: Moment, id: TripId) -> Text {
   now = @now_for(id, moment)
   replies.for_plan(state.trip(@timetable, id), now)
+}
+
+// ## The terms of the claims
+
+// A command at the stop with index `at` can only give up the promise, or change the request, of the
+// caller's own bus there. Only this route's bus can change a count or a departure.
+spec fn Session.may_make(self, change: Change, at: Int, before: Trip, after: Trip) -> Bool {
+  keeps_timetable(before, after)
+    and (keeps_reports(before, after)
+      or (@route == @timetable.route and change is :depart | :count(_)))
+    and every i, was in before.stops {
+      every feeder: Feeder {
+        is_callers = i == at and feeder.route == @route
+        keeps_request = after.stops[i].requests.get(feeder) == was.requests.get(feeder)
+        keeps_promise = if was.promises.get(feeder) is some(time) {
+          after.stops[i].promises.get(feeder) is some(kept) and kept >= time
+        } else {
+          true
+        }
+
+        match change {
+          :ask(bus, _) if is_callers and bus == feeder.bus => keeps_promise
+          :release(bus) if is_callers and bus == feeder.bus => keeps_request
+          :cancel(bus) if is_callers and bus == feeder.bus => true
+          else => keeps_request and keeps_promise
+        }
+      }
+    }
+}
+
+spec fn Session.is_told_the_truth(
+  self,
+  reply: Reply,
+  change: Change,
+  trip: Trip,
+  at: Int,
+  now: Now,
+) -> Bool {
+  if not (0 <= at < trip.stops.size) { return false }
+  stop = trip.stops[at]
+  match change {
+    :depart => reply is :clearance(clearance) and stop.bears_out(clearance, now)
+    :count(alighting) => reply is :done and stop.alighting == alighting
+    :ask(bus, estimate) => reply is :answer(told)
+      and told.is_true_of(trip, at, Feeder { route: @route, bus }, estimate, now)
+    :accept(bus, until) => reply is :promise(time)
+      and stop.promises.get(Feeder { route: @route, bus }) is some(saved)
+      and until <= time <= saved
+    :release(_) => reply is :done
+    :cancel(bus) => reply is :done and not stop.requests.has(Feeder { route: @route, bus })
+  }
 }

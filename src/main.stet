@@ -8,6 +8,7 @@ import tasks
 import server/config
 import server/listener
 import server/saved_state
+import ./commands
 import ./state { database }
 import ./stop
 import ./talk
@@ -16,6 +17,11 @@ import ./trip as trips
 
 // No command can make a promise without weighing it.
 claim never uses stop.Stop.promise except [trips.Trip.grant]
+
+// Every change to the saved trips goes through `apply`, so its claims cover them all.
+claim never uses saved_state.Database.change except [talk.respond]
+claim never uses state.State.save except [commands.Session.apply]
+claim never uses state.State.forget_days_long_before except [commands.Session.apply]
 
 data Options is cli.Cli {
   listen: net.Address,  // where the bus and the other routes' agents connect

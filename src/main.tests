@@ -346,6 +346,28 @@ test "nobody else can give up a route's promise" {
   })
 }
 
+test "a command leaves alone the same bus's promises at other stops and on other trips" {
+  with_server(() => {
+    places = ["{trip} depot", "{trip} market", "2027-03-02/09:10 depot", "2027-03-01/10:10 depot"]
+    times = ["09:12", "09:24", "09:12", "10:12"]
+    for at, place in places {
+      expect send("red", "ASK {place} r1 20 {times[at]}") == "PROMISE {times[at]}"
+    }
+
+    expect send("green", "ASK {places[1]} r1 1 09:20") == "ONTIME 09:20"
+    expect send("red", "CANCEL {places[0]} r1") == "OK"
+    power_loss()
+    start([])
+    sign_in("watcher", "red")
+    expect send("watcher", "WATCH") == """
+      OK
+      UPDATE {trip} market r1 PROMISE 09:24
+      UPDATE 2027-03-01/10:10 depot r1 PROMISE 10:12
+      UPDATE 2027-03-02/09:10 depot r1 PROMISE 09:12
+      """
+  })
+}
+
 test "a late bus reconsiders before it pulls away" {
   with_server(() => {
     expect send("red", "ASK {trip} depot r1 1 09:18") == "DECLINE cost saves=52 costs=158"

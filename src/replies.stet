@@ -7,6 +7,18 @@ import ./trip { Trip }
 import ./units { Minute, Name, format_time, Now }
 import ./weighing { Balance }
 
+// What a change has to tell its caller.
+pub type Reply = done | clearance(Clearance) | answer(Answer) | promise(Minute)
+
+pub fn for_change(reply: Reply) -> Text {
+  match reply {
+    :done => "OK"
+    :clearance(clearance) => for_clearance(clearance)
+    :answer(answer) => for_answer(answer)
+    :promise(until) => for_promise(until)
+  }
+}
+
 pub fn for_clearance(clearance: Clearance) -> Text {
   match clearance {
     :go(left) => "GO {format_time(left)}"
@@ -30,7 +42,7 @@ pub fn for_update(id: TripId, stop: Name, bus: Name, answer: Answer) -> Text {
   "UPDATE {id.0}/{format_time(id.1)} {stop} {bus} {for_answer(answer)}"
 }
 
-pub fn for_promise(until: Minute) -> Text { "PROMISE {format_time(until)}" }
+fn for_promise(until: Minute) -> Text { "PROMISE {format_time(until)}" }
 
 fn for_balance(balance: Balance) -> Text { "saves={balance.saved} costs={balance.cost}" }
 

@@ -167,7 +167,7 @@ pub spec fn Stop.bears_out(self, clearance: Clearance, now: Now) -> Bool {
 // Records that the bus leaves now, if it may. It's safe to repeat after a lost reply.
 pub fn Stop.depart(edit self, now: Now) -> Clearance {
   claim @bears_out(result, now)
-  claim if result is :go(time) { time == ((old @left) else now) }
+  claim if result is :go(time) { time == ((old @left) else now) } else { identical(self, old self) }
 
   if @left is some(time) { return :go(time) }
   if now < @held_until() { return :wait(@held_until()) }

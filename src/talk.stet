@@ -97,7 +97,7 @@ fn respond(session: Session, edit watcher: Watcher?, line: [u8]) -> Text {
     }
     :plan(id) => session.plan(database.state(), Clock.now(), id)
     :change(id, stop, change) => database.change(rules.no_caller(), (state, tx) => {
-      session.apply(edit state, tx.now, id, stop, change)
+      replies.for_change(session.apply(edit state, tx.now, id, stop, change))
     })
   }
 }

@@ -131,6 +131,7 @@ fn Trip.grant(edit self, feeder: Feeder, wait: Wait, now: Now) -> Bool {
 // this starts again after each.
 pub fn Trip.reconsider(edit self, now: Now) {
   claim @is_settled(now)
+  claim if (old self).is_settled(now) { identical(self, old self) }
 
   while @grant_next(now) {}
 }
@@ -147,7 +148,8 @@ pub spec fn Trip.is_settled(self, now: Now) -> Bool {
 }
 
 fn Trip.grant_next(edit self, now: Now) -> Bool {
-  claim result or @is_settled(now)
+  claim result != (old self).is_settled(now)
+  claim result or identical(self, old self)
 
   unmet = @unmet_requests()
   for tried, (feeder, wait) in unmet {
@@ -165,7 +167,12 @@ fn Trip.grant_next(edit self, now: Now) -> Bool {
 // Earlier stops come first, since a promise at a later one would block them. Shorter waits come
 // first too, so that a long one can't take the credit for riders who only needed a short one.
 fn Trip.unmet_requests(self) -> List<(Feeder, Wait)> {
-  claim every (_, wait) in result { wait.at < @stops.size }
+  claim every (feeder, wait) in result {
+    @stops.get(wait.at) is some(stop)
+      and stop.requests.get(feeder)?.last == wait.until
+      and not stop.assures(feeder, wait.until)
+  }
+
   claim every at, stop in @stops {
     every feeder, estimate in stop.requests {
       stop.assures(feeder, estimate.last) or result.has((feeder, Wait { at, until: estimate.last }))
@@ -258,12 +265,17 @@ pub fn Trip.cancel(edit self, at: Size, feeder: Feeder) {
   require at < @stops.size
 
   claim affects_only(feeder, at, old self, self)
+  claim if succeeds {
+    not @stops[at].requests.has(feeder) and not @stops[at].promises.has(feeder)
+  }
 
   @stops[at].cancel(feeder)
 }
 
 pub fn Trip.recount(edit self, at: Size, alighting: Riders) {
   require at < @stops.size
+
+  claim @stops[at].alighting == alighting
 
   @stops[at].recount(alighting)
 }
@@ -278,6 +290,7 @@ pub fn Trip.depart(edit self, at: Size, now: Now) -> Clearance {
 
   claim succeeds == (at == 0 or (old @stops)[at - 1].left is not none)
   claim if succeeds { @stops[at].bears_out(result, now) }
+  claim if succeeds and result is :wait(_) { @is_settled(now) }
 
   if at > 0 and @stops[at - 1].left is none { fail Rejection.order }
 
