@@ -43,6 +43,7 @@ pub fn departures(
 
   var times = List<Int>(), delay = 0
   for at, stop in stops {
+    // The times so far are the ones that `departure` defines.
     invariant times.size == at
       and every i in 0..at { times[i] == departure(stops, now, basis, wait, i) }
     invariant delay == if at == 0 { 0 } else { times[at - 1] - stops[at - 1].scheduled }

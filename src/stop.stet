@@ -56,10 +56,6 @@ pub spec fn Stop.changing_by(self, time: Int) -> Int {
 
 pub proof fn riders_only_gather(stop: Stop, from: Int, until: Int) {
   claim if from <= until { stop.changing_by(from) <= stop.changing_by(until) }
-
-  prove every estimate in stop.requests.values() {
-    from > until or estimate.share_by(from) <= estimate.share_by(until)
-  }
 }
 
 // How many riders from other routes catch the bus if it leaves at `time`.

@@ -301,7 +301,6 @@ proof fn shorter_gains_no_less(
       shorter_is_no_later(stops, now, basis, short, long, max(at, long.at))
     }
 
-    prove cost(stops, now, basis, short) <= cost(stops, now, basis, long)
     prove saving(stops, headway, now, basis, short) >= saving(stops, headway, now, basis, long)
   }
 }
