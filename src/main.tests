@@ -68,6 +68,7 @@ test "a command has to name a real trip and stop" {
     expect send("blue", "DEPART 2027-03-02/09:10 depot") == "WAIT 09:10"
     expect send("blue", "DEPART 9999-12-31/09:10 depot") == "ERR date"
     expect send("blue", "DEPART 09:10 depot") == "ERR value"
+    expect send("blue", "DEPART 2027-02-30/09:10 depot") == "ERR value"
   })
 }
 
@@ -164,6 +165,10 @@ test "a request that makes no sense is rejected" {
       expect send("red", "ASK {trip} market r1 {rest}") == "ERR value"
     }
 
+    for bus in ["r/1", "r".repeat(41)] {
+      expect send("red", "ASK {trip} market {bus} 1 09:21") == "ERR value"
+    }
+
     expect send("red", "ASK {trip} hospital r1 1 09:53") == "ERR terminus"
     expect send("blue", "ASK {trip} market b1 1 09:21") == "ERR role"
   })
@@ -184,6 +189,24 @@ test "when two routes ask at once for waits that only fit one way, no promise is
       early == "DECLINE promise stop=station" and plan.contains("station 09:40 leaves=09:42")
     expect late == "PROMISE 09:42"
     expect red_was_first or green_was_first
+  })
+}
+
+test "a cancellation that races with two requests never leaves the older promise broken" {
+  with_server(() => {
+    expect send("red", "ASK {trip} depot r1 40 09:20") == "PROMISE 09:20"
+    expect send("green", "ASK {trip} station g1 2 09:41") == "PROMISE 09:41"
+    sign_in("second", "red")
+    replies = simulate(
+      only: [],
+      () => tasks.all(
+        () => send("red", "CANCEL {trip} depot r1"),
+        () => send("second", "ASK {trip} market r2 40 09:30"),
+        () => send("green", "ASK {trip} school g2 40 09:37"),
+      ),
+    )
+    expect replies == ("OK", "DECLINE promise stop=station", "DECLINE promise stop=station")
+    expect send("blue", "PLAN {trip}").contains("station 09:40 leaves=09:41")
   })
 }
 
