@@ -149,6 +149,7 @@ spec fn Session.is_told_the_truth(
     :depart => reply is :clearance(clearance) and stop.bears_out(clearance, now)
     :count(alighting) => reply is :done and stop.alighting == alighting
     :ask(bus, estimate) => reply is :answer(told)
+      and (stop.left is not none or stop.requests.get(Feeder { route: @route, bus }) == estimate)
       and told.is_true_of(trip, at, Feeder { route: @route, bus }, estimate, now)
     :accept(bus, until) => reply is :promise(time)
       and stop.promises.get(Feeder { route: @route, bus }) is some(saved)

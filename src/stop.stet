@@ -86,11 +86,20 @@ pub fn Stop.has_promise_before(self, time: Int) -> Bool {
 
 // Whether the feeder can count on the bus not leaving before `time`.
 pub fn Stop.assures(self, feeder: Feeder, time: Minute) -> Bool {
+  claim result
+    == (time <= @scheduled
+      or any holder, promised in @promises { holder == feeder and time <= promised })
+
   time <= @scheduled or (@promises.get(feeder) is some(promised) and time <= promised)
 }
 
 // Whether a wait until then brings any of the feeder's riders who can't count on the bus yet.
 pub fn Stop.helps(self, feeder: Feeder, estimate: Estimate, until: Minute) -> Bool {
+  spec riders = estimate.share_by(until)
+  claim result
+    == (riders > estimate.share_by(@scheduled)
+      and (if @promises.get(feeder) is some(promised) { riders > estimate.share_by(promised) }))
+
   assured = max(@scheduled, @promises.get(feeder) else 0)
   estimate.ready_by(until) > estimate.ready_by(assured)
 }
