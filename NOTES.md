@@ -2,7 +2,7 @@
 
 ## Open questions
 - **Should a promise lapse when its feeder's estimate changes?** The spec says both that the agent reconsiders, and that a bus never leaves before a wait it has promised. The second wins here: a new estimate can lengthen a promise but never shortens it. Only the route that holds a promise can give it up, so a bus waits for nothing if that route forgets to.
-- **What breaks a promise at a later stop?** It's taken to be any newer wait that, by itself, would make the bus leave that stop after the promised time, and later than it otherwise could. A promise can't be taken back, so a wait that was promised first may still make the bus later, and so may one that fitted my promise before I shortened it. A longer wait at the promise's own stop is allowed, and the riders who are kept waiting count against it.
+- **What breaks a promise at a later stop?** It's taken to be any newer wait that, by itself, would make the bus leave that stop after the promised time, and later than it otherwise could. A promise can't be taken back, so a wait that was promised first may still make the bus later, and so may one that fitted my promise before I shortened it, or one that was free until a late bus made up more than its slack. A longer wait at the promise's own stop is allowed, and the riders who are kept waiting count against it.
 - **Should a promise lapse when it's no longer worth its cost?** Counts and estimates change, and the crowd that a rider shared a wait with may cancel. The spec weighs a wait when it's granted, and never lets the bus leave before it, so the promise stands.
 - **What does it cost to miss the day's last bus?** The spec doesn't say, so the timetable does, and it's an hour unless it's set.
 
