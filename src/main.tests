@@ -346,6 +346,20 @@ test "asking a minute at a time doesn't get a wait that's refused as a whole" {
   })
 }
 
+test "nor does an estimate that slips while the bus stands waiting" {
+  with_server(() => {
+    expect send("red", "ASK {trip} market r1 1 09:25") == "PROMISE 09:25"
+    move_clock(10m)
+    expect send("blue", "DEPART {trip} depot") == "GO 09:10"
+    move_clock(10m)
+    expect send("blue", "DEPART {trip} market") == "WAIT 09:25"
+    move_clock(5m)
+    expect send("red", "ASK {trip} market r1 1 09:26")
+      == "DECLINE cost saves=54 costs=66 promised=09:25"
+    expect send("blue", "DEPART {trip} market") == "GO 09:25"
+  })
+}
+
 test "a feeder that has made up time can hand back what it doesn't need" {
   with_server(() => {
     (time, expected) =
