@@ -55,11 +55,10 @@ fn Day.step(edit self) {
     }
     (5..=6, some(party)) => if @model.offer(party) is some(until) { @accept(party, until) }
     (7, some(party)) => @accept(party, party.first - 1 + @rng.below(party.last - party.first + 3))
-    else => @ask(at, who)
+    else => @ask(at, who, first: @model.places[at].due - 3 + @rng.below(10), spread: @rng.below(12))
   }
 
-  @trip.reconsider(@model.now)
-  @model.settle()
+  @settle()
   for party in @model.parties {
     if party.promised is some(until)
         and until > (before.find(party.at, party.who)?.promised else 0) {
@@ -68,10 +67,13 @@ fn Day.step(edit self) {
   }
 }
 
-fn Day.ask(edit self, at: Int, who: Int) {
-  riders = 1 + @rng.below(6)
-  first = @model.places[at].due - 3 + @rng.below(10)
-  last = first + @rng.below(12)
+fn Day.settle(edit self) {
+  @trip.reconsider(@model.now)
+  @model.settle()
+}
+
+fn Day.ask(edit self, at: Int, who: Int, first: Int, spread: Int) {
+  (riders, last) = (1 + @rng.below(6), first + spread)
   @trip.ask(at, feeder_of(who), Estimate { riders, first, last })
   if @model.places[at].left is none {
     @model.put(Party { at, who, riders, first, last, promised: @model.find(at, who)?.promised })
@@ -167,5 +169,34 @@ test "a route that's declined can't get a longer promise by ACCEPT" (seed: u64) 
   for _ in 0..60 {
     day.step()
     day.expect_no_refusal_hides_an_offer()
+  }
+}
+
+// This doesn't use the rule for granting a wait, and only looks at how long the bus stays.
+test "however estimates slip, all the time that the bus is kept at a stop is worth it" (seed: u64) {
+  var day = Day(seed)
+  for at in 0..stop_count - 1 {
+    ready = day.model.drive()[at] + day.rng.below(3)
+    day.model.now = ready
+    while day.model.places[at].left is none {
+      held = max(day.trip.stops[at].held_until(), day.model.now)
+      who = day.rng.below(2)
+      day.ask(at, who, first: day.model.now + 1 + day.rng.below(2), spread: day.rng.below(3))
+      day.settle()
+      if day.model.find(at, who) is some(party) and day.model.offer(party) is some(until) {
+        day.accept(party, until)
+        day.settle()
+      }
+
+      until = day.trip.stops[at].held_until()
+      if until > held {
+        expect Model { ..day.model, now: ready }.pays_to_stay(at, until)
+      }
+
+      day.depart()
+      day.settle()
+      day.expect_agreement()
+      day.model.now += 1
+    }
   }
 }

@@ -68,6 +68,13 @@ fn Model.tally(self, at: Int, until: Int) -> Tally {
   tally
 }
 
+// Whether a bus that stayed at a stop until then did more good than harm, next to one that left now
+// and made no other wait.
+pub fn Model.pays_to_stay(self, at: Int, until: Int) -> Bool {
+  tally = @keeping(_ => false).tally(at, until)
+  tally.saved > tally.lost
+}
+
 fn Model.rule_on(self, at: Int, until: Int) -> Ruling {
   bare = @keeping(_ => false)
   (soonest, alone) = (bare.drive(), bare.drive(at, until))
