@@ -16,8 +16,8 @@
 7. No other route can change my request or release my promise, and only the bus itself can say that it's leaving.
 
 ## Other rules
-- A full wait is judged as a whole, so it's promised even if a shorter one would gain more. Lengthening a wait is judged both on the added minutes and as a whole.
-- A wait that's only cheap because of another promise is declined, even if PLAN shows the bus there until then. It's weighed again as the bus makes that other wait.
+- A full wait is judged as a whole, so it's promised even if a shorter one would gain more. Lengthening a wait is judged both on the added minutes and as a whole. Once the bus has been told WAIT, the whole includes the minutes that it has waited at that stop, but not any that it stayed past the time it was given.
+- A wait that's only cheap because of another promise is declined, even if PLAN shows the bus there until then. It's weighed again once the bus has made that other wait and left.
 - ACCEPT takes any wait that could have been offered, and not just the best one.
 - When several requests could be granted together, earlier stops go first, and then shorter waits.
 - Riders who arrive through a range are counted in whole riders, rounded down.

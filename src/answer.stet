@@ -106,6 +106,7 @@ fn best_offer(scales: Scales, at: Size, feeder: Feeder, estimate: Estimate) -> O
           scales.stops,
           scales.headway,
           scales.now,
+          scales.since,
           Wait { at, until: until - 1 },
           Wait { at, until },
         )
@@ -189,7 +190,10 @@ spec fn is_open(
 ) -> Bool {
   stop = scales.stops.get(at) else return false
   stop.helps(feeder, estimate, until)
-    and weighing.is_allowed(scales.stops, scales.headway, scales.now, Wait { at, until })
+    and weighing.is_allowed(scales.stops, scales.headway, scales.now, scales.since, Wait {
+      at,
+      until,
+    })
 }
 
 spec fn gain(scales: Scales, at: Size, until: Minute) -> Int {

@@ -37,7 +37,7 @@ fn Day.step(edit self) {
   at = @rng.below(stop_count - 1)
   who = @rng.below(3)
   match (@rng.below(10), @model.find(at, who)) {
-    (0, _) => @model.now += @rng.below(14)
+    (0, _) => @model.pass(@rng.below(14))
     (1, _) => @depart()
     (2, _) => {
       @model.places[at].alighting = @rng.below(12)
@@ -114,7 +114,10 @@ fn Day.depart(edit self) {
 
   expected = if now < until { "WAIT {model.shown(until)}" } else { "GO {model.shown(now)}" }
   expect replies.for_clearance(@trip.depart(at, now)) == expected
-  if now < until { return }
+  if now < until {
+    @model.told_to_wait = until
+    return
+  }
 
   // Earlier grants assumed that the bus can't make up more than its slack, as this one has.
   if now < @model.keeping(_ => false).drive()[at] {
@@ -122,6 +125,8 @@ fn Day.depart(edit self) {
   }
 
   @model.places[at].left = now
+  @model.told_to_wait = 0
+  @model.waited = 0
 }
 
 // This doesn't use the rule for granting a wait, so it would notice if that allowed too much.
@@ -196,7 +201,7 @@ test "however estimates slip, all the time that the bus is kept at a stop is wor
       day.depart()
       day.settle()
       day.expect_agreement()
-      day.model.now += 1
+      day.model.pass(1)
     }
   }
 }

@@ -59,6 +59,15 @@ pub fn departures(
   times
 }
 
+pub proof fn time_only_delays(stops: [Stop], since: Now, now: Now, at: Int) {
+  require since <= now
+
+  claim departure(stops, since, :unpromised, none, at)
+    <= departure(stops, now, :unpromised, none, at)
+
+  if 0 < at < stops.size { time_only_delays(stops, since, now, at - 1) }
+}
+
 // Once a wait has been promised, the trip goes just as it was projected to with that wait.
 pub proof fn promise_has_projected_effect(
   before: [Stop],

@@ -360,6 +360,29 @@ test "nor does an estimate that slips while the bus stands waiting" {
   })
 }
 
+test "the minutes waited still count after a restart, and a repeat for the stop before" {
+  with_server(() => {
+    expect send("red", "ASK {trip} market r1 1 09:25") == "PROMISE 09:25"
+    move_clock(10m)
+    expect send("blue", "DEPART {trip} depot") == "GO 09:10"
+    expect send("blue", "DEPART {trip} market") == "WAIT 09:25"
+    move_clock(15m)
+    expect send("blue", "DEPART {trip} depot") == "GO 09:10"
+    power_loss()
+    start([])
+    sign_in("again", "red")
+    expect send("again", "ASK {trip} market r1 1 09:26").starts_with("DECLINE cost")
+  })
+}
+
+test "a bus that's late leaving for reasons of its own doesn't count that as a wait" {
+  with_server(() => {
+    expect send("blue", "DEPART {trip} depot") == "WAIT 09:10"
+    move_clock(25m)
+    expect send("red", "ASK {trip} depot r1 1 09:26") == "PROMISE 09:26"
+  })
+}
+
 test "a feeder that has made up time can hand back what it doesn't need" {
   with_server(() => {
     (time, expected) =

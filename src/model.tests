@@ -3,7 +3,23 @@
 
 pub data Place { name: Text, due: Int, slack: Int, alighting: Int, left: Int? = none }
 pub data Party { at: Int, who: Int, riders: Int, first: Int, last: Int, promised: Int? = none }
-pub data Model { places: List<Place>, headway: Int, parties: List<Party> = [], now: Int = 0 }
+
+pub data Model {
+  places: List<Place>,
+  headway: Int,
+  parties: List<Party> = [],
+  now: Int = 0,
+  told_to_wait: Int = 0,  // Until when.
+  waited: Int = 0,        // The minutes that promises have kept the bus at its stop.
+}
+
+pub fn Model.pass(edit self, minutes: Int) {
+  place = @places.first_where(place => place.left is none)
+  for _ in 0..minutes {
+    if (place?.due else 0) <= @now < @told_to_wait { @waited += 1 }
+    @now += 1
+  }
+}
 
 // When each rider reaches the stop.
 fn Party.arrivals(self) -> List<Int> {
@@ -86,8 +102,8 @@ fn Model.rule_on(self, at: Int, until: Int) -> Ruling {
     }
   }
 
-  for trip in [self, bare] {
-    tally = trip.tally(at, until)
+  for (trip, from) in [(self, @now), (bare, @now), (bare, @now - @waited)] {
+    tally = Model { ..trip, now: from }.tally(at, until)
     if trip.drive(at, until) != trip.drive() and tally.saved <= tally.lost {
       return :too_costly(tally)
     }

@@ -4,14 +4,19 @@ import ./forecast { departure, Wait }
 import ./rejection { Rejection }
 import ./request { Estimate, Feeder }
 import ./stop { changes_only, Clearance, keeps_what_is_needed, Stop }
-import ./units { Minutes, Name, Now, Riders }
+import ./units { Minute, Minutes, Name, Now, Riders }
 import ./weighing { Scales }
 
 const max_requests_per_route = 32  // On one trip.
 
+// The bus has been told to WAIT at its stop until then. It could have left at `from`, had there
+// been no promises.
+pub data Hold { from: Minute, until: Minute }
+
 pub type Trip {
   pub readonly stops: List<Stop>,
   pub readonly headway: Minutes,  // How long after this bus the next one is due.
+  pub readonly hold: Hold? = none,
 }
   // Only the two methods by which a feeder gives up its promise can remove or shorten one.
   claim every method except [release, cancel] { keeps_promises(old self, self) }
@@ -31,11 +36,13 @@ pub spec fn keeps_timetable(before: Trip, after: Trip) -> Bool {
     }
 }
 
-// What the bus has reported: its counts and its departures.
+// What the bus has reported: its counts, its departures and when it was ready to leave.
 pub spec fn keeps_reports(before: Trip, after: Trip) -> Bool {
-  after.stops.size == before.stops.size and every at, stop in before.stops {
-    after.stops[at].alighting == stop.alighting and after.stops[at].left == stop.left
-  }
+  after.hold == before.hold
+    and after.stops.size == before.stops.size
+    and every at, stop in before.stops {
+      after.stops[at].alighting == stop.alighting and after.stops[at].left == stop.left
+    }
 }
 
 spec fn keeps_requests(before: Trip, after: Trip) -> Bool {
@@ -66,7 +73,20 @@ pub fn Trip.find_stop(self, name: Name) -> Size {
   @stops.find_where(stop => stop.name == name) else fail Rejection.stop
 }
 
-pub fn Trip.scales(self, now: Now) -> Scales { Scales(@stops, @headway, now) }
+// The present, less the minutes for which promises have kept the bus at its stop. If it has stayed
+// past the time that it was given, that's lateness of its own.
+pub fn Trip.ready_since(self, now: Now) -> Now {
+  hold = @hold else return now
+  min(now, hold.from + max(now - hold.until, 0))
+}
+
+pub fn Trip.scales(self, now: Now) -> Scales { Scales(@stops, @headway, now, @ready_since(now)) }
+
+pub spec fn Trip.allows(self, wait: Wait, now: Now) -> Bool {
+  @stops.get(wait.at) is some(stop)
+    and stop.left is none
+    and weighing.is_allowed(@stops, @headway, now, @ready_since(now), wait)
+}
 
 // Makes the promise if the wait is allowed. Every promise is made here.
 fn Trip.grant(edit self, feeder: Feeder, wait: Wait, now: Now) -> Bool {
@@ -93,10 +113,17 @@ fn Trip.grant(edit self, feeder: Feeder, wait: Wait, now: Now) -> Bool {
       > weighing.cost(old @stops, now, :unpromised, wait)
   }
 
+  // And so it would as a whole, with the minutes for which the bus has already been kept waiting.
+  spec since = (old self).ready_since(now)
+  claim if result and wait.until > departure(old @stops, now, :unpromised, none, wait.at) {
+    weighing.saving(old @stops, old @headway, since, :unpromised, wait)
+      > weighing.cost(old @stops, since, :unpromised, wait)
+  } by {
+    forecast.time_only_delays(old @stops, since, now, wait.at)
+  }
+
   // Nobody is refused a wait that's allowed.
-  claim result
-    == ((old @stops)[wait.at].left is none
-      and weighing.is_allowed(old @stops, old @headway, now, wait))
+  claim result == (old self).allows(wait, now)
   claim if result { @stops[wait.at].assures(feeder, wait.until) } else { identical(self, old self) }
 
   if @stops[wait.at].left is not none or @scales(now).weigh(wait) is :refused(_) { return false }
@@ -140,9 +167,7 @@ pub fn Trip.reconsider(edit self, now: Now) {
 pub spec fn Trip.is_settled(self, now: Now) -> Bool {
   every at, stop in @stops {
     every feeder, estimate in stop.requests {
-      stop.left is not none
-        or stop.assures(feeder, estimate.last)
-        or not weighing.is_allowed(@stops, @headway, now, Wait { at, until: estimate.last })
+      stop.assures(feeder, estimate.last) or not @allows(Wait { at, until: estimate.last }, now)
     }
   }
 }
@@ -154,9 +179,7 @@ fn Trip.grant_next(edit self, now: Now) -> Bool {
   unmet = @unmet_requests()
   for tried, (feeder, wait) in unmet {
     invariant identical(self, old self)
-    invariant every (_, refused) in unmet[..tried] {
-      @stops[refused.at].left is not none or not weighing.is_allowed(@stops, @headway, now, refused)
-    }
+    invariant every (_, refused) in unmet[..tried] { not @allows(refused, now) }
 
     if @grant(feeder, wait, now) { return true }
   }
@@ -217,10 +240,7 @@ pub spec fn Trip.could_promise(
   now: Now,
 ) -> Bool {
   stop = @stops.get(wait.at) else return false
-  stop.left is none
-    and wait.until <= estimate.last
-    and stop.helps(feeder, estimate, wait.until)
-    and weighing.is_allowed(@stops, @headway, now, wait)
+  wait.until <= estimate.last and stop.helps(feeder, estimate, wait.until) and @allows(wait, now)
 }
 
 // An offer reserves nothing, so its wait is weighed again when it's accepted.
@@ -292,9 +312,24 @@ pub fn Trip.depart(edit self, at: Size, now: Now) -> Clearance {
   claim if succeeds { @stops[at].bears_out(result, now) }
   claim if succeeds and result is :wait(_) { @is_settled(now) }
 
+  // Each minute of a WAIT past the timetable counts as waited, on top of any before it.
+  spec since = (old self).ready_since(now)
+  claim if succeeds and result is :wait(until) {
+    every later in now..=until { since <= @ready_since(later) <= max(since, before.scheduled) }
+  }
+
   if at > 0 and @stops[at - 1].left is none { fail Rejection.order }
 
   // If the bus has been running late, a wait that was refused may have become cheap enough.
   @reconsider(now)
-  @stops[at].depart(now)
+  is_repeat = @stops[at].left is not none
+  clearance = @stops[at].depart(now)
+  if clearance is :wait(until) {
+    ready = @ready_since(now)
+    @hold = Hold { from: if ready < now { ready } else { max(now, @stops[at].scheduled) }, until }
+  } else if not is_repeat {
+    @hold = none
+  }
+
+  clearance
 }

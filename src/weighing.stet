@@ -33,15 +33,20 @@ pub type Scales {
   pub readonly stops: [Stop],
   pub readonly headway: Minutes,
   pub readonly now: Now,
+  pub readonly since: Now,  // The present, less the minutes that the bus has been kept waiting.
   as_promised: Baseline,
   unpromised: Baseline,
+  unheld: Baseline,
 }
   claim @as_promised.describes(@stops, @now, :as_promised)
   claim @unpromised.describes(@stops, @now, :unpromised)
+  claim @unheld.describes(@stops, @since, :unpromised)
 
-pub fn Scales.new(stops: [Stop], headway: Minutes, now: Now) -> Scales {
+pub fn Scales.new(stops: [Stop], headway: Minutes, now: Now, since: Now) -> Scales {
   as_promised = Baseline(stops, now, :as_promised)
-  Scales { stops, headway, now, as_promised, unpromised: Baseline(stops, now, :unpromised) }
+  unpromised = Baseline(stops, now, :unpromised)
+  unheld = Baseline(stops, since, :unpromised)
+  Scales { stops, headway, now, since, as_promised, unpromised, unheld }
 }
 
 // A wait has to be worth adding to the promises that stand, and also be worth making without them,
@@ -49,16 +54,21 @@ pub fn Scales.new(stops: [Stop], headway: Minutes, now: Now) -> Scales {
 pub fn Scales.weigh(self, wait: Wait) -> Verdict {
   require wait.at < @stops.size and @stops[wait.at].left is none
 
-  claim (result is :allowed(_)) == is_allowed(@stops, @headway, @now, wait)
+  claim (result is :allowed(_)) == is_allowed(@stops, @headway, @now, @since, wait)
   claim if result is :allowed(balance) {
     balance.saved - balance.cost == gain(@stops, @headway, @now, :as_promised, wait)
   }
 
   if @first_broken_promise(wait) is some(at) { return :refused(:breaks_promise(@stops[at].name)) }
-  added = @weigh_cost(:as_promised, @as_promised, wait)
+  added = @weigh_cost(@now, :as_promised, @as_promised, wait)
   if added is :refused(_) { return added }
-  alone = @weigh_cost(:unpromised, @unpromised, wait)
-  if alone is :refused(_) { alone } else { added }
+  alone = @weigh_cost(@now, :unpromised, @unpromised, wait)
+  if alone is :refused(_) { return alone }
+  if @since == @now or wait.until <= @unpromised.times[wait.at] { return added }
+
+  // The minutes that have been waited count too, or a wait could grow by one each minute.
+  whole = @weigh_cost(@since, :unpromised, @unheld, wait)
+  if whole is :refused(_) { whole } else { added }
 }
 
 // The wait is taken by itself, so that it can't hide behind a promise that's later given up.
@@ -88,13 +98,13 @@ fn delayed_departure(stop: Stop, usual: Int, delay: Int) -> Int {
 }
 
 // Compares the trip with this wait to the trip without it.
-fn Scales.weigh_cost(self, basis: Basis, before: Baseline, wait: Wait) -> Verdict {
+fn Scales.weigh_cost(self, now: Now, basis: Basis, before: Baseline, wait: Wait) -> Verdict {
   require wait.at < @stops.size and @stops[wait.at].left is none
-  proved require before.describes(@stops, @now, basis)
+  proved require before.describes(@stops, now, basis)
 
-  claim (result is :allowed(_)) == is_worth_it(@stops, @headway, @now, basis, wait)
+  claim (result is :allowed(_)) == is_worth_it(@stops, @headway, now, basis, wait)
   claim if result is :allowed(balance) {
-    balance.saved - balance.cost == gain(@stops, @headway, @now, basis, wait)
+    balance.saved - balance.cost == gain(@stops, @headway, now, basis, wait)
   }
 
   // If the bus will be there until then anyway, there's no wait to weigh.
@@ -102,7 +112,7 @@ fn Scales.weigh_cost(self, basis: Basis, before: Baseline, wait: Wait) -> Verdic
 
   balance = Balance {
     saved: minutes_saved(@stops[wait.at], @headway, before.times[wait.at], wait.until),
-    cost: minutes_lost(@stops, @now, basis, before, wait),
+    cost: minutes_lost(@stops, now, basis, before, wait),
   }
 
   if balance.saved > balance.cost { :allowed(balance) } else { :refused(:costs_too_much(balance)) }
@@ -209,8 +219,10 @@ pub spec fn is_worth_it(
     or saving(stops, headway, now, basis, wait) > cost(stops, now, basis, wait)
 }
 
-pub spec fn is_allowed(stops: [Stop], headway: Minutes, now: Now, wait: Wait) -> Bool {
+pub spec fn is_allowed(stops: [Stop], headway: Minutes, now: Now, since: Now, wait: Wait) -> Bool {
   spares_later_promises(stops, now, wait)
     and is_worth_it(stops, headway, now, :as_promised, wait)
     and is_worth_it(stops, headway, now, :unpromised, wait)
+    and (not delays_bus(stops, now, :unpromised, wait)
+      or is_worth_it(stops, headway, since, :unpromised, wait))
 }

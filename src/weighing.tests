@@ -8,7 +8,7 @@ fn weigh_at_market(
   headway: Minutes = 60,
 ) -> Verdict {
   stops[market].record(red, estimate(riders, time))
-  Scales(stops, headway, 0).weigh(Wait { at: market, until: clock(time) })
+  Scales(stops, headway, now: 0, since: 0).weigh(Wait { at: market, until: clock(time) })
 }
 
 fn allowed(saved: Int, cost: Int) -> Verdict { :allowed(Balance { saved, cost }) }

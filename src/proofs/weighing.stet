@@ -7,12 +7,13 @@ pub proof fn allowed_wait_stays_harmless(
   stops: [Stop],
   headway: Minutes,
   now: Now,
+  since: Now,
   wait: Wait,
   later: [Stop],
   then: Now,
   at: Int,
 ) {
-  require is_allowed(stops, headway, now, wait) and wait.at < at < stops.size
+  require is_allowed(stops, headway, now, since, wait) and wait.at < at < stops.size
   require forecast.may_follow(stops, now, later, then)
 
   claim every _, promised in stops[at].promises {
@@ -32,7 +33,7 @@ pub proof fn no_wait_is_pointless(
   wait: Wait,
 ) {
   require wait.at < stops.size
-  require is_allowed(stops, headway, now, wait) and delays_bus(stops, now, basis, wait)
+  require is_worth_it(stops, headway, now, basis, wait) and delays_bus(stops, now, basis, wait)
 
   claim riders_gained(stops, now, basis, wait) > 0
   claim wait.until < stops[wait.at].scheduled + headway
@@ -47,19 +48,24 @@ pub proof fn idle_minutes_gain_nothing(
   stops: [Stop],
   headway: Minutes,
   now: Now,
+  since: Now,
   short: Wait,
   long: Wait,
 ) {
   require short.at == long.at < stops.size and short.until <= long.until
   require stops[long.at].changing_by(short.until) == stops[long.at].changing_by(long.until)
-  require is_allowed(stops, headway, now, long)
+  require is_allowed(stops, headway, now, since, long)
 
-  claim is_allowed(stops, headway, now, short)
+  claim is_allowed(stops, headway, now, since, short)
   claim gain(stops, headway, now, :as_promised, short)
     >= gain(stops, headway, now, :as_promised, long)
 
   shorter_gains_no_less(stops, headway, now, :as_promised, short, long)
   shorter_gains_no_less(stops, headway, now, :unpromised, short, long)
+  if delays_bus(stops, now, :unpromised, long) {
+    shorter_gains_no_less(stops, headway, since, :unpromised, short, long)
+  }
+
   prove every at in short.at + 1..stops.size { spares_promises_at(stops, now, short, at) } by {
     shorter_is_no_later(stops, now, :unpromised, short, long, at)
   }
@@ -75,7 +81,7 @@ proof fn shorter_gains_no_less(
 ) {
   require short.at == long.at < stops.size and short.until <= long.until
   require stops[long.at].changing_by(short.until) == stops[long.at].changing_by(long.until)
-  require is_allowed(stops, headway, now, long)
+  require is_worth_it(stops, headway, now, basis, long)
 
   claim gain(stops, headway, now, basis, short) >= gain(stops, headway, now, basis, long)
 
