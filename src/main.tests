@@ -394,6 +394,18 @@ test "a feeder that has made up time can hand back what it doesn't need" {
   })
 }
 
+test "riders who have got on still count if their route sends CANCEL" {
+  with_server(() => {
+    expect send("red", "ASK {trip} depot r1 40 09:10") == "ONTIME 09:10"
+    move_clock(10m)
+    expect send("blue", "DEPART {trip} depot") == "GO 09:10"
+    expect send("green", "ASK {trip} market g1 1 09:25") == "DECLINE cost saves=55 costs=248"
+    reply = send("red", "CANCEL {trip} depot r1")
+    expect send("green", "ASK {trip} market g1 1 09:25") == "DECLINE cost saves=55 costs=248"
+    expect reply == "ERR left"
+  })
+}
+
 test "nobody else can give up a route's promise" {
   with_server(() => {
     command = each("RELEASE", "CANCEL")
