@@ -7,7 +7,7 @@ import ./replies { Reply }
 import ./request { Feeder }
 import ./state { State }
 import ./timetable { Timetable, TripId }
-import ./trip { keeps_reports, keeps_timetable, Trip }
+import ./trip { keeps_reports, keeps_riders_aboard, keeps_timetable, Trip }
 import ./units { Name, Now }
 
 // `route` is the one whose token the caller gave.
@@ -113,6 +113,7 @@ pub fn Session.plan(self, state: State, moment: Moment, id: TripId) -> Text {
 // caller's own bus there. Only this route's bus can change a count or a departure.
 spec fn Session.may_make(self, change: Change, at: Int, before: Trip, after: Trip) -> Bool {
   keeps_timetable(before, after)
+    and keeps_riders_aboard(before, after)
     and (keeps_reports(before, after)
       or (@route == @timetable.route and change is :depart | :count(_)))
     and every i, was in before.stops {

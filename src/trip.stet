@@ -26,6 +26,9 @@ pub type Trip {
   claim every method except [recount, depart] { keeps_reports(old self, self) }
   claim every method { keeps_timetable(old self, self) }
 
+  // Riders who have got on count against every later wait, whatever their route says afterward.
+  claim every method { keeps_riders_aboard(old self, self) }
+
 pub spec fn keeps_timetable(before: Trip, after: Trip) -> Bool {
   after.headway == before.headway
     and after.stops.size == before.stops.size
@@ -43,6 +46,13 @@ pub spec fn keeps_reports(before: Trip, after: Trip) -> Bool {
     and every at, stop in before.stops {
       after.stops[at].alighting == stop.alighting and after.stops[at].left == stop.left
     }
+}
+
+pub spec fn keeps_riders_aboard(before: Trip, after: Trip) -> Bool {
+  after.stops.size == before.stops.size and every at, stop in before.stops {
+    stop.left is none
+      or (after.stops[at].left == stop.left and identical(after.stops[at].requests, stop.requests))
+  }
 }
 
 spec fn keeps_requests(before: Trip, after: Trip) -> Bool {
