@@ -21,10 +21,11 @@
 - ACCEPT takes any wait that could have been offered, and not just the best one.
 - When several requests could be granted together, earlier stops go first, and then shorter waits.
 - Riders who arrive through a range are counted in whole riders, rounded down.
+- Who got on at a stop goes by the estimates as they stood when the bus left it. A later ASK gets `LEFT`, and a CANCEL gets `ERR left`.
 - The next bus is taken to be on time, and one trip's delay doesn't carry over to the next.
 - Until a bus is told GO at a stop, it's taken not to have left there, however late that makes it. It isn't told GO unless that can be saved.
 - Time passing doesn't send an UPDATE by itself. Requests are reconsidered at each change to their trip, which includes every DEPART.
 - A trip keeps the timetable that it had at its first change, even if the server restarts with another.
 - Times count from 12 hours before local noon, as in GTFS, so on a night when the clocks change, some in the small hours differ from the wall clock by an hour.
-- A route may have 32 requests on one trip, a count of riders is at most 1,000, a name is at most 40 characters, and a line at most 1,024 bytes.
+- A route may have 32 requests on one trip, counting those at stops that the bus has left, a count of riders is at most 1,000, a name is at most 40 characters, and a line at most 1,024 bytes.
 - WATCH also lists the answers of recent days, until a change to a trip four or more days later removes them. It sends nothing for a canceled request.

@@ -43,6 +43,9 @@ fn Day.step(edit self) {
       @model.places[at].alighting = @rng.below(12)
       @trip.recount(at, @model.places[at].alighting)
     }
+    (3, some(_)) if @model.places[at].left is not none => {
+      expect @trip.cancel(at, feeder_of(who)) fails :left
+    }
     (3, some(_)) => {
       @trip.cancel(at, feeder_of(who))
       @model.remove(at, who)

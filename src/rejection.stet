@@ -11,4 +11,5 @@ pub type Rejection =
   | terminus  // Nobody boards at the last stop.
   | many      // The route has too many requests on this trip.
   | request   // That bus hasn't asked for a wait there.
+  | left      // The bus has left that stop, so it's too late to cancel.
   | offer     // That wait isn't on offer, or no longer is.

@@ -146,13 +146,14 @@ pub fn Stop.release(edit self, feeder: Feeder) {
 
 pub fn Stop.cancel(edit self, feeder: Feeder) {
   claim changes_only(feeder, old self, self)
-  claim if (old @requests).has(feeder) {
+  claim if (old @requests).has(feeder) and old @left is none {
     succeeds and not @requests.has(feeder) and not @promises.has(feeder)
   } else {
     fails
   }
 
   if not @requests.has(feeder) { fail Rejection.request }
+  if @left is not none { fail Rejection.left }
   @requests.retain((asker, _) => asker != feeder)
   @promises.retain((holder, _) => holder != feeder)
 }
