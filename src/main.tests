@@ -159,6 +159,17 @@ test "the gap to the next bus decides what a connection is worth" {
   })
 }
 
+test "a connection is still worth something when the bus is later than the one behind it" {
+  with_server(() => {
+    // The day's last bus sets out at 10:40, and missing it costs 90 minutes.
+    (start_time, late, left, time) =
+      each(("10:10", 105m, "10:45", "10:56"), ("10:40", 190m, "12:10", "12:21"))
+    move_clock(late)
+    expect send("blue", "DEPART 2027-03-01/{start_time} depot") == "GO {left}"
+    expect send("red", "ASK 2027-03-01/{start_time} market r1 40 {time}") == "PROMISE {time}"
+  })
+}
+
 test "a request that makes no sense is rejected" {
   with_server(() => {
     for rest in ["0 09:24", "-1 09:24", "99999999999999999999 09:24", "1 09:25-09:24", "1 09:24-"] {
