@@ -1,3 +1,9 @@
+import random
+import ./forecast { Wait }
+import ./request { Estimate }
+import ./samples { red }
+import ./weighing { Balance }
+
 const sample = """
   \{"route": "blue", "zone": "America/New_York", "starts": ["09:00", "09:45"], "stops": [
     \{"name": "depot", "minutes": 0, "alighting": 0},
@@ -17,6 +23,24 @@ test "a trip has its stops' times, and the gap to the next bus" {
   expect timetable.trip(540).headway == 45
   expect timetable.trip(585).headway == 60
   expect timetable.trip(541) fails :trip
+}
+
+test "however late the bus is, a rider is saved the time until one they could catch" (seed: u64) {
+  var rng = random.new(seed), starts: List<Minute> = [540]
+  for _ in 0..rng.below(5) { starts.push(starts[starts.size - 1] + 1 + rng.below(30)) }
+  timetable = Timetable { ..read(sample), starts }
+  start = starts[rng.below(starts.size)]
+  var trip = timetable.trip(start)
+  for at in 0..trip.stops.size { trip.recount(at, 0) }
+
+  // The bus is about to leave the depot, and the rider is a minute away.
+  now = start + rng.below(120)
+  until = now + 1
+  trip.ask(0, red, Estimate { riders: 1, first: until, last: until })
+  otherwise = starts.first_where(other => other >= until) else (now + timetable.last_bus_minutes)
+  balance = Balance { saved: otherwise - until, cost: 0 }
+  expect trip.scales(now).weigh(Wait { at: 0, until })
+    == if balance.saved > 0 { :allowed(balance) } else { :refused(:costs_too_much(balance)) }
 }
 
 test "a timetable that makes no sense is refused" {
