@@ -22,7 +22,7 @@
 - When several requests could be granted together, earlier stops go first, and then shorter waits.
 - Riders who arrive through a range are counted in whole riders, rounded down.
 - Who got on at a stop goes by the estimates as they stood when the bus left it. A later ASK gets `LEFT`, and a CANCEL gets `ERR left`.
-- The next bus is taken to be on time, and one trip's delay doesn't carry over to the next.
+- Later buses are taken to be on time, so a bus that's later than one of them is taken to have been overtaken by it. One trip's delay doesn't carry over to the next.
 - Until a bus is told GO at a stop, it's taken not to have left there, however late that makes it. It isn't told GO unless that can be saved.
 - Time passing doesn't send an UPDATE by itself. Requests are reconsidered at each change to their trip, which includes every DEPART.
 - A trip keeps the timetable that it had at its first change, even if the server restarts with another.

@@ -104,7 +104,7 @@ fn best_offer(scales: Scales, at: Size, feeder: Feeder, estimate: Estimate) -> O
       } by {
         weighing.idle_minutes_gain_nothing(
           scales.stops,
-          scales.headway,
+          scales.headways,
           scales.now,
           scales.since,
           Wait { at, until: until - 1 },
@@ -172,11 +172,11 @@ spec fn Decision.is_true_of(
 }
 
 spec fn is_best(trip: Trip, feeder: Feeder, estimate: Estimate, wait: Wait, now: Now) -> Bool {
-  most = weighing.gain(trip.stops, trip.headway, now, :as_promised, wait)
+  most = weighing.gain(trip.stops, trip.headways, now, :as_promised, wait)
   trip.could_promise(feeder, estimate, wait, now) and every until: Minute {
     other = Wait { at: wait.at, until }
     not trip.could_promise(feeder, estimate, other, now)
-      or weighing.gain(trip.stops, trip.headway, now, :as_promised, other) <= most
+      or weighing.gain(trip.stops, trip.headways, now, :as_promised, other) <= most
   }
 }
 
@@ -190,12 +190,12 @@ spec fn is_open(
 ) -> Bool {
   stop = scales.stops.get(at) else return false
   stop.helps(feeder, estimate, until)
-    and weighing.is_allowed(scales.stops, scales.headway, scales.now, scales.since, Wait {
+    and weighing.is_allowed(scales.stops, scales.headways, scales.now, scales.since, Wait {
       at,
       until,
     })
 }
 
 spec fn gain(scales: Scales, at: Size, until: Minute) -> Int {
-  weighing.gain(scales.stops, scales.headway, scales.now, :as_promised, Wait { at, until })
+  weighing.gain(scales.stops, scales.headways, scales.now, :as_promised, Wait { at, until })
 }

@@ -1,8 +1,10 @@
 // Runs the real trip and the model through the same days, and compares them after every step.
 import random
+import ./headways { Headways }
 import ./model { Model, Party, Place }
 import ./replies
 import ./stop { Stop }
+import ./units { Minutes }
 
 const stop_count = 5
 
@@ -26,9 +28,12 @@ fn Day.new(seed: u64) -> Day {
     places.push(Place { name: "stop-{at}", due: 10 + 6 * at, slack, alighting })
   }
 
-  headway = 5 + rng.below(40)
+  var later = List<Minutes>()
+  for _ in 0..rng.below(4) { later.push((later.last() else 0) + 5 + rng.below(40)) }
+  after_last = 5 + rng.below(40)
   stops = places.map(place => Stop(place.name, place.due, place.slack, place.alighting))
-  Day { trip: Trip(stops, headway), model: Model { places, headway }, rng }
+  model = Model { places, later_buses: later.map(gap => Int(gap)), last_bus_minutes: after_last }
+  Day { trip: Trip(stops, Headways { later, after_last }), model, rng }
 }
 
 fn Day.step(edit self) {

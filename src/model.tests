@@ -6,7 +6,8 @@ pub data Party { at: Int, who: Int, riders: Int, first: Int, last: Int, promised
 
 pub data Model {
   places: List<Place>,
-  headway: Int,
+  later_buses: List<Int>,  // How long after this one each is due.
+  last_bus_minutes: Int,
   parties: List<Party> = [],
   now: Int = 0,
   told_to_wait: Int = 0,  // Until when.
@@ -58,6 +59,12 @@ pub fn Model.keeping(self, is_kept: fn(Party) -> Bool) -> Model {
 data Tally { saved: Int = 0, lost: Int = 0 }
 type Ruling = allowed(Tally) | too_costly(Tally) | blocked(by: Text)
 
+// When someone gets away from a stop, if this bus left without them at `missed`.
+fn Model.next_bus(self, at: Int, missed: Int) -> Int {
+  times = @later_buses.map(gap => @places[at].due + gap)
+  times.filter(time => time > missed).min() else (missed + @last_bus_minutes)
+}
+
 // The rider-minutes that are saved and lost if the bus is held at `at` until `until`.
 fn Model.tally(self, at: Int, until: Int) -> Tally {
   (usual, held) = (@drive(), @drive(at, until))
@@ -69,7 +76,7 @@ fn Model.tally(self, at: Int, until: Int) -> Tally {
         for later in party.at..usual.size { worst = max(worst, held[later] - usual[later]) }
         tally.lost += worst
       } else if party.at == at and arrival <= until {
-        tally.saved += max(@places[at].due + @headway - until, 0)
+        tally.saved += max(@next_bus(at, usual[at]) - until, 0)
       }
     }
   }

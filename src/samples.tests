@@ -1,7 +1,8 @@
 // What the tests of the rules share.
+import ./headways { Headways }
 import ./request { Estimate, Feeder }
 import ./stop { Stop }
-import ./units { Minute }
+import ./units { Minute, Minutes }
 
 pub fn clock(text: Str) -> Minute { units.parse_time(text) else panic("that isn't a time") }
 
@@ -15,6 +16,8 @@ pub fn stops() -> List<Stop> {
     Stop("hospital", clock("09:52"), slack: 2, alighting: 12),
   ]
 }
+
+pub fn next_bus_in(minutes: Minutes) -> Headways { Headways { later: [minutes], after_last: 90 } }
 
 pub const depot = 0
 pub const market = 1

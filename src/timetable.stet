@@ -6,6 +6,7 @@ import time
 import tzdata
 import zone
 import server/config
+import ./headways { Headways }
 import ./rejection { Rejection }
 import ./stop { Stop }
 import ./trip { Trip }
@@ -81,8 +82,8 @@ fn invalid(take reason: LogLine) -> error.Error { config.invalid("--timetable", 
 pub fn Timetable.trip(self, start: Minute) -> Trip {
   index = @starts.find(start) else fail Rejection.trip
   stops = @stops.map(stop => Stop(stop.name, start + stop.minutes, stop.slack, stop.alighting))
-  headway = if @starts.get(index + 1) is some(next) { next - start } else { @last_bus_minutes }
-  Trip(stops, headway)
+  later: List<Minutes> = @starts[index + 1..].map(next => next - start)
+  Trip(stops, Headways { later, after_last: @last_bus_minutes })
 }
 
 // Returns the minute of a service day in which a moment falls, or none if it's too far from that

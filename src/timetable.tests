@@ -20,8 +20,8 @@ fn minute_of(day: Str, moment: Str) -> Now? {
 test "a trip has its stops' times, and the gap to the next bus" {
   timetable = read(sample)
   expect timetable.trip(540).stops.map(stop => stop.scheduled) == [540, 550, 560]
-  expect timetable.trip(540).headway == 45
-  expect timetable.trip(585).headway == 60
+  expect timetable.trip(540).headways == Headways { later: [45], after_last: 60 }
+  expect timetable.trip(585).headways == Headways { later: [], after_last: 60 }
   expect timetable.trip(541) fails :trip
 }
 

@@ -1,6 +1,7 @@
 // One journey of the bus along its route.
 import server/store
 import ./forecast { departure, Wait }
+import ./headways { Headways }
 import ./rejection { Rejection }
 import ./request { Estimate, Feeder }
 import ./stop { changes_only, Clearance, keeps_what_is_needed, Stop }
@@ -15,7 +16,7 @@ pub data Hold { from: Minute, until: Minute }
 
 pub type Trip {
   pub readonly stops: List<Stop>,
-  pub readonly headway: Minutes,  // How long after this bus the next one is due.
+  pub readonly headways: Headways,
   pub readonly hold: Hold? = none,
 }
   // Only the two methods by which a feeder gives up its promise can remove or shorten one.
@@ -30,7 +31,7 @@ pub type Trip {
   claim every method { keeps_riders_aboard(old self, self) }
 
 pub spec fn keeps_timetable(before: Trip, after: Trip) -> Bool {
-  after.headway == before.headway
+  after.headways == before.headways
     and after.stops.size == before.stops.size
     and every at, stop in before.stops {
       after.stops[at].name == stop.name
@@ -75,9 +76,22 @@ spec fn affects_only(feeder: Feeder, at: Size, before: Trip, after: Trip) -> Boo
   }
 }
 
-pub Trip is store.Row
+pub Trip is store.Row {
+  version = 2
 
-pub fn Trip.new(take stops: List<Stop>, headway: Minutes) -> Trip { Trip { stops, headway } }
+  // Only the next bus was saved, so these trips are weighed as they were before.
+  fn upgrade(take old: TripV1) -> Trip {
+    headways = Headways { later: [old.headway], after_last: 0 }
+    Trip { stops: old.stops, headways, hold: old.hold }
+  }
+}
+
+data TripV1 { stops: List<Stop>, headway: Minutes, hold: Hold? = none }
+pub TripV1 is store.Row
+
+pub fn Trip.new(take stops: List<Stop>, take headways: Headways) -> Trip {
+  Trip { stops, headways }
+}
 
 pub fn Trip.find_stop(self, name: Name) -> Size {
   @stops.find_where(stop => stop.name == name) else fail Rejection.stop
@@ -90,12 +104,12 @@ pub fn Trip.ready_since(self, now: Now) -> Now {
   min(now, hold.from + max(now - hold.until, 0))
 }
 
-pub fn Trip.scales(self, now: Now) -> Scales { Scales(@stops, @headway, now, @ready_since(now)) }
+pub fn Trip.scales(self, now: Now) -> Scales { Scales(@stops, @headways, now, @ready_since(now)) }
 
 pub spec fn Trip.allows(self, wait: Wait, now: Now) -> Bool {
   @stops.get(wait.at) is some(stop)
     and stop.left is none
-    and weighing.is_allowed(@stops, @headway, now, @ready_since(now), wait)
+    and weighing.is_allowed(@stops, @headways, now, @ready_since(now), wait)
 }
 
 // Makes the promise if the wait is allowed. Every promise is made here.
@@ -110,7 +124,7 @@ fn Trip.grant(edit self, feeder: Feeder, wait: Wait, now: Now) -> Bool {
   }
 
   // If it changes when the bus leaves any stop, it saves more than it costs.
-  claim weighing.saving(old @stops, old @headway, now, :as_promised, wait)
+  claim weighing.saving(old @stops, old @headways, now, :as_promised, wait)
       > weighing.cost(old @stops, now, :as_promised, wait)
     or every at in 0..@stops.size {
       departure(@stops, now, :as_promised, none, at)
@@ -119,14 +133,14 @@ fn Trip.grant(edit self, feeder: Feeder, wait: Wait, now: Now) -> Bool {
 
   // So it would with no other promise, unless the bus couldn't have left by then in any case.
   claim if result and wait.until > departure(old @stops, now, :unpromised, none, wait.at) {
-    weighing.saving(old @stops, old @headway, now, :unpromised, wait)
+    weighing.saving(old @stops, old @headways, now, :unpromised, wait)
       > weighing.cost(old @stops, now, :unpromised, wait)
   }
 
   // And so it would as a whole, with the minutes for which the bus has already been kept waiting.
   spec since = (old self).ready_since(now)
   claim if result and wait.until > departure(old @stops, now, :unpromised, none, wait.at) {
-    weighing.saving(old @stops, old @headway, since, :unpromised, wait)
+    weighing.saving(old @stops, old @headways, since, :unpromised, wait)
       > weighing.cost(old @stops, since, :unpromised, wait)
   } by {
     forecast.time_only_delays(old @stops, since, now, wait.at)

@@ -2,8 +2,9 @@
 part proofs/weighing
 
 import ./forecast { Basis, departure, departures, Wait }
+import ./headways { Headways }
 import ./stop { riders_only_gather, Stop }
-import ./units { Minute, Minutes, Name, Now }
+import ./units { Minute, Name, Now }
 
 // Both are in rider-minutes.
 pub data Balance { saved: Int, cost: Int }
@@ -31,7 +32,7 @@ spec fn Baseline.describes(self, stops: [Stop], now: Now, basis: Basis) -> Bool 
 // A trip that's ready to have waits tried on it. Finding one offer may try thousands.
 pub type Scales {
   pub readonly stops: [Stop],
-  pub readonly headway: Minutes,
+  pub readonly headways: read Headways,
   pub readonly now: Now,
   pub readonly since: Now,  // The present, less the minutes that the bus has been kept waiting.
   as_promised: Baseline,
@@ -42,11 +43,11 @@ pub type Scales {
   claim @unpromised.describes(@stops, @now, :unpromised)
   claim @unheld.describes(@stops, @since, :unpromised)
 
-pub fn Scales.new(stops: [Stop], headway: Minutes, now: Now, since: Now) -> Scales {
+pub fn Scales.new(stops: [Stop], headways: Headways, now: Now, since: Now) -> Scales {
   as_promised = Baseline(stops, now, :as_promised)
   unpromised = Baseline(stops, now, :unpromised)
   unheld = Baseline(stops, since, :unpromised)
-  Scales { stops, headway, now, since, as_promised, unpromised, unheld }
+  Scales { stops, headways, now, since, as_promised, unpromised, unheld }
 }
 
 // A wait has to be worth adding to the promises that stand, and also be worth making without them,
@@ -54,9 +55,9 @@ pub fn Scales.new(stops: [Stop], headway: Minutes, now: Now, since: Now) -> Scal
 pub fn Scales.weigh(self, wait: Wait) -> Verdict {
   require wait.at < @stops.size and @stops[wait.at].left is none
 
-  claim (result is :allowed(_)) == is_allowed(@stops, @headway, @now, @since, wait)
+  claim (result is :allowed(_)) == is_allowed(@stops, @headways, @now, @since, wait)
   claim if result is :allowed(balance) {
-    balance.saved - balance.cost == gain(@stops, @headway, @now, :as_promised, wait)
+    balance.saved - balance.cost == gain(@stops, @headways, @now, :as_promised, wait)
   }
 
   if @first_broken_promise(wait) is some(at) { return :refused(:breaks_promise(@stops[at].name)) }
@@ -102,16 +103,16 @@ fn Scales.weigh_cost(self, now: Now, basis: Basis, before: Baseline, wait: Wait)
   require wait.at < @stops.size and @stops[wait.at].left is none
   proved require before.describes(@stops, now, basis)
 
-  claim (result is :allowed(_)) == is_worth_it(@stops, @headway, now, basis, wait)
+  claim (result is :allowed(_)) == is_worth_it(@stops, @headways, now, basis, wait)
   claim if result is :allowed(balance) {
-    balance.saved - balance.cost == gain(@stops, @headway, now, basis, wait)
+    balance.saved - balance.cost == gain(@stops, @headways, now, basis, wait)
   }
 
   // If the bus will be there until then anyway, there's no wait to weigh.
   if wait.until <= before.times[wait.at] { return :allowed(Balance { saved: 0, cost: 0 }) }
 
   balance = Balance {
-    saved: minutes_saved(@stops[wait.at], @headway, before.times[wait.at], wait.until),
+    saved: minutes_saved(@stops[wait.at], @headways, before.times[wait.at], wait.until),
     cost: minutes_lost(@stops, now, basis, before, wait),
   }
 
@@ -119,8 +120,9 @@ fn Scales.weigh_cost(self, now: Now, basis: Basis, before: Baseline, wait: Wait)
 }
 
 // Each rider who only catches the bus because it waits is spared the time until the next one.
-fn minutes_saved(stop: Stop, headway: Minutes, from: Int, until: Minute) -> Int {
-  (stop.ready_by(until) - stop.ready_by(from)) * max(stop.scheduled + headway - until, 0)
+fn minutes_saved(stop: Stop, headways: Headways, from: Int, until: Minute) -> Int {
+  next = stop.scheduled + headways.next_bus(from - stop.scheduled)
+  (stop.ready_by(until) - stop.ready_by(from)) * max(next - until, 0)
 }
 
 fn minutes_lost(stops: [Stop], now: Now, basis: Basis, before: Baseline, wait: Wait) -> Int {
@@ -180,9 +182,15 @@ spec fn riders_gained(stops: [Stop], now: Now, basis: Basis, wait: Wait) -> Int 
   stop.changing_by(wait.until) - stop.changing_by(departure(stops, now, basis, none, wait.at))
 }
 
-pub spec fn saving(stops: [Stop], headway: Minutes, now: Now, basis: Basis, wait: Wait) -> Int {
-  stop = stops.get(wait.at) else return 0
-  riders_gained(stops, now, basis, wait) * max(stop.scheduled + headway - wait.until, 0)
+// When the first bus is due that a rider could catch at this stop, if they missed this one.
+spec fn next_bus_due(stops: [Stop], headways: Headways, now: Now, basis: Basis, at: Int) -> Int {
+  stop = stops.get(at) else return 0
+  stop.scheduled + headways.first_after(departure(stops, now, basis, none, at) - stop.scheduled)
+}
+
+pub spec fn saving(stops: [Stop], headways: Headways, now: Now, basis: Basis, wait: Wait) -> Int {
+  spared = max(next_bus_due(stops, headways, now, basis, wait.at) - wait.until, 0)
+  riders_gained(stops, now, basis, wait) * spared
 }
 
 spec fn lateness_on_arrival(stops: [Stop], now: Now, basis: Basis, wait: Wait?, at: Int) -> Int {
@@ -203,26 +211,32 @@ pub spec fn cost(stops: [Stop], now: Now, basis: Basis, wait: Wait) -> Int {
   range_list(0, stops.size).sum(at => cost_at(stops, now, basis, wait, at))
 }
 
-pub spec fn gain(stops: [Stop], headway: Minutes, now: Now, basis: Basis, wait: Wait) -> Int {
+pub spec fn gain(stops: [Stop], headways: Headways, now: Now, basis: Basis, wait: Wait) -> Int {
   if not delays_bus(stops, now, basis, wait) { return 0 }
-  saving(stops, headway, now, basis, wait) - cost(stops, now, basis, wait)
+  saving(stops, headways, now, basis, wait) - cost(stops, now, basis, wait)
 }
 
 pub spec fn is_worth_it(
   stops: [Stop],
-  headway: Minutes,
+  headways: Headways,
   now: Now,
   basis: Basis,
   wait: Wait,
 ) -> Bool {
   not delays_bus(stops, now, basis, wait)
-    or saving(stops, headway, now, basis, wait) > cost(stops, now, basis, wait)
+    or saving(stops, headways, now, basis, wait) > cost(stops, now, basis, wait)
 }
 
-pub spec fn is_allowed(stops: [Stop], headway: Minutes, now: Now, since: Now, wait: Wait) -> Bool {
+pub spec fn is_allowed(
+  stops: [Stop],
+  headways: Headways,
+  now: Now,
+  since: Now,
+  wait: Wait,
+) -> Bool {
   spares_later_promises(stops, now, wait)
-    and is_worth_it(stops, headway, now, :as_promised, wait)
-    and is_worth_it(stops, headway, now, :unpromised, wait)
+    and is_worth_it(stops, headways, now, :as_promised, wait)
+    and is_worth_it(stops, headways, now, :unpromised, wait)
     and (not delays_bus(stops, now, :unpromised, wait)
-      or is_worth_it(stops, headway, since, :unpromised, wait))
+      or is_worth_it(stops, headways, since, :unpromised, wait))
 }

@@ -1,3 +1,4 @@
+import ./units { Minutes }
 import ./samples { clock, depot, estimate, green, market, red, school, station }
 
 // Weighs a wait at the market for these riders, on top of what `stops` already has.
@@ -8,7 +9,8 @@ fn weigh_at_market(
   headway: Minutes = 60,
 ) -> Verdict {
   stops[market].record(red, estimate(riders, time))
-  Scales(stops, headway, now: 0, since: 0).weigh(Wait { at: market, until: clock(time) })
+  Scales(stops, samples.next_bus_in(headway), now: 0, since: 0)
+    .weigh(Wait { at: market, until: clock(time) })
 }
 
 fn allowed(saved: Int, cost: Int) -> Verdict { :allowed(Balance { saved, cost }) }
