@@ -241,6 +241,22 @@ test "whatever fails, a promise that was sent is kept" {
   })
 }
 
+test "so is a promise that only a watcher heard of" {
+  with_server(() => {
+    sign_in("watcher", "red")
+    expect send("watcher", "WATCH") == "OK"
+    (_, heard) = simulate(
+      () => tasks.all(() => send("red", "ASK {trip} depot r1 6 09:12"), () => receive("watcher"))
+    )
+    power_loss()
+    start([])
+    sign_in("bus", "blue")
+    clearance = send("bus", "DEPART {trip} depot")
+    expect clearance == "WAIT 09:12"
+      or (clearance == "WAIT 09:10" and not heard.contains("PROMISE"))
+  })
+}
+
 test "a shorter wait is offered, and only holds the bus once it's accepted" {
   with_server(() => {
     expect send("red", "ASK {trip} market r1 8 09:21-09:36") == "OFFER 09:26 saves=162 costs=66"
