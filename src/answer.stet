@@ -189,11 +189,9 @@ spec fn is_open(
   until: Minute,
 ) -> Bool {
   stop = scales.stops.get(at) else return false
+  wait = Wait { at, until }
   stop.helps(feeder, estimate, until)
-    and weighing.is_allowed(scales.stops, scales.headways, scales.now, scales.since, Wait {
-      at,
-      until,
-    })
+    and weighing.is_allowed(scales.stops, scales.headways, scales.now, scales.since, wait)
 }
 
 spec fn gain(scales: Scales, at: Size, until: Minute) -> Int {

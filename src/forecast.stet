@@ -59,6 +59,7 @@ pub fn departures(
   times
 }
 
+// A bus that's ready sooner leaves no later.
 pub proof fn time_only_delays(stops: [Stop], since: Now, now: Now, at: Int) {
   require since <= now
 

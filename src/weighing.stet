@@ -65,9 +65,9 @@ pub fn Scales.weigh(self, wait: Wait) -> Verdict {
   if added is :refused(_) { return added }
   alone = @weigh_cost(@now, :unpromised, @unpromised, wait)
   if alone is :refused(_) { return alone }
-  if @since == @now or wait.until <= @unpromised.times[wait.at] { return added }
 
   // The minutes that have been waited count too, or a wait could grow by one each minute.
+  if @since == @now or wait.until <= @unpromised.times[wait.at] { return added }
   whole = @weigh_cost(@since, :unpromised, @unheld, wait)
   if whole is :refused(_) { whole } else { added }
 }
