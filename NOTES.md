@@ -4,7 +4,11 @@
 - **Should a promise lapse when its feeder's estimate changes?** The spec says both that the agent reconsiders, and that a bus never leaves before a wait it has promised. The second wins here: a new estimate can lengthen a promise but never shortens it. Only the route that holds a promise can give it up, so a bus waits for nothing if that route forgets to.
 - **What breaks a promise at a later stop?** It's taken to be any newer wait that, by itself, would make the bus leave that stop after the promised time, and later than it otherwise could. A promise can't be taken back, so a wait that was promised first may still make the bus later, and so may one that fitted my promise before I shortened it, or one that was free until a late bus made up more than its slack. A longer wait at the promise's own stop is allowed, and the riders who are kept waiting count against it.
 - **Should a promise lapse when it's no longer worth its cost?** Counts and estimates change, and the crowd that a rider shared a wait with may cancel. The spec weighs a wait when it's granted, and never lets the bus leave before it, so the promise stands.
-- **What does it cost to miss the day's last bus?** The spec doesn't say, so the timetable does, and it's an hour unless it's set.
+- **What does it cost to miss the day's last bus?** The spec doesn't say, so the timetable does, and it's an hour unless it's set. That's also used when every later bus is due before this one would leave, though in bad traffic they may be just as late. The next day's first bus isn't counted.
+- **What if the bus leaves a stop without being told GO?** Out of radio range, say, or after `ERR down`. It has to send that DEPART before the next, and is taken to have left only then. So it seems late, and may be held at the next stop for a wait that looks free. The alternative is a DEPART that says when the bus left.
+- **Should a bus that beats its projection still wait?** A late bus promises any time up to its projected one without weighing it. If it then makes up more than its slack, it waits anyway, and that can make it late for an older promise farther along. The alternative is to weigh such promises against the timetable, which would refuse a late bus's riders for waits that usually cost nothing.
+- **What should a new timetable do to trips that have been asked about?** They keep the old one, even if the request was canceled. So the bus can be cleared before its new time, and if a start is moved, a bus that uses the new one doesn't see the promises on the old. The alternative is to refuse to start with such a timetable.
+- **Should the bus be told when a wait is given up?** It only finds out by sending DEPART again. The alternative is to let it WATCH.
 
 ## Rules that must always hold
 1. My bus never leaves a stop before the timetable says.
@@ -27,5 +31,5 @@
 - Time passing doesn't send an UPDATE by itself. Requests are reconsidered at each change to their trip, which includes every DEPART.
 - A trip keeps the timetable that it had at its first change, even if the server restarts with another.
 - Times count from 12 hours before local noon, as in GTFS, so on a night when the clocks change, some in the small hours differ from the wall clock by an hour.
-- A route may have 32 requests on one trip, counting those at stops that the bus has left, a count of riders is at most 1,000, a name is at most 40 characters, and a line at most 1,024 bytes.
+- A route may have 32 requests on one trip, counting those at stops that the bus has left. A count of riders is at most 1,000, a name is at most 40 characters, and a line at most 1,024 bytes.
 - WATCH also lists the answers of recent days, until a change to a trip four or more days later removes them. It sends nothing for a canceled request.
