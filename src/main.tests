@@ -7,8 +7,8 @@
 //     alighting         4       10      8        12
 import tasks
 import server/scenarios {
-  close, checkpoint, move_clock, send_sigterm, wait, power_loss, set_disk_fault, start, power_loss,
-  start, write_bytes,
+  close, checkpoint, move_clock, send_sigterm, wait, power_loss, set_disk_fault, start, stored_rows,
+  write_bytes, write_file,
 }
 
 with scenarios
@@ -532,5 +532,86 @@ test "a trip's answers are kept until a change to a trip four days later" {
     (day, expected) = each(("04", "OK\nUPDATE {trip} market r1 PROMISE 09:24"), ("05", "OK"))
     expect send("blue", "COUNT 2027-03-{day}/09:10 school 1") == "OK"
     expect send("red", "WATCH") == expected
+  })
+}
+
+// ## A changed timetable
+
+fn sample() -> Text { timetable_file.utf8_lossy() }
+fn with_start_moved() -> Text { sample().replace("09:10", "09:12") }
+fn with_market_moved() -> Text { sample().replace(`"minutes": 10`, `"minutes": 13`) }
+
+type Restart = taken | refused(named_trips: List<Text>)
+
+// If the timetable is taken, each route signs in again. If it isn't, no saved row may change.
+fn restart_with(timetable: Str) -> Restart {
+  if scenarios.program_is_running() {
+    for route in routes { close(route) }
+    send_sigterm()
+  }
+
+  write_file("timetable.json", timetable)
+  (rows, since) = (stored_rows(), checkpoint())
+  start([])
+  if since.exit_codes().is_empty() {
+    for route in routes { sign_in(route, route) }
+    return :taken
+  }
+
+  expect since.exit_codes() == [2]
+  expect stored_rows() == rows
+  log = since.log_lines().join(" ")
+  :refused(log.words().filter(word => word.starts_with("2027-")).map(word => "{word}"))
+}
+
+test "a start can't be moved until its promises are given up" {
+  with_server(() => {
+    expect send("red", "ASK {trip} depot r1 20 09:15") == "PROMISE 09:15"
+    expect restart_with(with_start_moved()) == :refused([trip])
+    expect restart_with(sample()) == :taken
+    expect send("blue", "DEPART {trip} depot") == "WAIT 09:15"
+    expect send("red", "CANCEL {trip} depot r1") == "OK"
+    expect restart_with(with_start_moved()) == :taken
+    expect send("blue", "PLAN {trip}") == "ERR trip"
+  })
+}
+
+test "a trip with no requests follows the new timetable, and loses its counts" {
+  with_server(() => {
+    expect send("red", "ASK {trip} market r1 8 09:22") == "PROMISE 09:22"
+    expect send("red", "CANCEL {trip} market r1") == "OK"
+    expect send("blue", "COUNT {trip} school 25") == "OK"
+    expect restart_with(with_market_moved()) == :taken
+    plan = send("blue", "PLAN {trip}")
+    expect plan.contains("market 09:23 leaves=09:23 alighting=4\n")
+    expect plan.contains("school 09:28 leaves=09:28 alighting=10\n")
+  })
+}
+
+test "a request only stands in the way of a change to its own trip, until that trip's last time" {
+  with_server(() => {
+    expect send("red", "ASK {trip} depot r1 20 09:15") == "PROMISE 09:15"
+    expect restart_with(sample().replace(`"10:40"`, `"10:40", "11:10"`)) == :taken
+    expect send("blue", "DEPART {trip} depot") == "WAIT 09:15"
+    move_clock(52m)
+    expect restart_with(with_start_moved()) == :refused([trip])
+    move_clock(1m)
+    expect restart_with(with_start_moved()) == :taken
+    expect send("blue", "PLAN {trip}").lines()[1].ends_with("promised=09:15")
+  })
+}
+
+test "a bus that has set out keeps its timetable, unless a request ahead of it stops the change" {
+  with_server(() => {
+    move_clock(10m)
+    expect send("blue", "DEPART {trip} depot") == "GO 09:10"
+    move_clock(1m)
+    if each(true, false) {
+      expect restart_with(with_market_moved()) == :taken
+      expect send("blue", "DEPART {trip} market") == "WAIT 09:20"
+    } else {
+      expect send("red", "ASK {trip} station r1 2 09:39") == "ONTIME 09:40"
+      expect restart_with(with_market_moved()) == :refused([trip])
+    }
   })
 }
