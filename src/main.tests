@@ -10,6 +10,8 @@ import server/scenarios {
   close, checkpoint, move_clock, send_sigterm, wait, power_loss, set_disk_fault, start, stored_rows,
   write_bytes, write_file,
 }
+import ./samples
+import ./units { format_time }
 
 with scenarios
 
@@ -613,5 +615,72 @@ test "a bus that has set out keeps its timetable, unless a request ahead of it s
       expect send("red", "ASK {trip} station r1 2 09:39") == "ONTIME 09:40"
       expect restart_with(with_market_moved()) == :refused([trip])
     }
+  })
+}
+
+// Text in the sample, what it's changed to, and whether that alters the 09:10 trip.
+const revisions: List<(Text, Text, Bool)> = [
+  ("09:10", "09:08", true),
+  (`"09:10", `, "", true),
+  ("school", "college", true),
+  (`"minutes": 0`, `"minutes": 1`, true),
+  (`"minutes": 42`, `"minutes": 41`, true),
+  (`"alighting": 12`, `"alighting": 12 }, { "name": "park", "minutes": 50, "alighting": 1`, true),
+  (`{ "name": "market", "minutes": 10, "alighting": 4 },`, "", true),
+  ("10:10", "10:15", false),
+  (`"slack": 3`, `"slack": 1`, false),
+  (`"alighting": 8`, `"alighting": 9`, false),
+  (`"last_bus_minutes": 90`, `"last_bus_minutes": 5`, false),
+]
+
+// What happens to the trip before a restart, which comes `minutes_later`.
+data History {
+  asked_at: Int where 0 <= it < 4,
+  minutes_late: Int where 0 <= it <= 20,
+  is_canceled: Bool,
+  stops_left: Int where 0 <= it <= 3,
+  minutes_later: Int where 0 <= it <= 65,
+}
+
+fn set_clock(time: Int) {
+  move_clock(1m * (time - checkpoint().at / 60_000 % units.minutes_per_day))
+}
+
+test "whatever changes, the bus still sees each request, and no idle trip keeps old times" (
+  history: History,
+  choice: u8,
+) {
+  with_server(() => {
+    stops = samples.stops()
+    place = "{trip} {stops[history.asked_at].name}"
+    until = stops[history.asked_at].scheduled + history.minutes_late
+    expect send("red", "ASK {place} r1 100 {format_time(until)}").ends_with(format_time(until))
+    if history.is_canceled { expect send("red", "CANCEL {place} r1") == "OK" }
+    expect send("blue", "COUNT {trip} hospital 7") == "OK"
+
+    var now: Int = samples.clock("09:00")
+    for at, passed in stops[..history.stops_left] {
+      now = max(now, if at == history.asked_at { until } else { passed.scheduled })
+      set_clock(now)
+      expect send("blue", "DEPART {trip} {passed.name}") == "GO {format_time(now)}"
+    }
+
+    now += history.minutes_later
+    set_clock(now)
+    plan = send("blue", "PLAN {trip}")
+    (text, replacement, is_altered) = revisions[choice % revisions.size]
+    restart = restart_with(sample().replace(text, replacement))
+
+    is_awaited = not history.is_canceled and history.asked_at >= history.stops_left
+    if is_altered and is_awaited and now <= max(until, samples.clock("09:52")) {
+      expect restart == :refused([trip])
+      return
+    }
+
+    // Nothing has been sent about tomorrow's trip.
+    is_as_new = is_altered and history.is_canceled and history.stops_left == 0
+    expect restart == :taken
+    expect send("blue", "PLAN {trip}")
+      == if is_as_new { send("blue", "PLAN 2027-03-02/09:10") } else { plan }
   })
 }
