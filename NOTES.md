@@ -7,7 +7,7 @@
 - **What does it cost to miss the day's last bus?** The spec doesn't say, so the timetable does, and it's an hour unless it's set. That's also used when every later bus is due before this one would leave, though in bad traffic they may be just as late. The next day's first bus isn't counted.
 - **What if the bus leaves a stop without being told GO?** Out of radio range, say, or after `ERR down`. It has to send that DEPART before the next, and is taken to have left only then. So it seems late, and may be held at the next stop for a wait that looks free. The alternative is a DEPART that says when the bus left.
 - **Should a bus that beats its projection still wait?** A late bus promises any time up to its projected one without weighing it. If it then makes up more than its slack, it waits anyway, and that can make it late for an older promise farther along. The alternative is to weigh such promises against the timetable, which would refuse a late bus's riders for waits that usually cost nothing.
-- **What should a new timetable do to trips that have been asked about?** They keep the old one, even if the request was canceled. So the bus can be cleared before its new time, and if a start is moved, a bus that uses the new one doesn't see the promises on the old. The alternative is to refuse to start with such a timetable.
+- **Should a restart with the same timetable ever be refused?** A bus that had set out keeps its old timetable, and its trip can still take requests. That trip is still altered, so after a crash the server won't start until its times have passed, unless the old timetable is put back. If a trip on the new times has a request too, neither timetable starts until one of those trips is over. The rule is followed as it's written. The alternative is to save which timetable was last taken, and only check one that differs.
 - **Should the bus be told when a wait is given up?** It only finds out by sending DEPART again. The alternative is to let it WATCH.
 
 ## Rules that must always hold
@@ -18,6 +18,7 @@
 5. I'm not turned down for a wait that those rules allow, even if it only became possible after I asked.
 6. A promise that I was told of survives a crash or a power cut.
 7. No other route can change my request or release my promise, and only the bus itself can say that it's leaving.
+8. Changing the starts or stops never costs me a promise that's still to come.
 
 ## Other rules
 - A full wait is judged as a whole, so it's promised even if a shorter one would gain more. Lengthening a wait is judged both on the added minutes and as a whole. Once the bus has been told WAIT, the whole includes the minutes that it has waited at that stop, but not any that it stayed past the time it was given.
@@ -29,7 +30,7 @@
 - Later buses are taken to be on time, so a bus that's later than one of them is taken to have been overtaken by it. One trip's delay doesn't carry over to the next.
 - Until a bus is told GO at a stop, it's taken not to have left there, however late that makes it. It isn't told GO unless that can be saved.
 - Time passing doesn't send an UPDATE by itself. Requests are reconsidered at each change to their trip, which includes every DEPART.
-- A trip keeps the timetable that it had at its first change, even if the server restarts with another.
+- A saved trip keeps the slack, usual counts, later buses and `last_bus_minutes` that it had at its first change, unless it's altered and follows a new timetable.
 - Times count from 12 hours before local noon, as in GTFS, so on a night when the clocks change, some in the small hours differ from the wall clock by an hour.
 - A route may have 32 requests on one trip, counting those at stops that the bus has left. A count of riders is at most 1,000, a name is at most 40 characters, and a line at most 1,024 bytes.
 - WATCH also lists the answers of recent days, until a change to a trip four or more days later removes them. It sends nothing for a canceled request.

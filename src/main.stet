@@ -7,6 +7,7 @@ import system
 import tasks
 import server/config
 import server/listener
+import server/rules
 import server/saved_state
 import ./commands
 import ./state { database }
@@ -18,15 +19,28 @@ import ./trip as trips
 // No command can make a promise without weighing it.
 claim never uses stop.Stop.promise except [trips.Trip.grant]
 
-// Every change to the saved trips goes through `apply`, so its claims cover them all.
-claim never uses saved_state.Database.change except [talk.respond]
+// Every change to the saved trips goes through `apply` or `adopt`, so their claims cover them all.
+claim never uses saved_state.Database.change except [talk.respond, adopt]
 claim never uses state.State.save except [commands.Session.apply]
 claim never uses state.State.forget_days_long_before except [commands.Session.apply]
+claim never uses state.State.adopt except [adopt]
 
 data Options is cli.Cli {
   listen: net.Address,  // where the bus and the other routes' agents connect
   timetable: cli.File,  // the route's timetable, in JSON
   data: cli.File?,      // the folder that holds the promises (data by default)
+}
+
+fn adopt(timetable: Timetable) {
+  database.change(rules.no_caller(), (saved, tx) => {
+    saved.adopt(timetable, tx.now)
+  }) catch state.Conflict(conflict) {
+    for id in conflict.trips {
+      Log.line("the trip {timetables.format_trip(id)} has a request at a stop that's still to come")
+    }
+
+    fail config.invalid("--timetable", "it alters the trips above, which riders are counting on")
+  }
 }
 
 fn serve(address: net.Address, timetable: Timetable, tokens: config.Tokens) {
@@ -52,6 +66,7 @@ fn main() {
 
   folder: Path = options.data?.path() else "data"
   with saved_state.Store = database.open_in(folder) {
+    adopt(timetable)
     database.upkeep().run(() => serve(options.listen, timetable, tokens))
   }
 }

@@ -618,6 +618,58 @@ test "a bus that has set out keeps its timetable, unless a request ahead of it s
   })
 }
 
+test "a refusal names each trip that's in the way, and forgets no other" {
+  with_server(() => {
+    expect send("blue", "COUNT 2027-03-01/08:10 school 25") == "OK"
+    expect send("red", "ASK 2027-02-28/09:10 market r1 1 09:20") == "ONTIME 09:20"
+    expect send("red", "ASK {trip} market r1 1 09:27").starts_with("DECLINE")
+    expect send("red", "ASK 2027-03-02/07:10 depot r1 20 07:15") == "PROMISE 07:15"
+    swapped = sample().replace("market", "?").replace("school", "market").replace("?", "school")
+    expect restart_with(swapped) == :refused([trip, "2027-03-02/07:10"])
+  })
+}
+
+test "a promise that runs past the trip's last time stands in the way until it's over" {
+  with_server(() => {
+    expect send("red", "ASK {trip} station r1 40 09:58") == "PROMISE 09:58"
+    move_clock(58m)
+    expect restart_with(with_start_moved()) == :refused([trip])
+    move_clock(1m)
+    expect restart_with(with_start_moved()) == :taken
+  })
+}
+
+test "a trip that kept its old timetable is checked again at each start" {
+  with_server(() => {
+    move_clock(10m)
+    expect send("blue", "DEPART {trip} depot") == "GO 09:10"
+    expect restart_with(with_market_moved()) == :taken
+    expect send("red", "ASK {trip} market r1 8 09:22") == "PROMISE 09:22"
+    expect restart_with(with_market_moved()) == :refused([trip])
+  })
+}
+
+test "a full disk doesn't stop a start that has no trip to forget" {
+  with_server(() => {
+    expect send("red", "ASK {trip} depot r1 20 09:15") == "PROMISE 09:15"
+    set_disk_fault(:full, optional: true)
+    expect restart_with(sample()) == :taken
+    expect send("blue", "PLAN {trip}").contains("promised=09:15")
+  })
+}
+
+test "whatever fails as a timetable is taken, promises are kept and idle trips follow it" {
+  with_server(() => {
+    expect send("blue", "COUNT {trip} school 25") == "OK"
+    expect send("red", "ASK 2027-03-01/10:10 depot r1 20 10:12") == "PROMISE 10:12"
+    write_file("timetable.json", with_start_moved())
+    simulate(() => start([]))
+    sign_in("bus", "blue")
+    expect send("bus", "PLAN {trip}") == "ERR trip"
+    expect send("bus", "PLAN 2027-03-01/10:10").contains("promised=10:12")
+  })
+}
+
 // Text in the sample, what it's changed to, and whether that alters the 09:10 trip.
 const revisions: List<(Text, Text, Bool)> = [
   ("09:10", "09:08", true),

@@ -2,7 +2,7 @@
 import ./answer { Answer }
 import ./forecast
 import ./stop { Clearance }
-import ./timetable { TripId }
+import ./timetable { format_trip, TripId }
 import ./trip { Trip }
 import ./units { Minute, Name, format_time, Now }
 import ./weighing { Balance }
@@ -39,7 +39,7 @@ pub fn for_answer(answer: Answer) -> Text {
 }
 
 pub fn for_update(id: TripId, stop: Name, bus: Name, answer: Answer) -> Text {
-  "UPDATE {id.0}/{format_time(id.1)} {stop} {bus} {for_answer(answer)}"
+  "UPDATE {format_trip(id)} {stop} {bus} {for_answer(answer)}"
 }
 
 fn for_promise(until: Minute) -> Text { "PROMISE {format_time(until)}" }

@@ -3,6 +3,7 @@ import time
 import server/saved_state
 import server/store
 import ./answer { Answer, Notice }
+import ./revision { fate }
 import ./timetable { Timetable, TripId }
 import ./trip { Trip }
 import ./units { Name, Now }
@@ -65,10 +66,67 @@ pub fn State.forget_days_long_before(
   oldest_kept = open_day.plus_days(-3) else panic("an open day is close to today")
   for id in @trips.all().before(oldest_kept).keys() {
     // Three days is enough in any real time zone, but no promise should depend on that.
-    if not timetable.is_over(id.0, moment) { continue }
-    @trips.remove(id)
-    @notices.remove(id)
+    if timetable.is_over(id.0, moment) { @forget(id) }
   }
+}
+
+// The timetable alters these trips, which riders are counting on.
+pub data Conflict { trips: List<TripId> }
+
+// Forgets each trip that has to follow this timetable, unless any is in its way.
+pub fn State.adopt(edit self, timetable: Timetable, moment: Moment) {
+  // A promise that's still to come is kept, on a trip that the bus will still make.
+  claim every id: TripId {
+    if succeeds
+        and (old self).saved(id) is some(trip)
+        and trip.has_promise_from(timetable.minutes_into(id.0, moment)) {
+      identical(@saved(id), some(trip)) and timetable.lists(id.1, trip)
+    }
+  }
+
+  // It's refused just if it alters a trip that has a request ahead of the bus and a time to come.
+  claim fails == any id: TripId {
+    (old self).saved(id) is some(trip)
+      and not timetable.lists(id.1, trip)
+      and (any stop in trip.stops { stop.left is none and not stop.requests.is_empty() })
+      and any stop in trip.stops { stop.held_until() >= timetable.minutes_into(id.0, moment) }
+  }
+
+  // The trips that go are just the altered ones with no request or departure. No other changes.
+  claim every id: TripId {
+    if succeeds
+        and (old self).saved(id) is some(trip)
+        and not timetable.lists(id.1, trip)
+        and (every stop in trip.stops { stop.requests.is_empty() and stop.left is none }) {
+      @saved(id) is none
+    } else {
+      identical(@saved(id), (old self).saved(id))
+    }
+  }
+
+  in_the_way = @trips_with_fate(:in_the_way, timetable, moment)
+  if not in_the_way.is_empty() { fail Conflict { trips: in_the_way } }
+  for id in @trips_with_fate(:forgotten, timetable, moment) { @forget(id) }
+}
+
+fn State.trips_with_fate(
+  self,
+  wanted: revision.Fate,
+  timetable: Timetable,
+  moment: Moment,
+) -> List<TripId> {
+  claim every id: TripId {
+    result.has(id) == (@saved(id) is some(trip) and fate(timetable, id, trip, moment) == wanted)
+  }
+
+  @trips.all()
+    .keys()
+    .filter(id => @trips.get(id) is some(trip) and fate(timetable, id, trip, moment) == wanted)
+}
+
+fn State.forget(edit self, id: TripId) {
+  @trips.remove(id)
+  @notices.remove(id)
 }
 
 // One route's answers, by trip, stop and bus.

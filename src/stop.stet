@@ -17,6 +17,7 @@ pub type Stop {
   claim if @left is some(time) {
     time >= @scheduled and every _, promised in @promises { time >= promised }
   }
+  claim every feeder, _ in @promises { @requests.has(feeder) }
   claim every method { keeps_history(old self, self) }
   claim every method except [release, cancel] { @keeps_promises_of(old self) }
   claim every method except [promise] { (old self).keeps_promises_of(self) }
@@ -108,7 +109,7 @@ pub fn Stop.record(edit self, feeder: Feeder, estimate: Estimate) { @requests[fe
 
 // If the feeder already holds a longer promise, that one stands.
 pub fn Stop.promise(edit self, feeder: Feeder, until: Minute) {
-  require @left is none
+  require @left is none and @requests.has(feeder)
 
   claim @promises.get(feeder) is some(time) and time >= until
   claim @held_until() == max(old @held_until(), until)

@@ -2,6 +2,7 @@ import ./samples { clock, estimate, green, market, red }
 
 test "the bus waits for the longest promise, which a shorter one doesn't replace" {
   var stop = copy samples.stops()[market]
+  for feeder in [red, green] { stop.record(feeder, estimate(1, "09:24")) }
   stop.promise(red, clock("09:24"))
   stop.promise(green, clock("09:22"))
   stop.promise(red, clock("09:21"))

@@ -15,6 +15,9 @@ import ./units { Minute, Minutes, minutes_per_day, Name, Now, Riders }
 // A trip is known by its service day, and the time at which it starts.
 pub type TripId = (time.Date, Minute)
 
+// As a command names it.
+pub fn format_trip(id: TripId) -> Text { "{id.0}/{units.format_time(id.1)}" }
+
 data ListedStop { name: Name, minutes: Minutes, slack: Minutes = 0, alighting: Riders }
 
 data TimetableFile is Json {
@@ -86,6 +89,25 @@ pub fn Timetable.trip(self, start: Minute) -> Trip {
   Trip(stops, Headways { later, after_last: @last_bus_minutes })
 }
 
+// Whether this drops a saved trip's start, or changes its stops' number, names, order or times.
+pub fn Timetable.alters(self, start: Minute, saved: Trip) -> Bool {
+  claim result != @lists(start, saved)
+
+  if not @starts.has(start) or saved.stops.size != @stops.size { return true }
+  for at, stop in saved.stops {
+    if stop.name != @stops[at].name or stop.scheduled != start + @stops[at].minutes { return true }
+  }
+
+  false
+}
+
+// Whether a bus that goes by this timetable makes just that trip.
+pub spec fn Timetable.lists(self, start: Minute, trip: Trip) -> Bool {
+  @starts.has(start) and trip.stops.size == @stops.size and every at, stop in trip.stops {
+    stop.name == @stops[at].name and stop.scheduled - start == @stops[at].minutes
+  }
+}
+
 // Returns the minute of a service day in which a moment falls, or none if it's too far from that
 // day for a command to name its trips.
 pub fn Timetable.minute_of(self, day: time.Date, moment: Moment) -> Now? {
@@ -104,7 +126,7 @@ pub spec fn Timetable.is_never_open(self, day: time.Date, from: Moment) -> Bool 
 }
 
 // As in GTFS, times count from 12 hours before noon, so they don't jump when the clocks change.
-fn Timetable.minutes_into(self, day: time.Date, moment: Moment) -> Int {
+pub fn Timetable.minutes_into(self, day: time.Date, moment: Moment) -> Int {
   midday = time.TimeOfDay { hour: 12, minute: 0, second: 0, ms: 0 }
   noon = match @zone.to_moment(zone.LocalTime { date: day, time: midday }) {
     :unique(first) | :ambiguous(first, _) | :skipped(first, _) => first

@@ -93,6 +93,13 @@ pub fn Trip.new(take stops: List<Stop>, take headways: Headways) -> Trip {
   Trip { stops, headways }
 }
 
+// Whether the bus has yet to make a wait that's promised until this minute or later.
+pub spec fn Trip.has_promise_from(self, now: Int) -> Bool {
+  any stop in @stops {
+    stop.left is none and any _, time in stop.promises { time >= now }
+  }
+}
+
 pub fn Trip.find_stop(self, name: Name) -> Size {
   @stops.find_where(stop => stop.name == name) else fail Rejection.stop
 }

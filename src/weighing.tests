@@ -51,6 +51,7 @@ test "riders who would have changed anyway count against it" {
 
 test "a promise farther along limits a wait, however many it would help" {
   var stops = samples.stops()
+  stops[station].record(green, estimate(2, "09:42"))
   stops[station].promise(green, clock("09:42"))
   expect weigh_at_market(stops, 1_000, "09:26") is :allowed(_)
   expect weigh_at_market(stops, 1_000, "09:27") == :refused(:breaks_promise("station"))
@@ -58,6 +59,7 @@ test "a promise farther along limits a wait, however many it would help" {
 
 test "a bus that's already too late for a promise isn't made later still" {
   var stops = samples.stops()
+  stops[station].record(green, estimate(2, "09:42"))
   stops[station].promise(green, clock("09:42"))
   _ = stops[depot].depart(clock("09:20"))
   expect weigh_at_market(stops, 1_000, "09:30") == allowed(0, 0)
