@@ -736,3 +736,51 @@ test "whatever changes, the bus still sees each request, and no idle trip keeps 
       == if is_as_new { send("blue", "PLAN 2027-03-02/09:10") } else { plan }
   })
 }
+
+// ## Departures that are reported late
+
+test "a bus that lost its signal isn't held for a rider who was declined" {
+  with_server(() => {
+    expect send("red", "ASK {trip} market r1 1 09:27") == "DECLINE cost saves=53 costs=96"
+    move_clock(20m)
+    expect send("blue", "DEPARTED {trip} depot 09:10") == "OK"
+    expect send("blue", "DEPART {trip} market") == "GO 09:20"
+  })
+}
+
+test "requests are only reconsidered once all of a report is recorded" {
+  with_server(() => {
+    expect send("red", "ASK {trip} market r1 1 09:27") == "DECLINE cost saves=53 costs=96"
+    expect send("red", "ASK {trip} school r2 1 09:37") == "DECLINE cost saves=51 costs=96"
+    move_clock(28m)
+    for _ in 0..2 {
+      expect send("blue", "DEPARTED {trip} depot 09:10 09:20") == "OK"
+    }
+
+    power_loss()
+    start([])
+    sign_in("bus", "blue")
+    sign_in("again", "red")
+    expect send("bus", "DEPART {trip} school") == "GO 09:28"
+    expect send("again", "ASK {trip} market r1 1 09:27") == "LEFT 09:20"
+    expect not send("bus", "PLAN {trip}").contains("promised")
+  })
+}
+
+test "a report that can't be true is rejected as a whole" {
+  with_server(() => {
+    expect send("red", "ASK {trip} depot r1 20 09:15") == "PROMISE 09:15"
+    move_clock(20m)
+    expect send("blue", "DEPARTED {trip} market 09:20") == "ERR order"
+    expect send("blue", "DEPARTED {trip} depot 09:21") == "ERR value"
+    expect send("blue", "DEPARTED {trip} depot 09:16 09:15") == "ERR value"
+    expect send("blue", "DEPARTED {trip} depot 09:14") == "ERR early"
+    expect send("blue", "DEPARTED {trip} depot 09:15 09:19") == "ERR early"
+    expect not send("blue", "PLAN {trip}").contains("left")
+    expect send("red", "DEPARTED {trip} depot 09:15") == "ERR role"
+    expect send("blue", "DEPARTED {trip} depot 09:15") == "OK"
+    plan = send("blue", "PLAN {trip}")
+    expect plan.contains("depot 09:10 left=09:15 alighting=0 promised=09:15\n")
+    expect plan.contains("market 09:20 leaves=09:25 alighting=4\n")
+  })
+}
