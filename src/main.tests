@@ -784,3 +784,41 @@ test "a report that can't be true is rejected as a whole" {
     expect plan.contains("market 09:20 leaves=09:25 alighting=4\n")
   })
 }
+
+// A rider asks for a wait at the stop, and the bus may be out of range when it leaves there.
+data Visit { minutes_late: Int where 1 <= it <= 20, has_signal: Bool }
+
+test "wherever its signal is lost, a bus that has promised nothing keeps to its timetable" (
+  visits: [Visit; 4],
+) {
+  with_server(() => {
+    stops = samples.stops()
+    for at, visit in visits {
+      place = "{trip} {stops[at].name}"
+      time = format_time(stops[at].scheduled + visit.minutes_late)
+      if not send("red", "ASK {place} r1 1 {time}").starts_with("DECLINE") {
+        expect send("red", "CANCEL {place} r1") == "OK"
+      }
+    }
+
+    var unreported = List<Text>()
+    for at, reached in stops {
+      set_clock(reached.scheduled)
+      time = format_time(reached.scheduled)
+      if visits.get(at)?.has_signal == false {
+        unreported.push(time)
+        continue
+      }
+
+      if not unreported.is_empty() {
+        times = unreported.join(" ")
+        expect send("blue", "DEPARTED {trip} {stops[at - unreported.size].name} {times}") == "OK"
+        unreported.clear()
+      }
+
+      expect send("blue", "DEPART {trip} {reached.name}") == "GO {time}"
+    }
+
+    expect not send("blue", "PLAN {trip}").contains("promised")
+  })
+}
