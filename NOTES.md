@@ -5,7 +5,6 @@
 - **What breaks a promise at a later stop?** It's taken to be any newer wait that, by itself, would make the bus leave that stop after the promised time, and later than it otherwise could. A promise can't be taken back, so a wait that was promised first may still make the bus later, and so may one that fitted my promise before I shortened it, or one that was free until a late bus made up more than its slack. A longer wait at the promise's own stop is allowed, and the riders who are kept waiting count against it.
 - **Should a promise lapse when it's no longer worth its cost?** Counts and estimates change, and the crowd that a rider shared a wait with may cancel. The spec weighs a wait when it's granted, and never lets the bus leave before it, so the promise stands.
 - **What does it cost to miss the day's last bus?** The spec doesn't say, so the timetable does, and it's an hour unless it's set. That's also used when every later bus is due before this one would leave, though in bad traffic they may be just as late. The next day's first bus isn't counted.
-- **What if the bus leaves a stop without being told GO?** Out of radio range, say, or after `ERR down`. It has to send that DEPART before the next, and is taken to have left only then. So it seems late, and may be held at the next stop for a wait that looks free. The alternative is a DEPART that says when the bus left.
 - **Should a bus that beats its projection still wait?** A late bus promises any time up to its projected one without weighing it. If it then makes up more than its slack, it waits anyway, and that can make it late for an older promise farther along. The alternative is to weigh such promises against the timetable, which would refuse a late bus's riders for waits that usually cost nothing.
 - **Should a restart with the same timetable ever be refused?** A bus that had set out keeps its old timetable, and its trip can still take requests. That trip is still altered, so after a crash the server won't start until its times have passed, unless the old timetable is put back. If a trip on the new times has a request too, neither timetable starts until one of those trips is over. The rule is followed as it's written. The alternative is to save which timetable was last taken, and only check one that differs.
 - **Should the bus be told when a wait is given up?** It only finds out by sending DEPART again. The alternative is to let it WATCH.
@@ -17,8 +16,9 @@
 4. The bus only waits for a promise, and one is only made if the wait then saves more rider-minutes than it costs, both on top of the other promises and without them. A time when the bus is sure to be there anyway isn't a wait.
 5. I'm not turned down for a wait that those rules allow, even if it only became possible after I asked.
 6. A promise that I was told of survives a crash or a power cut.
-7. No other route can change my request or release my promise, and only the bus itself can say that it's leaving.
+7. No other route can change my request or release my promise, and only the bus itself can say that it's leaving or has left.
 8. Changing the starts or stops never costs me a promise that's still to come.
+9. No departure is ever recorded before the timetable or a promise, after the present, or out of order.
 
 ## Other rules
 - A full wait is judged as a whole, so it's promised even if a shorter one would gain more. Lengthening a wait is judged both on the added minutes and as a whole. Once the bus has been told WAIT, the whole includes the minutes that it has waited at that stop, but not any that it stayed past the time it was given.
@@ -26,10 +26,10 @@
 - ACCEPT takes any wait that could have been offered, and not just the best one.
 - When several requests could be granted together, earlier stops go first, and then shorter waits.
 - Riders who arrive through a range are counted in whole riders, rounded down.
-- Who got on at a stop goes by the estimates as they stood when the bus left it. A later ASK gets `LEFT`, and a CANCEL gets `ERR left`.
+- Who got on at a stop goes by the estimates as they stood when its departure was recorded. A later ASK gets `LEFT`, and a CANCEL gets `ERR left`.
 - Later buses are taken to be on time, so a bus that's later than one of them is taken to have been overtaken by it. One trip's delay doesn't carry over to the next.
-- Until a bus is told GO at a stop, it's taken not to have left there, however late that makes it. It isn't told GO unless that can be saved.
-- Time passing doesn't send an UPDATE by itself. Requests are reconsidered at each change to their trip, which includes every DEPART.
+- Until a bus is told GO at a stop, or reports it by DEPARTED, it's taken not to have left there, however late that makes it. It isn't told GO unless that can be saved.
+- Time passing doesn't send an UPDATE by itself. Requests are reconsidered at each change to their trip, which includes every DEPART and DEPARTED, even a repeat.
 - A saved trip keeps the slack, usual counts, later buses and `last_bus_minutes` that it had at its first change, unless it's altered and follows a new timetable.
 - Times count from 12 hours before local noon, as in GTFS, so on a night when the clocks change, some in the small hours differ from the wall clock by an hour.
 - A route may have 32 requests on one trip, counting those at stops that the bus has left. A count of riders is at most 1,000, a name is at most 40 characters, and a line at most 1,024 bytes.

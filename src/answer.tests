@@ -41,7 +41,7 @@ fn Day.step(edit self) {
   @steps += 1
   at = @rng.below(stop_count - 1)
   who = @rng.below(3)
-  match (@rng.below(10), @model.find(at, who)) {
+  match (@rng.below(11), @model.find(at, who)) {
     (0, _) => @model.pass(@rng.below(14))
     (1, _) => @depart()
     (2, _) => {
@@ -63,6 +63,7 @@ fn Day.step(edit self) {
     }
     (5..=6, some(party)) => if @model.offer(party) is some(until) { @accept(party, until) }
     (7, some(party)) => @accept(party, party.first - 1 + @rng.below(party.last - party.first + 3))
+    (8, _) => @report()
     else => @ask(at, who, first: @model.places[at].due - 3 + @rng.below(10), spread: @rng.below(12))
   }
 
@@ -127,14 +128,38 @@ fn Day.depart(edit self) {
     return
   }
 
-  // Earlier grants assumed that the bus can't make up more than its slack, as this one has.
-  if now < @model.keeping(_ => false).drive()[at] {
-    for key in @grants.keys() { @grants[key] = Grant { ..@grants[key], step: @steps } }
-  }
-
+  if now < @model.keeping(_ => false).drive()[at] { @beat_projection() }
   @model.places[at].left = now
   @model.told_to_wait = 0
   @model.waited = 0
+}
+
+// Reports a few departures near the bus's stop and its projected times, some of them impossible.
+fn Day.report(edit self) {
+  next = @model.places.find_where(place => place.left is none) else stop_count
+  first = (next - 1 + @rng.below(3)).clamp(0, stop_count - 1)
+  var times = List<Minute>()
+  for at in first..=first + @rng.below(3) {
+    near = if @rng.below(2) == 0 { @model.now - 3 } else { @model.places.get(at)?.due else 0 }
+    times.push(max(near - 1 + @rng.below(6), 0))
+  }
+
+  soonest = @model.keeping(_ => false).drive()
+  expected = @model.report(first, times.map(time => Int(time)))
+  @trip.report_departures(first, times, @model.now) catch reason {
+    expect "ERR {reason.name}" == expected
+    return
+  }
+
+  expect expected == "OK"
+  for at, projected in soonest {
+    if @model.places[at].left is some(time) and time < projected { @beat_projection() }
+  }
+}
+
+// Earlier grants assumed that the bus couldn't leave a stop as soon as it has.
+fn Day.beat_projection(edit self) {
+  for key in @grants.keys() { @grants[key] = Grant { ..@grants[key], step: @steps } }
 }
 
 // This doesn't use the rule for granting a wait, so it would notice if that allowed too much.

@@ -23,7 +23,7 @@ fn Session.now_for(self, id: TripId, moment: Moment) -> Now {
 }
 
 table is_for_own_bus(change: Change) -> Bool {
-  :depart or :count(_)                                     => true
+  :depart or :departed(_) or :count(_)                     => true
   :ask(_, _) or :accept(_, _) or :release(_) or :cancel(_) => false
 }
 
@@ -75,6 +75,10 @@ fn Session.change_trip(self, edit trip: Trip, at: Size, change: Change, now: Now
 
   reply: Reply = match change {
     :depart => :clearance(trip.depart(at, now))
+    :departed(times) => {
+      trip.report_departures(at, times, now)
+      :done
+    }
     :count(alighting) => {
       trip.recount(at, alighting)
       :done
@@ -110,12 +114,14 @@ pub fn Session.plan(self, state: State, moment: Moment, id: TripId) -> Text {
 // ## The terms of the claims
 
 // A command at the stop with index `at` can only give up the promise, or change the request, of the
-// caller's own bus there. Only this route's bus can change a count or a departure.
+// caller's own bus there. Only this route's bus can change a count or a departure, and DEPARTED
+// records just the ones that it reports.
 spec fn Session.may_make(self, change: Change, at: Int, before: Trip, after: Trip) -> Bool {
   keeps_timetable(before, after)
     and keeps_riders_aboard(before, after)
     and (keeps_reports(before, after)
-      or (@route == @timetable.route and change is :depart | :count(_)))
+      or (@route == @timetable.route and change is :depart | :departed(_) | :count(_)))
+    and (if change is :departed(times) { after.has_recorded(before, at, times) })
     and every i, was in before.stops {
       every feeder: Feeder {
         is_callers = i == at and feeder.route == @route
@@ -155,7 +161,7 @@ spec fn Session.is_told_the_truth(
     :accept(bus, until) => reply is :promise(time)
       and stop.promises.get(Feeder { route: @route, bus }) is some(saved)
       and until <= time <= saved
-    :release(_) => reply is :done
+    :departed(_) | :release(_) => reply is :done
     :cancel(bus) => reply is :done and not stop.requests.has(Feeder { route: @route, bus })
   }
 }

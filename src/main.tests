@@ -785,6 +785,82 @@ test "a report that can't be true is rejected as a whole" {
   })
 }
 
+test "the first fault that applies is the one that rejects a report" {
+  with_server(() => {
+    move_clock(60m)
+    for (rest, word) in [
+      ("{trip} moon 9:10", "value"),
+      ("{trip} market 09:20 48:00", "value"),
+      ("2027-03-09/09:10 depot 09:10", "date"),
+      ("2027-03-01/09:11 depot 09:11", "trip"),
+      ("{trip} moon 10:01", "stop"),
+      ("{trip} hospital 09:00 10:01", "order"),
+      ("{trip} depot 09:09 10:01", "value"),
+      ("{trip} depot 09:09 09:30 09:29", "value"),
+      ("{trip} depot 09:09 09:20 09:28 09:40 09:52 09:53", "value"),
+      ("2027-03-02/09:10 depot 09:10", "value"),
+      ("{trip} depot 09:10 09:20 09:28 09:40 09:51", "early"),
+    ] {
+      expect send("blue", "DEPARTED {rest}") == "ERR {word}"
+    }
+
+    expect send("blue", "DEPARTED {trip} depot 09:10 09:28 09:28 09:40 10:00") == "OK"
+    expect send("blue", "DEPARTED {trip} depot") == "ERR command"
+  })
+}
+
+test "a stop that's already left keeps its time, whatever a report gives for it" {
+  with_server(() => {
+    move_clock(22m)
+    expect send("blue", "DEPART {trip} depot") == "GO 09:22"
+    move_clock(8m)
+    ignored = each("09:00", "09:29", "47:59")
+    expect send("blue", "DEPARTED {trip} depot {ignored} 09:21") == "ERR value"
+    expect send("blue", "DEPARTED {trip} depot {ignored} 09:25") == "OK"
+    expect send("blue", "DEPART {trip} depot") == "GO 09:22"
+    expect send("blue", "DEPART {trip} market") == "GO 09:25"
+  })
+}
+
+test "a report ends the minutes waited at its own stop, and a repeat leaves the next stop's" {
+  with_server(() => {
+    expect send("red", "ASK {trip} depot r1 1 09:14") == "PROMISE 09:14"
+    expect send("blue", "DEPART {trip} depot") == "WAIT 09:14"
+    move_clock(30m)
+    expect send("blue", "DEPARTED {trip} depot 09:14") == "OK"
+    expect send("green", "ASK {trip} market g1 1 09:31") == "PROMISE 09:31"
+    expect send("blue", "DEPART {trip} market") == "WAIT 09:31"
+    move_clock(1m)
+    expect send("blue", "DEPARTED {trip} depot 09:14") == "OK"
+    expect send("green", "ASK {trip} market g1 1 09:32").starts_with("DECLINE cost")
+  })
+}
+
+test "a promise that's made before the report comes stands, even at a stop that the bus has left" {
+  with_server(() => {
+    move_clock(20m)
+    expect send("red", "ASK {trip} depot r1 1 09:12") == "PROMISE 09:12"
+    expect send("red", "ASK {trip} market r2 1 09:27") == "PROMISE 09:27"
+    expect send("blue", "DEPARTED {trip} depot 09:10") == "ERR early"
+    expect send("blue", "DEPARTED {trip} depot 09:12") == "OK"
+    expect send("blue", "DEPART {trip} market") == "WAIT 09:27"
+  })
+}
+
+test "when a report races with a request, no departure is recorded before a promise" {
+  with_server(() => {
+    move_clock(20m)
+    replies = simulate(
+      only: [],
+      () => tasks.all(
+        () => send("blue", "DEPARTED {trip} depot 09:10"),
+        () => send("red", "ASK {trip} depot r1 1 09:12"),
+      ),
+    )
+    expect replies == ("OK", "LEFT 09:10") or replies == ("ERR early", "PROMISE 09:12")
+  })
+}
+
 // A rider asks for a wait at the stop, and the bus may be out of range when it leaves there.
 data Visit { minutes_late: Int where 1 <= it <= 20, has_signal: Bool }
 

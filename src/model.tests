@@ -186,6 +186,34 @@ pub fn Model.settle(edit self) {
   }
 }
 
+// Takes a DEPARTED, and returns the reply.
+pub fn Model.report(edit self, first: Int, times: [Int]) -> Text {
+  if first > 0 and @places[first - 1].left is none { return "ERR order" }
+  if first + times.size > @places.size { return "ERR value" }
+
+  var places = copy @places, faults = List<Text>()
+  for i, time in times {
+    at = first + i
+    if places[at].left is not none { continue }
+    places[at].left = time
+    if time > @now or places[..at].any(place => time < (place.left else 0)) { faults.push("value") }
+    if time < places[at].due
+        or @parties.any(party => party.at == at and time < (party.promised else 0)) {
+      faults.push("early")
+    }
+  }
+
+  if faults.has("value") { return "ERR value" }
+  if faults.has("early") { return "ERR early" }
+  if places != @places {
+    @places = places
+    @told_to_wait = 0
+    @waited = 0
+  }
+
+  "OK"
+}
+
 pub fn Model.find(self, at: Int, who: Int) -> Party? {
   @parties.first_where(party => party.at == at and party.who == who)
 }

@@ -10,6 +10,7 @@ pub type Command = watch | plan(trip: TripId) | change(trip: TripId, stop: Name,
 // Something that happens at one stop of one trip.
 pub type Change =
   | depart
+  | departed(times: List<Minute>)  // From this stop, and then from each that follows.
   | count(alighting: Riders)
   | ask(bus: Name, estimate: Estimate)
   | accept(bus: Name, until: Minute)
@@ -24,10 +25,13 @@ pub fn parse_hello(line: [u8]) -> Text? {
 
 pub fn parse(line: [u8]) -> Command {
   text = line.utf8() else fail Rejection.command
-  match text.words().list() {
+  words = text.words().list()
+  match words {
     ["WATCH"] => :watch
     ["PLAN", trip] => :plan(parse_trip(trip))
     ["DEPART", trip, stop] => change_at(trip, stop, :depart)
+    ["DEPARTED", trip, stop, _, ..] =>
+      change_at(trip, stop, :departed(words[3..].map(word => parse_time(word))))
     ["COUNT", trip, stop, riders] => change_at(trip, stop, :count(parse_riders(riders)))
     ["ASK", trip, stop, bus, riders, window] =>
       change_at(trip, stop, :ask(parse_name(bus), parse_estimate(riders, window)))

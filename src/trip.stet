@@ -24,7 +24,7 @@ pub type Trip {
 
   // Only a feeder changes a request, and only the bus changes a count or leaves a stop.
   claim every method except [ask, cancel] { keeps_requests(old self, self) }
-  claim every method except [recount, depart] { keeps_reports(old self, self) }
+  claim every method except [recount, depart, report_departures] { keeps_reports(old self, self) }
   claim every method { keeps_timetable(old self, self) }
 
   // Riders who have got on count against every later wait, whatever their route says afterward.
@@ -363,4 +363,88 @@ pub fn Trip.depart(edit self, at: Size, now: Now) -> Clearance {
   }
 
   clearance
+}
+
+// Records that the bus left the stop with index `first`, and each one after it in turn, at these
+// times. Nothing is reconsidered, since the bus would seem late until they're all recorded.
+pub fn Trip.report_departures(edit self, first: Size, times: [Minute], now: Now) {
+  require first < @stops.size
+
+  claim if succeeds { @has_recorded(old self, first, times) } else { identical(self, old self) }
+  claim adds_only_possible_departures(old self, self, now)
+  claim keeps_promises(self, old self)
+
+  @check_report(first, times, now)
+  for i, time in times {
+    invariant @has_recorded(old self, first, times[..i])
+    invariant every at in first + i..@stops.size { identical(@stops[at], (old @stops)[at]) }
+
+    if @stops[first + i].left is not none { continue }
+    _ = @stops[first + i].depart(time)
+    @hold = none
+  }
+}
+
+// An impossible time anywhere in the report comes before an early one.
+fn Trip.check_report(self, first: Size, times: [Minute], now: Now) {
+  require first < @stops.size
+
+  claim succeeds
+    == ((first == 0 or @stops[first - 1].left is not none)
+      and first + times.size <= @stops.size
+      and every i, time in times {
+        stop = @stops[first + i]
+        stop.left is not none
+          or max(@time_before(first, times, i), stop.held_until()) <= time <= now
+      })
+
+  var previous = @departure_before(first), is_early = false
+  if times.size > @stops.size - first { fail Rejection.value }
+  for i, time in times {
+    invariant previous == @time_before(first, times, i)
+    invariant every j in 0..i {
+      @stops[first + j].left is not none or @time_before(first, times, j) <= times[j] <= now
+    }
+
+    invariant is_early == any j in 0..i {
+      @stops[first + j].left is none and times[j] < @stops[first + j].held_until()
+    }
+
+    stop = @stops[first + i]
+    if stop.left is none {
+      if not (previous <= time <= now) { fail Rejection.value }
+      if time < stop.held_until() { is_early = true }
+    }
+
+    previous = stop.left else time
+  }
+
+  if is_early { fail Rejection.early }
+}
+
+// When the bus left the stop before this one. For the first stop, it's the start of the day.
+fn Trip.departure_before(self, at: Size) -> Minute {
+  require at < @stops.size
+
+  if at == 0 { 0 } else { @stops[at - 1].left else fail Rejection.order }
+}
+
+// When the bus left the stop before a report's `i`th, as recorded, or else as reported.
+spec fn Trip.time_before(self, first: Int, times: [Minute], i: Int) -> Int {
+  @stops.get(first + i - 1)?.left else times.get(i - 1) else 0
+}
+
+// Each stop in the report has its time, unless it had one already, and no other stop's has changed.
+pub spec fn Trip.has_recorded(self, before: Trip, first: Int, times: [Minute]) -> Bool {
+  first + times.size <= @stops.size == before.stops.size
+    and every at, stop in before.stops { @stops[at].left == (stop.left else times.get(at - first)) }
+}
+
+// No new departure is after the present, or out of order. Stop's claim rules out an early one.
+pub spec fn adds_only_possible_departures(before: Trip, after: Trip, now: Now) -> Bool {
+  after.stops.size == before.stops.size and every at, stop in after.stops {
+    if before.stops[at].left is none and stop.left is some(time) {
+      time <= now and (at == 0 or (after.stops[at - 1].left is some(previous) and previous <= time))
+    }
+  }
 }
