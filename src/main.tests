@@ -63,6 +63,21 @@ test "the bus leaves each stop in turn, and not before the timetable" {
   })
 }
 
+test "a clock that's set back doesn't put departures out of order" {
+  with_server(() => {
+    move_clock(25m)
+    expect send("blue", "DEPART {trip} depot") == "GO 09:25"
+    move_clock(-6m)
+    expect send("blue", "DEPART {trip} market") == "WAIT 09:20"
+    move_clock(5m)
+    expect send("blue", "DEPART {trip} market") == "ERR order"
+    move_clock(1m)
+    expect send("blue", "DEPART {trip} market") == "GO 09:25"
+    move_clock(-1m)
+    expect send("blue", "DEPART {trip} market") == "GO 09:25"
+  })
+}
+
 test "a command has to name a real trip and stop" {
   with_server(() => {
     expect send("blue", "DEPART {trip} moon") == "ERR stop"
