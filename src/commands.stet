@@ -7,7 +7,9 @@ import ./replies { Reply }
 import ./request { Feeder }
 import ./state { State }
 import ./timetable { Timetable, TripId }
-import ./trip { keeps_reports, keeps_riders_aboard, keeps_timetable, Trip }
+import ./trip {
+  adds_only_possible_departures, keeps_reports, keeps_riders_aboard, keeps_timetable, Trip,
+}
 import ./units { Name, Now }
 
 // `route` is the one whose token the caller gave.
@@ -47,6 +49,7 @@ pub fn Session.apply(
     state.saved(id) is some(after)
       and @timetable.minute_of(id.0, moment) is some(now)
       and after.is_settled(now)
+      and adds_only_possible_departures((old state).trip(@timetable, id), after, now)
       and any at, named in after.stops {
         named.name == stop
           and @is_told_the_truth(result, change, after, at, now)
@@ -69,6 +72,7 @@ fn Session.change_trip(self, edit trip: Trip, at: Size, change: Change, now: Now
   proved require is_for_own_bus(change) == @is_own_bus()
 
   claim if succeeds { @may_make(change, at, old trip, trip) }
+  claim if succeeds { adds_only_possible_departures(old trip, trip, now) }
   claim if succeeds {
     trip.is_settled(now) and @is_told_the_truth(result, change, trip, at, now)
   }
