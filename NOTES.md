@@ -8,6 +8,7 @@
 - **Should a bus that beats its projection still wait?** A late bus promises any time up to its projected one without weighing it. If it then makes up more than its slack, it waits anyway, and that can make it late for an older promise farther along. The alternative is to weigh such promises against the timetable, which would refuse a late bus's riders for waits that usually cost nothing.
 - **Should a restart with the same timetable ever be refused?** A bus that had set out keeps its old timetable, and its trip can still take requests. That trip is still altered, so after a crash the server won't start until its times have passed, unless the old timetable is put back. If a trip on the new times has a request too, neither timetable starts until one of those trips is over. The rule is followed as it's written. The alternative is to save which timetable was last taken, and only check one that differs.
 - **Should the bus be told when a wait is given up?** It only finds out by sending DEPART again. The alternative is to let it WATCH.
+- **What should DEPART say once the clock has been set back?** DEPART is meant to be unchanged, but no departure may be recorded out of order. The second wins: a GO that would come before the departure from the stop before is `ERR order` instead, until the clock catches up.
 
 ## Rules that must always hold
 1. My bus never leaves a stop before the timetable says.

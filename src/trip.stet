@@ -339,7 +339,10 @@ pub fn Trip.depart(edit self, at: Size, now: Now) -> Clearance {
     now >= before.scheduled and every _, promised in before.promises { now >= promised }
   }
 
-  claim succeeds == (at == 0 or (old @stops)[at - 1].left is not none)
+  claim succeeds
+    == (at == 0
+      or ((old @stops)[at - 1].left is some(time)
+        and not (before.left is none and @stops[at].held_until() <= now < time)))
   claim if succeeds { @stops[at].bears_out(result, now) }
   claim if succeeds and result is :wait(_) { @is_settled(now) }
 
@@ -349,11 +352,15 @@ pub fn Trip.depart(edit self, at: Size, now: Now) -> Clearance {
     every later in now..=until { since <= @ready_since(later) <= max(since, before.scheduled) }
   }
 
-  if at > 0 and @stops[at - 1].left is none { fail Rejection.order }
+  previous = @departure_before(at)
 
   // If the bus has been running late, a wait that was refused may have become cheap enough.
   @reconsider(now)
   is_repeat = @stops[at].left is not none
+
+  // The clock has been set back, so a GO would be recorded out of order.
+  if not is_repeat and @stops[at].held_until() <= now < previous { fail Rejection.order }
+
   clearance = @stops[at].depart(now)
   if clearance is :wait(until) {
     ready = @ready_since(now)
