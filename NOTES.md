@@ -1,13 +1,7 @@
 # Notes
 
 ## Open questions
-- **Should a promise lapse when its feeder's estimate changes?** The spec says both that the agent reconsiders, and that a bus never leaves before a wait it has promised. The second wins here: a new estimate can lengthen a promise but never shortens it. Only the route that holds a promise can give it up, so a bus waits for nothing if that route forgets to.
-- **What breaks a promise at a later stop?** It's taken to be any newer wait that, by itself, would make the bus leave that stop after the promised time, and later than it otherwise could. A promise can't be taken back, so a wait that was promised first may still make the bus later, and so may one that fitted my promise before I shortened it, or one that was free until a late bus made up more than its slack. A longer wait at the promise's own stop is allowed, and the riders who are kept waiting count against it.
-- **Should a promise lapse when it's no longer worth its cost?** Counts and estimates change, and the crowd that a rider shared a wait with may cancel. The spec weighs a wait when it's granted, and never lets the bus leave before it, so the promise stands.
-- **What does it cost to miss the day's last bus?** The spec doesn't say, so the timetable does, and it's an hour unless it's set. That's also used when every later bus is due before this one would leave, though in bad traffic they may be just as late. The next day's first bus isn't counted.
-- **Should a bus that beats its projection still wait?** A late bus promises any time up to its projected one without weighing it. If it then makes up more than its slack, it waits anyway, and that can make it late for an older promise farther along. The alternative is to weigh such promises against the timetable, which would refuse a late bus's riders for waits that usually cost nothing.
 - **Should a restart with the same timetable ever be refused?** A bus that had set out keeps its old timetable, and its trip can still take requests. That trip is still altered, so after a crash the server won't start until its times have passed, unless the old timetable is put back. If a trip on the new times has a request too, neither timetable starts until one of those trips is over. The rule is followed as it's written. The alternative is to save which timetable was last taken, and only check one that differs.
-- **Should the bus be told when a wait is given up?** It only finds out by sending DEPART again. The alternative is to let it WATCH.
 - **What should DEPART say once the clock has been set back?** DEPART is meant to be unchanged, but no departure may be recorded out of order. The second wins: a GO that would come before the departure from the stop before is `ERR order` instead, until the clock catches up.
 
 ## Rules that must always hold
@@ -22,6 +16,11 @@
 9. No departure is ever recorded before the timetable or a promise, after the present, or out of order.
 
 ## Other rules
+- A new estimate can lengthen a promise, but never shortens it. A promise also stands when it's no longer worth its cost, so a bus waits for nothing if the route that holds one forgets to give it up.
+- A newer wait breaks a promise at a later stop if, by itself, it would make the bus leave that stop after the promised time, and later than it otherwise could. A wait that was promised first may still make the bus later. So may one that fitted my promise before I shortened it, or one that looked free because the bus was late, or seemed so until its DEPARTED came. A longer wait at the promise's own stop is allowed, and the riders who are kept waiting count against it.
+- Missing the day's last bus costs `last_bus_minutes`, 60 by default. So does missing one that every later bus is due ahead of. The next day's first bus isn't counted.
+- A late bus promises any time up to its projected one without weighing it, and still waits if it beats that projection.
+- The bus learns that a wait was given up by sending DEPART again.
 - A full wait is judged as a whole, so it's promised even if a shorter one would gain more. Lengthening a wait is judged both on the added minutes and as a whole. Once the bus has been told WAIT, the whole includes the minutes that it has waited at that stop, but not any that it stayed past the time it was given.
 - A wait that's only cheap because of another promise is declined, even if PLAN shows the bus there until then. It's weighed again once the bus has made that other wait and left.
 - ACCEPT takes any wait that could have been offered, and not just the best one.
