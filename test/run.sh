@@ -1,6 +1,7 @@
 #!/bin/bash
-# Runs the built server on a long route: a promise survives a kill, and the other two routes fill
-# their quotas with the largest requests. The test runner sets PROGRAM and PORT.
+# Runs the built server on a long route: a promise survives a kill, the other two routes fill
+# their quotas with the largest requests, the bus sends the longest report, and a timetable that
+# moves the start is refused. The test runner sets PROGRAM and PORT.
 set -e
 trap 'kill "$pid" 2> /dev/null || true' EXIT
 
@@ -58,5 +59,21 @@ for route in red green; do
   expect_reply "ASK $trip s0 extra 1 12:01" 'ERR many'
 done
 
+# An earlier trip is over but still open: yesterday's, or today's once its 18:38 has passed.
+past=$(TZ=UTC+19 date +%F)/12:00
+times_of() {
+  for at in $(seq "$1" "$2"); do printf ' %02d:%02d' $((12 + at / 30)) $((2 * at % 60)); done
+}
+
+sign_in blue
+expect_reply "DEPARTED $past s0$(times_of 0 164)" OK
+expect_reply "DEPARTED $past s165$(times_of 165 199)" OK
+expect_reply "DEPART $past s199" 'GO 18:38'
+
 kill "$pid"
 wait "$pid" || { echo "the server didn't exit cleanly on SIGTERM"; exit 1; }
+
+sed 's/12:00/12:01/' timetable.json > moved.json
+code=0
+timeout 20 "$PROGRAM" --listen "127.0.0.1:$PORT" --timetable moved.json 2> refusal.txt || code=$?
+[[ $code == 2 && $(< refusal.txt) == *" $trip "* ]] || { echo "a moved start gave $code"; exit 1; }
