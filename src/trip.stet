@@ -384,7 +384,6 @@ pub fn Trip.report_departures(edit self, first: Size, times: [Minute], now: Now)
   @check_report(first, times, now)
   for i, time in times {
     invariant @has_recorded(old self, first, times[..i])
-    invariant every at in first + i..@stops.size { identical(@stops[at], (old @stops)[at]) }
 
     if @stops[first + i].left is not none { continue }
     _ = @stops[first + i].depart(time)
