@@ -717,6 +717,16 @@ test "whatever changes, the bus still sees each request, and no idle trip keeps 
   history: History,
   choice: u8,
 ) {
+  try_revision(history, choice % revisions.size)
+}
+
+test "so it is for each change to a trip that's overdue" {
+  is_canceled = each(true, false)
+  history = History { asked_at: 0, minutes_late: 0, is_canceled, stops_left: 0, minutes_later: 11 }
+  try_revision(history, each(0..revisions.size))
+}
+
+fn try_revision(history: History, choice: Int) {
   with_server(() => {
     stops = samples.stops()
     place = "{trip} {stops[history.asked_at].name}"
@@ -735,7 +745,7 @@ test "whatever changes, the bus still sees each request, and no idle trip keeps 
     now += history.minutes_later
     set_clock(now)
     plan = send("blue", "PLAN {trip}")
-    (text, replacement, is_altered) = revisions[choice % revisions.size]
+    (text, replacement, is_altered) = revisions[choice]
     restart = restart_with(sample().replace(text, replacement))
 
     is_awaited = not history.is_canceled and history.asked_at >= history.stops_left
@@ -744,11 +754,14 @@ test "whatever changes, the bus still sees each request, and no idle trip keeps 
       return
     }
 
-    // Nothing has been sent about tomorrow's trip.
-    is_as_new = is_altered and history.is_canceled and history.stops_left == 0
     expect restart == :taken
-    expect send("blue", "PLAN {trip}")
-      == if is_as_new { send("blue", "PLAN 2027-03-02/09:10") } else { plan }
+    new_plan = send("blue", "PLAN {trip}")
+    if is_altered and history.is_canceled and history.stops_left == 0 {
+      move_clock(24h)  // Nothing has been sent about the next day's trip.
+      expect new_plan == send("blue", "PLAN 2027-03-02/09:10")
+    } else {
+      expect new_plan == plan
+    }
   })
 }
 
