@@ -1,19 +1,20 @@
 # Notes
 
 ## Open questions
-- **Should a restart with the same timetable ever be refused?** A bus that had set out keeps its old timetable, and its trip can still take requests. That trip is still altered, so after a crash the server won't start until its times have passed, unless the old timetable is put back. If a trip on the new times has a request too, neither timetable starts until one of those trips is over. The rule is followed as it's written. The alternative is to save which timetable was last taken, and only check one that differs.
-- **What should DEPART say once the clock has been set back?** DEPART is meant to be unchanged, but no departure may be recorded out of order. The second wins: a GO that would come before the departure from the stop before is `ERR order` instead, until the clock catches up.
+- **Should a wait be promised as free when it's only `turn` that makes the bus late?** A late bus promises any time up to its projected one, and a duty is weighed as one trip is. If the bus then turns faster than `turn`, it still makes that wait, and can be late for an older promise that it would have met. So rule 3 relies on `turn` being the least that a bus needs, as it already relies on `slack`.
 
 ## Rules that must always hold
 1. My bus never leaves a stop before the timetable says.
 2. If I was promised a wait, the bus doesn't leave before it's over, unless my own route gives it up.
-3. A wait that's promised after mine, at an earlier stop, never makes the bus leave my stop later than I was promised, whatever other promises are given up.
-4. The bus only waits for a promise, and one is only made if the wait then saves more rider-minutes than it costs, both on top of the other promises and without them. A time when the bus is sure to be there anyway isn't a wait.
+3. While the links stay as they are, a wait that's promised after mine, at an earlier stop or on an earlier trip of the duty, never makes the bus leave my stop later than I was promised, whatever other promises are given up.
+4. The bus only waits for a promise, and one is only made if the wait then saves more rider-minutes than it costs over the whole duty, both on top of the other promises and without them. A time when the bus is sure to be there anyway isn't a wait.
 5. I'm not turned down for a wait that those rules allow, even if it only became possible after I asked.
-6. A promise that I was told of survives a crash or a power cut.
-7. No other route can change my request or release my promise, and only the bus itself can say that it's leaving or has left.
+6. A promise that I was told of, or a link that got OK, survives a crash or a power cut.
+7. No other route can change my request or release my promise, and only the bus itself can link its trips, or say that it's leaving or has left.
 8. Changing the starts or stops never costs me a promise that's still to come.
-9. No departure is ever recorded before the timetable or a promise, after the present, or out of order.
+9. No departure is ever recorded before the timetable or a promise, after the present, or out of order. So once the clock has been set back, a GO that would come before the departure from the stop before is `ERR order`, until the clock catches up.
+10. No command changes a request, promise or answer in a duty that it doesn't touch, apart from forgetting old days.
+11. The timetable that was last taken always starts, and changes no trip.
 
 ## Other rules
 - A new estimate can lengthen a promise, but never shortens it. A promise also stands when it's no longer worth its cost, so a bus waits for nothing if the route that holds one forgets to give it up.
@@ -27,10 +28,14 @@
 - When several requests could be granted together, earlier stops go first, and then shorter waits.
 - Riders who arrive through a range are counted in whole riders, rounded down.
 - Who got on at a stop goes by the estimates as they stood when its departure was recorded. A later ASK gets `LEFT`, and a CANCEL gets `ERR left`.
-- Later buses are taken to be on time, so a bus that's later than one of them is taken to have been overtaken by it. One trip's delay doesn't carry over to the next.
+- Trips outside the duty are taken to be on time, so a bus that's later than one of them is taken to have been overtaken by it. A delay only carries over to the next trip along a link.
 - Until a bus is told GO at a stop, or reports it by DEPARTED, it's taken not to have left there, however late that makes it. It isn't told GO unless that can be saved.
-- Time passing doesn't send an UPDATE by itself. Requests are reconsidered at each change to their trip, which includes every DEPART and DEPARTED, even a repeat.
-- A saved trip keeps the slack, usual counts, later buses and `last_bus_minutes` that it had at its first change, unless it's altered and follows a new timetable.
+- Time passing doesn't send an UPDATE by itself. Requests are reconsidered at each change to their duty, which includes every DEPART, DEPARTED, LINK and UNLINK, even a repeat or an UNLINK that finds no link.
+- A saved trip keeps the slack, usual counts, later buses and `last_bus_minutes` that it had at its first change, unless it's altered and follows a new timetable. A LINK is a change to both of its trips. A later trip of its duty counts as a later bus even if that start was added since.
+- LINK checks `trip` for `ERR date` and `ERR trip` before it checks `next`. A trip that has kept an old timetable is linked by its own stops and times.
+- The minutes that a bus has waited count throughout its duty, and an UNLINK leaves them with the trip that it's on. A WAIT at a trip's first stop is forgotten if that trip is linked behind one that hasn't ended.
+- A timetable is the one that was last taken if all its values are the same, however the file is laid out. Any other has to be saved before the server starts, so it can't be taken on a full disk.
+- A new timetable removes all of its altered trips' links before any duty is reconsidered. A day that no command can name any more keeps its answers.
 - Times count from 12 hours before local noon, as in GTFS, so on a night when the clocks change, some in the small hours differ from the wall clock by an hour.
 - A route may have 32 requests on one trip, counting those at stops that the bus has left. A count of riders is at most 1,000, a name is at most 40 characters, and a line at most 1,024 bytes.
 - WATCH also lists the answers of recent days, until a change to a trip four or more days later removes them. It sends nothing for a canceled request.
