@@ -654,17 +654,32 @@ test "a promise that runs past the trip's last time stands in the way until it's
   })
 }
 
-test "a trip that kept its old timetable is checked again at each start" {
+test "a trip that kept its old timetable is only checked again by a different one" {
   with_server(() => {
     move_clock(10m)
     expect send("blue", "DEPART {trip} depot") == "GO 09:10"
     expect restart_with(with_market_moved()) == :taken
     expect send("red", "ASK {trip} market r1 8 09:22") == "PROMISE 09:22"
-    expect restart_with(with_market_moved()) == :refused([trip])
+    expect send("red", "ASK 2027-03-01/10:10 market r1 8 10:24") == "PROMISE 10:24"
+    expect restart_with(with_market_moved().replace(`"slack": 3`, `"slack": 2`)) == :refused([trip])
+    expect restart_with(sample()) == :refused(["2027-03-01/10:10"])
+    expect restart_with(with_market_moved().replace("\n", " ")) == :taken
+    expect send("blue", "DEPART {trip} market") == "WAIT 09:22"
   })
 }
 
-test "a full disk doesn't stop a start that has no trip to forget" {
+test "the timetable that was last taken doesn't forget a trip that it had kept" {
+  with_server(() => {
+    expect send("red", "ASK {trip} market r1 1 09:20") == "ONTIME 09:20"
+    move_clock(60m)
+    expect restart_with(with_market_moved()) == :taken
+    expect send("red", "CANCEL {trip} market r1") == "OK"
+    expect restart_with(with_market_moved()) == :taken
+    expect send("blue", "PLAN {trip}").contains("market 09:20")
+  })
+}
+
+test "a full disk doesn't stop a start with the timetable that was last taken" {
   with_server(() => {
     expect send("red", "ASK {trip} depot r1 20 09:15") == "PROMISE 09:15"
     set_disk_fault(:full, optional: true)

@@ -4,13 +4,16 @@ import server/saved_state
 import server/store
 import ./answer { Answer, Notice }
 import ./revision { fate }
-import ./timetable { Timetable, TripId }
+import ./timetable { Timetable, TimetableFile, TripId }
 import ./trip { Trip }
 import ./units { Name, Now }
 
 pub type State {
   trips: store.Table<TripId, Trip> = store.Table(),
   notices: store.Table<TripId, List<Notice>> = store.Table(),  // As of each trip's last change.
+
+  // This has one row. As a plain field, it would stop any start on a full disk.
+  timetable: store.Table<Text, TimetableFile> = store.Table(),
 }
 
 pub State is store.Tables
@@ -23,6 +26,8 @@ pub State is saved_state.Stored {
 pub const database = saved_state.Database<State>.new()
 
 pub spec fn State.saved(self, id: TripId) -> Trip? { @trips.row(id) }
+
+fn State.last_taken(self) -> TimetableFile? { @timetable.get("taken") }
 
 pub fn State.trip(self, timetable: Timetable, id: TripId) -> Trip {
   claim if @saved(id) is some(trip) { succeeds and identical(result, trip) }
@@ -75,9 +80,15 @@ pub data Conflict { trips: List<TripId> }
 
 // Forgets each trip that has to follow this timetable, unless any is in its way.
 pub fn State.adopt(edit self, timetable: Timetable, moment: Moment) {
+  // The timetable that was last taken always starts, and changes nothing.
+  spec is_new = (old self).last_taken() != timetable.file
+  claim if succeeds { @last_taken() == timetable.file } else { identical(self, old self) }
+  claim is_new or (succeeds and identical(self, old self))
+
   // A promise that's still to come is kept, on a trip that the bus will still make.
   claim every id: TripId {
     if succeeds
+        and is_new
         and (old self).saved(id) is some(trip)
         and trip.has_promise_from(timetable.minutes_into(id.0, moment)) {
       identical(@saved(id), some(trip)) and timetable.lists(id.1, trip)
@@ -86,7 +97,8 @@ pub fn State.adopt(edit self, timetable: Timetable, moment: Moment) {
 
   // It's refused just if it alters a trip that has a request ahead of the bus and a time to come.
   claim fails == any id: TripId {
-    (old self).saved(id) is some(trip)
+    is_new
+      and (old self).saved(id) is some(trip)
       and not timetable.lists(id.1, trip)
       and (any stop in trip.stops { stop.left is none and not stop.requests.is_empty() })
       and any stop in trip.stops { stop.held_until() >= timetable.minutes_into(id.0, moment) }
@@ -95,6 +107,7 @@ pub fn State.adopt(edit self, timetable: Timetable, moment: Moment) {
   // The trips that go are just the altered ones with no request or departure. No other changes.
   claim every id: TripId {
     if succeeds
+        and is_new
         and (old self).saved(id) is some(trip)
         and not timetable.lists(id.1, trip)
         and (every stop in trip.stops { stop.requests.is_empty() and stop.left is none }) {
@@ -104,9 +117,11 @@ pub fn State.adopt(edit self, timetable: Timetable, moment: Moment) {
     }
   }
 
+  if @last_taken() == timetable.file { return }
   in_the_way = @trips_with_fate(:in_the_way, timetable, moment)
   if not in_the_way.is_empty() { fail Conflict { trips: in_the_way } }
   for id in @trips_with_fate(:forgotten, timetable, moment) { @forget(id) }
+  @timetable.put("taken", timetable.file)
 }
 
 fn State.trips_with_fate(

@@ -18,9 +18,9 @@ pub type TripId = (time.Date, Minute)
 // As a command names it.
 pub fn format_trip(id: TripId) -> Text { "{id.0}/{units.format_time(id.1)}" }
 
-data ListedStop { name: Name, minutes: Minutes, slack: Minutes = 0, alighting: Riders }
+pub data ListedStop { name: Name, minutes: Minutes, slack: Minutes = 0, alighting: Riders }
 
-data TimetableFile is Json {
+pub data TimetableFile is Json {
   route: Name,
   zone: Text,
   starts: List<Text>,
@@ -29,6 +29,7 @@ data TimetableFile is Json {
 }
 
 pub type Timetable {
+  pub readonly file: TimetableFile,  // As it was read.
   pub readonly route: Name,
   zone: zone.Zone,
   starts: List<Minute>,
@@ -36,11 +37,13 @@ pub type Timetable {
   stops: List<ListedStop>,
 }
 
+// allow(mass-assignment): the file is the operator's own, and what's saved of it is only compared.
 pub fn load(path: Path) -> Timetable { from_file(settings.json_file<TimetableFile>(path)) }
 
 fn from_file(file: TimetableFile) -> Timetable {
   check_stops(file.stops)
   Timetable {
+    file,
     route: file.route,
     zone: tzdata.load(file.zone) else fail invalid("the time zone is unknown"),
     starts: parse_starts(file.starts, file.stops[file.stops.size - 1].minutes),
