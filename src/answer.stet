@@ -1,7 +1,7 @@
 // Works out what to tell a route about its request.
 import ./forecast { Wait }
 import ./request { Estimate, Feeder }
-import ./trip { Trip }
+import ./duty { Duty }
 import ./units { Minute, Name, Now }
 import ./weighing { Balance, Refusal, Scales }
 
@@ -21,40 +21,40 @@ pub data Answer { decision: Decision, promised: Minute? }
 // The answer to one of a trip's requests.
 pub data Notice { stop: Name, feeder: Feeder, answer: Answer }
 
-pub fn notices(trip: Trip, now: Now) -> List<Notice> {
+pub fn notices(duty: Duty, now: Now) -> List<Notice> {
   var all = List<Notice>()
-  for at, stop in trip.stops {
+  for at, stop in duty.stops {
     for feeder, estimate in stop.requests {
-      all.push(Notice { stop: stop.name, feeder, answer: answer(trip, at, feeder, estimate, now) })
+      all.push(Notice { stop: stop.name, feeder, answer: answer(duty, at, feeder, estimate, now) })
     }
   }
 
   all
 }
 
-// The trip has to have granted this request already, if it can.
-pub fn answer(trip: Trip, at: Size, feeder: Feeder, estimate: Estimate, now: Now) -> Answer {
-  require at < trip.stops.size
+// The duty has to have granted this request already, if it can.
+pub fn answer(duty: Duty, at: Size, feeder: Feeder, estimate: Estimate, now: Now) -> Answer {
+  require at < duty.stops.size
 
-  claim result.is_true_of(trip, at, feeder, estimate, now)
+  claim result.is_true_of(duty, at, feeder, estimate, now)
 
   Answer {
-    decision: decide(trip, at, feeder, estimate, now),
-    promised: trip.stops[at].promises.get(feeder),
+    decision: decide(duty, at, feeder, estimate, now),
+    promised: duty.stops[at].promises.get(feeder),
   }
 }
 
-fn decide(trip: Trip, at: Size, feeder: Feeder, estimate: Estimate, now: Now) -> Decision {
-  require at < trip.stops.size
+fn decide(duty: Duty, at: Size, feeder: Feeder, estimate: Estimate, now: Now) -> Decision {
+  require at < duty.stops.size
 
-  claim result.is_true_of(trip, at, feeder, estimate, now)
+  claim result.is_true_of(duty, at, feeder, estimate, now)
 
-  stop = trip.stops[at]
+  stop = duty.stops[at]
   if stop.left is some(time) { return :left(time) }
   if stop.promises.get(feeder) is some(time) and estimate.last <= time { return :promise(time) }
   if estimate.last <= stop.scheduled { return :on_time(stop.scheduled) }
 
-  scales = trip.scales(now)
+  scales = duty.scales(now)
   :refused(refusal) = scales.weigh(Wait { at, until: estimate.last })
     else panic("a wait that's allowed has been promised")
   if best_offer(scales, at, feeder, estimate) is some(offer) {
@@ -137,25 +137,25 @@ fn Offer.beats(self, rival: Offer, estimate: Estimate) -> Bool {
 
 pub spec fn Answer.is_true_of(
   self,
-  trip: Trip,
+  duty: Duty,
   at: Size,
   feeder: Feeder,
   estimate: Estimate,
   now: Now,
 ) -> Bool {
-  stop = trip.stops.get(at) else return false
-  @promised == stop.promises.get(feeder) and @decision.is_true_of(trip, at, feeder, estimate, now)
+  stop = duty.stops.get(at) else return false
+  @promised == stop.promises.get(feeder) and @decision.is_true_of(duty, at, feeder, estimate, now)
 }
 
 spec fn Decision.is_true_of(
   self,
-  trip: Trip,
+  duty: Duty,
   at: Size,
   feeder: Feeder,
   estimate: Estimate,
   now: Now,
 ) -> Bool {
-  stop = trip.stops.get(at) else return false
+  stop = duty.stops.get(at) else return false
   is_unmet = stop.left is none and not stop.assures(feeder, estimate.last)
   match self {
     :left(time) => stop.left == time
@@ -164,19 +164,19 @@ spec fn Decision.is_true_of(
       stop.left is none and stop.promises.get(feeder) == time and estimate.last <= time
     :offer(offer) => is_unmet
       and offer.until < estimate.last
-      and is_best(trip, feeder, estimate, Wait { at, until: offer.until }, now)
+      and is_best(duty, feeder, estimate, Wait { at, until: offer.until }, now)
     :decline(_) => is_unmet and every until: Minute {
-      not trip.could_promise(feeder, estimate, Wait { at, until }, now)
+      not duty.could_promise(feeder, estimate, Wait { at, until }, now)
     }
   }
 }
 
-spec fn is_best(trip: Trip, feeder: Feeder, estimate: Estimate, wait: Wait, now: Now) -> Bool {
-  most = weighing.gain(trip.stops, trip.headways, now, :as_promised, wait)
-  trip.could_promise(feeder, estimate, wait, now) and every until: Minute {
+spec fn is_best(duty: Duty, feeder: Feeder, estimate: Estimate, wait: Wait, now: Now) -> Bool {
+  most = weighing.gain(duty.stops, duty.headways, now, :as_promised, wait)
+  duty.could_promise(feeder, estimate, wait, now) and every until: Minute {
     other = Wait { at: wait.at, until }
-    not trip.could_promise(feeder, estimate, other, now)
-      or weighing.gain(trip.stops, trip.headways, now, :as_promised, other) <= most
+    not duty.could_promise(feeder, estimate, other, now)
+      or weighing.gain(duty.stops, duty.headways, now, :as_promised, other) <= most
   }
 }
 

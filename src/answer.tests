@@ -1,9 +1,10 @@
-// Runs the real trip and the model through the same days, and compares them after every step.
+// Runs the real duty and the model through the same days, and compares them after every step.
 import random
 import ./headways { Headways }
 import ./model { Model, Party, Place }
 import ./replies
 import ./stop { Stop }
+import ./trip { Trip }
 import ./units { Minutes }
 
 const stop_count = 5
@@ -14,7 +15,7 @@ fn feeder_of(who: Int) -> Feeder { Feeder { route: "route-{who}", bus: "bus" } }
 data Grant { until: Int, step: Int }
 
 type Day {
-  trip: Trip,
+  duty: Duty,
   model: Model,
   rng: random.Rng,
   steps: Int = 0,
@@ -33,7 +34,7 @@ fn Day.new(seed: u64) -> Day {
   after_last = 5 + rng.below(40)
   stops = places.map(place => Stop(place.name, place.due, place.slack, place.alighting))
   model = Model { places, later_buses: later.map(gap => Int(gap)), last_bus_minutes: after_last }
-  Day { trip: Trip(stops, Headways { later, after_last }), model, rng }
+  Day { duty: Duty(Trip(stops, Headways { later, after_last })), model, rng }
 }
 
 fn Day.step(edit self) {
@@ -46,17 +47,17 @@ fn Day.step(edit self) {
     (1, _) => @depart()
     (2, _) => {
       @model.places[at].alighting = @rng.below(12)
-      @trip.recount(at, @model.places[at].alighting)
+      @duty.recount(at, @model.places[at].alighting)
     }
     (3, some(_)) if @model.places[at].left is not none => {
-      expect @trip.cancel(at, feeder_of(who)) fails :left
+      expect @duty.cancel(at, feeder_of(who)) fails :left
     }
     (3, some(_)) => {
-      @trip.cancel(at, feeder_of(who))
+      @duty.cancel(at, feeder_of(who))
       @model.remove(at, who)
     }
     (4, some(party)) => {
-      @trip.release(at, feeder_of(who))
+      @duty.release(at, feeder_of(who))
       is_needed = party.last > @model.places[at].due
       promised = if is_needed { party.promised.map(time => min(time, party.last)) } else { none }
       @model.put(Party { ..party, promised })
@@ -77,13 +78,13 @@ fn Day.step(edit self) {
 }
 
 fn Day.settle(edit self) {
-  @trip.reconsider(@model.now)
+  @duty.reconsider(@model.now)
   @model.settle()
 }
 
 fn Day.ask(edit self, at: Int, who: Int, first: Int, spread: Int) {
   (riders, last) = (1 + @rng.below(6), first + spread)
-  @trip.ask(at, feeder_of(who), Estimate { riders, first, last })
+  @duty.ask(at, feeder_of(who), Estimate { riders, first, last })
   if @model.places[at].left is none {
     @model.put(Party { at, who, riders, first, last, promised: @model.find(at, who)?.promised })
   }
@@ -92,22 +93,22 @@ fn Day.ask(edit self, at: Int, who: Int, first: Int, spread: Int) {
 fn Day.accept(edit self, party: Party, until: Int) {
   (feeder, wait) = (feeder_of(party.who), Wait { at: party.at, until })
   if @model.may_accept(party, until) {
-    @trip.accept(feeder, wait, @model.now)
+    @duty.accept(feeder, wait, @model.now)
     @model.put(Party { ..party, promised: max(until, party.promised else 0) })
   } else {
-    expect @trip.accept(feeder, wait, @model.now) fails :offer
+    expect @duty.accept(feeder, wait, @model.now) fails :offer
   }
 }
 
 // This doesn't use the model's choice of an offer, so it would notice if that missed one too.
 fn Day.expect_no_refusal_hides_an_offer(self) {
-  for at, stop in @trip.stops {
+  for at, stop in @duty.stops {
     for feeder, estimate in stop.requests {
-      if answer(@trip, at, feeder, estimate, @model.now).decision is not :decline(_) { continue }
+      if answer(@duty, at, feeder, estimate, @model.now).decision is not :decline(_) { continue }
       for until in estimate.first..=estimate.last {
-        var trip = copy @trip
-        trip.accept(feeder, Wait { at, until }, @model.now) catch _ { continue }
-        expect trip == @trip
+        var duty = copy @duty
+        duty.accept(feeder, Wait { at, until }, @model.now) catch _ { continue }
+        expect duty == @duty
       }
     }
   }
@@ -122,7 +123,7 @@ fn Day.depart(edit self) {
   }
 
   expected = if now < until { "WAIT {model.shown(until)}" } else { "GO {model.shown(now)}" }
-  expect replies.for_clearance(@trip.depart(at, now)) == expected
+  expect replies.for_clearance(@duty.depart(at, now)) == expected
   if now < until {
     @model.told_to_wait = until
     return
@@ -146,7 +147,7 @@ fn Day.report(edit self) {
 
   soonest = @model.keeping(_ => false).drive()
   expected = @model.report(first, times.map(time => Int(time)))
-  @trip.report_departures(first, times, @model.now) catch reason {
+  @duty.report_departures(first, times, @model.now) catch reason {
     expect "ERR {reason.name}" == expected
     return
   }
@@ -164,7 +165,7 @@ fn Day.beat_projection(edit self) {
 
 // This doesn't use the rule for granting a wait, so it would notice if that allowed too much.
 fn Day.expect_no_promise_is_overtaken(self) {
-  leaves = forecast.departures(@trip.stops, @model.now)
+  leaves = forecast.departures(@duty.stops, @model.now)
   for holder in @model.parties {
     if holder.promised is none { continue }
     grant = @grants[(holder.at, holder.who)]
@@ -177,10 +178,10 @@ fn Day.expect_no_promise_is_overtaken(self) {
 }
 
 fn Day.expect_agreement(self) {
-  expect forecast.departures(@trip.stops, @model.now) == @model.drive()
+  expect forecast.departures(@duty.stops, @model.now) == @model.drive()
   for party in @model.parties {
     feeder = feeder_of(party.who)
-    real = answer(@trip, party.at, feeder, @trip.stops[party.at].requests[feeder], @model.now)
+    real = answer(@duty, party.at, feeder, @duty.stops[party.at].requests[feeder], @model.now)
     expect real.promised == party.promised
     expect replies.for_answer(real) == @model.reply(party)
   }
@@ -217,7 +218,7 @@ test "however estimates slip, all the time that the bus is kept at a stop is wor
     ready = day.model.drive()[at] + day.rng.below(3)
     day.model.now = ready
     while day.model.places[at].left is none {
-      held = max(day.trip.stops[at].held_until(), day.model.now)
+      held = max(day.duty.stops[at].held_until(), day.model.now)
       who = day.rng.below(2)
       day.ask(at, who, first: day.model.now + 1 + day.rng.below(2), spread: day.rng.below(3))
       day.settle()
@@ -226,7 +227,7 @@ test "however estimates slip, all the time that the bus is kept at a stop is wor
         day.settle()
       }
 
-      until = day.trip.stops[at].held_until()
+      until = day.duty.stops[at].held_until()
       if until > held {
         expect Model { ..day.model, now: ready }.pays_to_stay(at, until)
       }

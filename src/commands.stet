@@ -7,8 +7,8 @@ import ./replies { Reply }
 import ./request { Feeder }
 import ./state { State }
 import ./timetable { Timetable, TripId }
-import ./trip {
-  adds_only_possible_departures, keeps_reports, keeps_riders_aboard, keeps_timetable, Trip,
+import ./duty {
+  adds_only_possible_departures, keeps_reports, keeps_riders_aboard, keeps_timetable, Duty,
 }
 import ./units { Name, Now }
 
@@ -37,76 +37,76 @@ pub fn Session.apply(
   stop: Name,
   change: Change,
 ) -> Reply {
-  // No other trip is touched, and a command that's rejected changes nothing.
+  // No other duty is touched, and a command that's rejected changes nothing.
   claim every other: TripId {
     other == id or state.spares(old state, other, @timetable, moment)
   }
 
   claim if fails { identical(state, old state) }
 
-  // What's saved for this trip is what the caller may do to it, and what the caller is told.
+  // What's saved for this duty is what the caller may do to it, and what the caller is told.
   claim if succeeds {
-    state.saved(id) is some(after)
+    state.saved(id).map(trip => Duty(trip)) is some(after)
       and @timetable.minute_of(id.0, moment) is some(now)
       and after.is_settled(now)
-      and adds_only_possible_departures((old state).trip(@timetable, id), after, now)
+      and adds_only_possible_departures((old state).duty(@timetable, id), after, now)
       and any at, named in after.stops {
         named.name == stop
           and @is_told_the_truth(result, change, after, at, now)
-          and @may_make(change, at, (old state).trip(@timetable, id), after)
+          and @may_make(change, at, (old state).duty(@timetable, id), after)
       }
   }
 
   if is_for_own_bus(change) != @is_own_bus() { fail Rejection.role }
   now = @now_for(id, moment)
-  var trip = state.trip(@timetable, id)
-  at = trip.find_stop(stop)
-  reply = @change_trip(edit trip, at, change, now)
-  state.save(id, trip, now)
+  at = state.trip(@timetable, id).find_stop(stop)
+  var duty = state.duty(@timetable, id)
+  reply = @change_duty(edit duty, at, change, now)
+  state.save(id, duty, now)
   state.forget_days_long_before(id.0, @timetable, moment)
   reply
 }
 
-fn Session.change_trip(self, edit trip: Trip, at: Size, change: Change, now: Now) -> Reply {
-  require at < trip.stops.size
+fn Session.change_duty(self, edit duty: Duty, at: Size, change: Change, now: Now) -> Reply {
+  require at < duty.stops.size
   proved require is_for_own_bus(change) == @is_own_bus()
 
-  claim if succeeds { @may_make(change, at, old trip, trip) }
-  claim if succeeds { adds_only_possible_departures(old trip, trip, now) }
+  claim if succeeds { @may_make(change, at, old duty, duty) }
+  claim if succeeds { adds_only_possible_departures(old duty, duty, now) }
   claim if succeeds {
-    trip.is_settled(now) and @is_told_the_truth(result, change, trip, at, now)
+    duty.is_settled(now) and @is_told_the_truth(result, change, duty, at, now)
   }
 
   reply: Reply = match change {
-    :depart => :clearance(trip.depart(at, now))
+    :depart => :clearance(duty.depart(at, now))
     :departed(times) => {
-      trip.report_departures(at, times, now)
+      duty.report_departures(at, times, now)
       :done
     }
     :count(alighting) => {
-      trip.recount(at, alighting)
+      duty.recount(at, alighting)
       :done
     }
     :ask(bus, estimate) => {
-      trip.ask(at, @feeder(bus), estimate)
-      trip.reconsider(now)
-      :answer(answer(trip, at, @feeder(bus), estimate, now))
+      duty.ask(at, @feeder(bus), estimate)
+      duty.reconsider(now)
+      :answer(answer(duty, at, @feeder(bus), estimate, now))
     }
     :accept(bus, until) => {
-      trip.accept(@feeder(bus), Wait { at, until }, now)
-      :promise(trip.stops[at].promises[@feeder(bus)])
+      duty.accept(@feeder(bus), Wait { at, until }, now)
+      :promise(duty.stops[at].promises[@feeder(bus)])
     }
     :release(bus) => {
-      trip.release(at, @feeder(bus))
+      duty.release(at, @feeder(bus))
       :done
     }
     :cancel(bus) => {
-      trip.cancel(at, @feeder(bus))
+      duty.cancel(at, @feeder(bus))
       :done
     }
   }
 
-  trip.reconsider(now)
+  duty.reconsider(now)
   reply
 }
 
@@ -120,7 +120,7 @@ pub fn Session.plan(self, state: State, moment: Moment, id: TripId) -> Text {
 // A command at the stop with index `at` can only give up the promise, or change the request, of the
 // caller's own bus there. Only this route's bus can change a count or a departure, and DEPARTED
 // records just the ones that it reports.
-spec fn Session.may_make(self, change: Change, at: Int, before: Trip, after: Trip) -> Bool {
+spec fn Session.may_make(self, change: Change, at: Int, before: Duty, after: Duty) -> Bool {
   keeps_timetable(before, after)
     and keeps_riders_aboard(before, after)
     and (keeps_reports(before, after)
@@ -150,18 +150,18 @@ spec fn Session.is_told_the_truth(
   self,
   reply: Reply,
   change: Change,
-  trip: Trip,
+  duty: Duty,
   at: Int,
   now: Now,
 ) -> Bool {
-  if not (0 <= at < trip.stops.size) { return false }
-  stop = trip.stops[at]
+  if not (0 <= at < duty.stops.size) { return false }
+  stop = duty.stops[at]
   match change {
     :depart => reply is :clearance(clearance) and stop.bears_out(clearance, now)
     :count(alighting) => reply is :done and stop.alighting == alighting
     :ask(bus, estimate) => reply is :answer(told)
       and (stop.left is not none or stop.requests.get(Feeder { route: @route, bus }) == estimate)
-      and told.is_true_of(trip, at, Feeder { route: @route, bus }, estimate, now)
+      and told.is_true_of(duty, at, Feeder { route: @route, bus }, estimate, now)
     :accept(bus, until) => reply is :promise(time)
       and stop.promises.get(Feeder { route: @route, bus }) is some(saved)
       and until <= time <= saved

@@ -10,14 +10,14 @@ import server/listener
 import server/rules
 import server/saved_state
 import ./commands
+import ./duty
 import ./state { database }
 import ./stop
 import ./talk
 import ./timetable as timetables { Timetable }
-import ./trip as trips
 
 // No command can make a promise without weighing it.
-claim never uses stop.Stop.promise except [trips.Trip.grant]
+claim never uses stop.Stop.promise except [duty.Duty.grant]
 
 // Every change to the saved trips goes through `apply` or `adopt`, so their claims cover them all.
 claim never uses saved_state.Database.change except [talk.respond, adopt]

@@ -3,6 +3,7 @@ import time
 import server/saved_state
 import server/store
 import ./answer { Answer, Notice }
+import ./duty { Duty }
 import ./revision { fate }
 import ./timetable { Timetable, TimetableFile, TripId }
 import ./trip { Trip }
@@ -19,7 +20,7 @@ pub type State {
 pub State is store.Tables
 
 pub State is saved_state.Stored {
-  // The rules are kept by the methods of Stop and Trip, whose fields nothing else can write.
+  // The rules are kept by the methods of Stop and Duty, whose fields nothing else can write.
   fn rules(_before: State, _after: State, edit _tx: saved_state.Tx) {}
 }
 
@@ -35,16 +36,18 @@ pub fn State.trip(self, timetable: Timetable, id: TripId) -> Trip {
   @trips.get(id) else timetable.trip(id.1)
 }
 
-pub fn State.save(edit self, id: TripId, take trip: Trip, now: Now) {
-  proved require trip.is_settled(now)
+pub fn State.duty(self, timetable: Timetable, id: TripId) -> Duty { Duty(@trip(timetable, id)) }
 
-  claim identical(@saved(id), some(old trip))
+pub fn State.save(edit self, id: TripId, duty: Duty, now: Now) {
+  proved require duty.is_settled(now)
+
+  claim identical(@saved(id), some(duty.trip()))
   claim every other: TripId {
     other == id or identical(@saved(other), (old self).saved(other))
   }
 
-  @notices.put(id, answer.notices(trip, now))
-  @trips.put(id, trip)
+  @notices.put(id, answer.notices(duty, now))
+  @trips.put(id, duty.trip())
 }
 
 // The trip is as it was, unless it has been forgotten and can never be named again.

@@ -1,4 +1,5 @@
 import random
+import ./duty { Duty }
 import ./forecast { Wait }
 import ./request { Estimate }
 import ./samples { red }
@@ -30,16 +31,16 @@ test "however late the bus is, a rider is saved the time until one they could ca
   for _ in 0..rng.below(5) { starts.push(starts[starts.size - 1] + 1 + rng.below(30)) }
   timetable = Timetable { ..read(sample), starts }
   start = starts[rng.below(starts.size)]
-  var trip = timetable.trip(start)
-  for at in 0..trip.stops.size { trip.recount(at, 0) }
+  var duty = Duty(timetable.trip(start))
+  for at in 0..duty.stops.size { duty.recount(at, 0) }
 
   // The bus is about to leave the depot, and the rider is a minute away.
   now = start + rng.below(120)
   until = now + 1
-  trip.ask(0, red, Estimate { riders: 1, first: until, last: until })
+  duty.ask(0, red, Estimate { riders: 1, first: until, last: until })
   otherwise = starts.first_where(other => other >= until) else (now + timetable.last_bus_minutes)
   balance = Balance { saved: otherwise - until, cost: 0 }
-  expect trip.scales(now).weigh(Wait { at: 0, until })
+  expect duty.scales(now).weigh(Wait { at: 0, until })
     == if balance.saved > 0 { :allowed(balance) } else { :refused(:costs_too_much(balance)) }
 }
 
