@@ -1,5 +1,6 @@
 // Works out what to tell a route about its request.
 import ./forecast { Wait }
+import ./leg { Leg }
 import ./request { Estimate, Feeder }
 import ./duty { Duty }
 import ./units { Minute, Name, Now }
@@ -21,9 +22,10 @@ pub data Answer { decision: Decision, promised: Minute? }
 // The answer to one of a trip's requests.
 pub data Notice { stop: Name, feeder: Feeder, answer: Answer }
 
-pub fn notices(duty: Duty, now: Now) -> List<Notice> {
+pub fn notices(duty: Duty, leg: Leg, now: Now) -> List<Notice> {
   var all = List<Notice>()
-  for at, stop in duty.stops {
+  for at in leg.first..leg.end {
+    stop = duty.stops[at]
     for feeder, estimate in stop.requests {
       all.push(Notice { stop: stop.name, feeder, answer: answer(duty, at, feeder, estimate, now) })
     }
@@ -104,7 +106,7 @@ fn best_offer(scales: Scales, at: Size, feeder: Feeder, estimate: Estimate) -> O
       } by {
         weighing.idle_minutes_gain_nothing(
           scales.stops,
-          scales.headways,
+          scales.legs,
           scales.now,
           scales.since,
           Wait { at, until: until - 1 },
@@ -172,11 +174,11 @@ spec fn Decision.is_true_of(
 }
 
 spec fn is_best(duty: Duty, feeder: Feeder, estimate: Estimate, wait: Wait, now: Now) -> Bool {
-  most = weighing.gain(duty.stops, duty.headways, now, :as_promised, wait)
+  most = weighing.gain(duty.stops, duty.legs, now, :as_promised, wait)
   duty.could_promise(feeder, estimate, wait, now) and every until: Minute {
     other = Wait { at: wait.at, until }
     not duty.could_promise(feeder, estimate, other, now)
-      or weighing.gain(duty.stops, duty.headways, now, :as_promised, other) <= most
+      or weighing.gain(duty.stops, duty.legs, now, :as_promised, other) <= most
   }
 }
 
@@ -191,9 +193,9 @@ spec fn is_open(
   stop = scales.stops.get(at) else return false
   wait = Wait { at, until }
   stop.helps(feeder, estimate, until)
-    and weighing.is_allowed(scales.stops, scales.headways, scales.now, scales.since, wait)
+    and weighing.is_allowed(scales.stops, scales.legs, scales.now, scales.since, wait)
 }
 
 spec fn gain(scales: Scales, at: Size, until: Minute) -> Int {
-  weighing.gain(scales.stops, scales.headways, scales.now, :as_promised, Wait { at, until })
+  weighing.gain(scales.stops, scales.legs, scales.now, :as_promised, Wait { at, until })
 }

@@ -3,6 +3,7 @@ import random
 import ./headways { Headways }
 import ./model { Model, Party, Place }
 import ./replies
+import ./samples
 import ./stop { Stop }
 import ./trip { Trip }
 import ./units { Minutes }
@@ -34,7 +35,7 @@ fn Day.new(seed: u64) -> Day {
   after_last = 5 + rng.below(40)
   stops = places.map(place => Stop(place.name, place.due, place.slack, place.alighting))
   model = Model { places, later_buses: later.map(gap => Int(gap)), last_bus_minutes: after_last }
-  Day { duty: Duty(Trip(stops, Headways { later, after_last })), model, rng }
+  Day { duty: samples.unlinked(Trip(stops, Headways { later, after_last })), model, rng }
 }
 
 fn Day.step(edit self) {

@@ -8,7 +8,7 @@ import ./request { Feeder }
 import ./state { State }
 import ./timetable { Timetable, TripId }
 import ./duty {
-  adds_only_possible_departures, keeps_reports, keeps_riders_aboard, keeps_timetable, Duty,
+  adds_only_possible_departures, keeps_reports, keeps_riders_aboard, keeps_timetable, Duty, Run,
 }
 import ./units { Name, Now }
 
@@ -46,7 +46,7 @@ pub fn Session.apply(
 
   // What's saved for this duty is what the caller may do to it, and what the caller is told.
   claim if succeeds {
-    state.saved(id).map(trip => Duty(trip)) is some(after)
+    state.saved(id).map(trip => Duty([Run { id, trip }])) is some(after)
       and @timetable.minute_of(id.0, moment) is some(now)
       and after.is_settled(now)
       and adds_only_possible_departures((old state).duty(@timetable, id), after, now)
@@ -59,10 +59,10 @@ pub fn Session.apply(
 
   if is_for_own_bus(change) != @is_own_bus() { fail Rejection.role }
   now = @now_for(id, moment)
-  at = state.trip(@timetable, id).find_stop(stop)
   var duty = state.duty(@timetable, id)
+  at = duty.find_stop(id, stop)
   reply = @change_duty(edit duty, at, change, now)
-  state.save(id, duty, now)
+  state.save(duty, now)
   state.forget_days_long_before(id.0, @timetable, moment)
   reply
 }

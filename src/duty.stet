@@ -1,20 +1,24 @@
-// The trip that a bus runs, and all that can happen to it.
+// The trips that one bus runs in turn, which are projected and weighed as one long trip. A trip
+// without links is a duty by itself.
 import ./forecast { departure, Wait }
-import ./headways { Headways }
+import ./leg { Leg, leg_at }
 import ./rejection { Rejection }
 import ./request { Estimate, Feeder }
 import ./stop { changes_only, Clearance, keeps_what_is_needed, Stop }
+import ./timetable { TripId }
 import ./trip { Hold, Trip }
-import ./units { Minute, Now, Riders }
+import ./units { Minute, Name, Now, Riders, Turn }
 import ./weighing { Scales }
 
 const max_requests_per_route = 32  // On one trip.
 
 pub type Duty {
   pub readonly stops: List<Stop>,
-  pub readonly headways: Headways,
+  pub readonly legs: List<Leg>,
   pub readonly hold: Hold? = none,
 }
+  claim every leg in @legs { leg.first <= leg.end <= @stops.size }
+
   // Only the two methods by which a feeder gives up its promise can remove or shorten one.
   claim every method except [release, cancel] { keeps_promises(old self, self) }
 
@@ -27,7 +31,7 @@ pub type Duty {
   claim every method { keeps_riders_aboard(old self, self) }
 
 pub spec fn keeps_timetable(before: Duty, after: Duty) -> Bool {
-  after.headways == before.headways
+  after.legs == before.legs
     and after.stops.size == before.stops.size
     and every at, stop in before.stops {
       after.stops[at].name == stop.name
@@ -72,11 +76,47 @@ spec fn affects_only(feeder: Feeder, at: Size, before: Duty, after: Duty) -> Boo
   }
 }
 
-pub fn Duty.new(take trip: Trip) -> Duty {
-  Duty { stops: trip.stops, headways: trip.headways, hold: trip.hold }
+// One of a duty's trips, and the minutes that the bus needs after it if another follows.
+pub data Run { id: TripId, trip: Trip, turn: Turn = 0 }
+
+pub fn Duty.new(runs: [Run]) -> Duty {
+  starts = Set.of(runs.map(run => Int(run.id.1)))
+  var stops = List<Stop>(), legs = List<Leg>(), hold: Hold? = none
+  for i, run in runs {
+    first = stops.size
+    if has_reached(stops, first) { hold = run.trip.hold }
+    stops.extend(run.trip.stops)
+    if i > 0 {
+      gap = stops[first].scheduled - stops[first - 1].scheduled
+      stops[first] = stops[first].with_slack(gap - runs[i - 1].turn)
+    }
+
+    other_buses = run.trip.headways.without(starts, run.id.1)
+    legs.push(Leg { id: run.id, first, end: stops.size, headways: run.trip.headways, other_buses })
+  }
+
+  Duty { stops, legs, hold }
 }
 
-pub fn Duty.trip(self) -> Trip { Trip(@stops, @headways, @hold) }
+// Whether the bus has left the stop before this one.
+fn has_reached(stops: [Stop], at: Size) -> Bool { at == 0 or stops[at - 1].left is not none }
+
+// One of its trips, as it's saved. The hold goes with the trip that the bus is on.
+pub fn Duty.trip(self, leg: Leg) -> Trip {
+  is_over = leg.end < @stops.size and has_reached(@stops, leg.end)
+  hold = if has_reached(@stops, leg.first) and not is_over { @hold } else { none }
+  Trip(@stops[leg.first..leg.end], leg.headways, hold)
+}
+
+pub fn Duty.leg(self, id: TripId) -> read Leg {
+  @legs.first_where(leg => leg.id == id) else panic("a trip is in its own duty")
+}
+
+pub fn Duty.find_stop(self, id: TripId, name: Name) -> Size {
+  leg = @leg(id)
+  at = @stops[leg.first..leg.end].find_where(stop => stop.name == name) else fail Rejection.stop
+  leg.first + at
+}
 
 // The present, less the minutes for which promises have kept the bus at its stop. If it has stayed
 // past the time that it was given, that's lateness of its own.
@@ -85,12 +125,12 @@ pub fn Duty.ready_since(self, now: Now) -> Now {
   min(now, hold.from + max(now - hold.until, 0))
 }
 
-pub fn Duty.scales(self, now: Now) -> Scales { Scales(@stops, @headways, now, @ready_since(now)) }
+pub fn Duty.scales(self, now: Now) -> Scales { Scales(@stops, @legs, now, @ready_since(now)) }
 
 pub spec fn Duty.allows(self, wait: Wait, now: Now) -> Bool {
   @stops.get(wait.at) is some(stop)
     and stop.left is none
-    and weighing.is_allowed(@stops, @headways, now, @ready_since(now), wait)
+    and weighing.is_allowed(@stops, @legs, now, @ready_since(now), wait)
 }
 
 // Makes the promise if the wait is allowed. Every promise is made here.
@@ -105,8 +145,8 @@ fn Duty.grant(edit self, feeder: Feeder, wait: Wait, now: Now) -> Bool {
   }
 
   // If it changes when the bus leaves any stop, it saves more than it costs.
-  claim weighing.saving(old @stops, old @headways, now, :as_promised, wait)
-      > weighing.cost(old @stops, now, :as_promised, wait)
+  claim weighing.saving(old @stops, old @legs, now, :as_promised, wait)
+      > weighing.cost(old @stops, old @legs, now, :as_promised, wait)
     or every at in 0..@stops.size {
       departure(@stops, now, :as_promised, none, at)
         == departure(old @stops, now, :as_promised, none, at)
@@ -114,15 +154,15 @@ fn Duty.grant(edit self, feeder: Feeder, wait: Wait, now: Now) -> Bool {
 
   // So it would with no other promise, unless the bus couldn't have left by then in any case.
   claim if result and wait.until > departure(old @stops, now, :unpromised, none, wait.at) {
-    weighing.saving(old @stops, old @headways, now, :unpromised, wait)
-      > weighing.cost(old @stops, now, :unpromised, wait)
+    weighing.saving(old @stops, old @legs, now, :unpromised, wait)
+      > weighing.cost(old @stops, old @legs, now, :unpromised, wait)
   }
 
   // And so it would as a whole, with the minutes for which the bus has already been kept waiting.
   spec since = (old self).ready_since(now)
   claim if result and wait.until > departure(old @stops, now, :unpromised, none, wait.at) {
-    weighing.saving(old @stops, old @headways, since, :unpromised, wait)
-      > weighing.cost(old @stops, since, :unpromised, wait)
+    weighing.saving(old @stops, old @legs, since, :unpromised, wait)
+      > weighing.cost(old @stops, old @legs, since, :unpromised, wait)
   } by {
     forecast.time_only_delays(old @stops, since, now, wait.at)
   }
@@ -226,10 +266,11 @@ pub fn Duty.ask(edit self, at: Size, feeder: Feeder, estimate: Estimate) {
   claim affects_only(feeder, at, old self, self)
   claim if succeeds and @stops[at].left is none { @stops[at].requests.get(feeder) == estimate }
 
-  if at == @stops.size - 1 { fail Rejection.terminus }
+  leg = leg_at(@legs, at)
+  if at == leg.end - 1 { fail Rejection.terminus }
   if @stops[at].left is not none { return }  // It's too late to change who got on.
   if not @stops[at].requests.has(feeder)
-      and @request_count(feeder.route) >= max_requests_per_route {
+      and @request_count(leg, feeder.route) >= max_requests_per_route {
     fail Rejection.many
   }
 
@@ -272,8 +313,8 @@ pub fn Duty.accept(edit self, feeder: Feeder, wait: Wait, now: Now) {
   }
 }
 
-fn Duty.request_count(self, route: Str) -> Int {
-  @stops.sum(stop => stop.requests.count((feeder, _) => feeder.route == route))
+fn Duty.request_count(self, leg: Leg, route: Str) -> Int {
+  @stops[leg.first..leg.end].sum(stop => stop.requests.count((feeder, _) => feeder.route == route))
 }
 
 pub fn Duty.release(edit self, at: Size, feeder: Feeder) {
@@ -371,7 +412,7 @@ fn Duty.check_report(self, first: Size, times: [Minute], now: Now) {
 
   claim succeeds
     == ((first == 0 or @stops[first - 1].left is not none)
-      and first + times.size <= @stops.size
+      and first + times.size <= leg_at(@legs, first).end
       and every i, time in times {
         stop = @stops[first + i]
         stop.left is not none
@@ -379,7 +420,7 @@ fn Duty.check_report(self, first: Size, times: [Minute], now: Now) {
       })
 
   var previous = @departure_before(first), is_early = false
-  if times.size > @stops.size - first { fail Rejection.value }
+  if times.size > leg_at(@legs, first).end - first { fail Rejection.value }
   for i, time in times {
     invariant previous == @time_before(first, times, i)
     invariant every j in 0..i {

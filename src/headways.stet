@@ -1,5 +1,5 @@
 // The buses that follow one trip, which a rider who misses it can take instead.
-import ./units { Minutes }
+import ./units { Minute, Minutes }
 
 pub data Headways {
   later: List<Minutes>,  // How long after this bus each of the day's later ones is due.
@@ -7,13 +7,18 @@ pub data Headways {
 } where later.is_sorted()
 
 // If this bus leaves a stop `delay` minutes late, how long after its time there the next one does.
-pub spec fn Headways.first_after(self, delay: Int) -> Int {
-  @later.filter(gap => gap > delay).min() else (delay + @after_last)
+pub spec fn Headways.first_after(self, delay: Int) -> Minutes? {
+  @later.filter(gap => gap > delay).min()
 }
 
 // Buses that have overtaken this one are no use to a rider who misses it.
-pub fn Headways.next_bus(self, delay: Int) -> Int {
+pub fn Headways.next_bus(self, delay: Int) -> Minutes? {
   claim result == @first_after(delay)
 
-  @later.first_where(gap => gap > delay) else (delay + @after_last)
+  @later.first_where(gap => gap > delay)
+}
+
+// These headways, of the trip that sets out at `start`, without the trips that have these starts.
+pub fn Headways.without(self, starts: Set<Int>, start: Minute) -> Headways {
+  Headways { ..self, later: @later.filter(gap => not starts.has(start + gap)) }
 }

@@ -34,6 +34,8 @@ pub fn for_answer(answer: Answer) -> Text {
     :promise(time) => for_promise(time)
     :offer(offer) => "OFFER {format_time(offer.until)} {for_balance(offer.balance)}{standing}"
     :decline(:breaks_promise(stop)) => "DECLINE promise stop={stop}{standing}"
+    :decline(:breaks_promise_on(id, stop)) =>
+      "DECLINE promise stop={stop} trip={format_trip(id)}{standing}"
     :decline(:costs_too_much(balance)) => "DECLINE cost {for_balance(balance)}{standing}"
   }
 }

@@ -1,7 +1,11 @@
 // What the tests of the rules share.
+import time
+import ./duty { Duty, Run }
 import ./headways { Headways }
 import ./request { Estimate, Feeder }
 import ./stop { Stop }
+import ./timetable { TripId }
+import ./trip { Trip }
 import ./units { Minute, Minutes }
 
 pub fn clock(text: Str) -> Minute { units.parse_time(text) else panic("that isn't a time") }
@@ -18,6 +22,10 @@ pub fn stops() -> List<Stop> {
 }
 
 pub fn next_bus_in(minutes: Minutes) -> Headways { Headways { later: [minutes], after_last: 90 } }
+
+pub fn trip_at(start: Minute) -> TripId { (time.Date { year: 2027, month: 3, day: 1 }, start) }
+
+pub fn unlinked(trip: Trip) -> Duty { Duty([Run { id: trip_at(trip.stops[0].scheduled), trip }]) }
 
 pub const depot = 0
 pub const market = 1

@@ -3,7 +3,7 @@ import time
 import server/saved_state
 import server/store
 import ./answer { Answer, Notice }
-import ./duty { Duty }
+import ./duty { Duty, Run }
 import ./revision { fate }
 import ./timetable { Timetable, TimetableFile, TripId }
 import ./trip { Trip }
@@ -36,18 +36,27 @@ pub fn State.trip(self, timetable: Timetable, id: TripId) -> Trip {
   @trips.get(id) else timetable.trip(id.1)
 }
 
-pub fn State.duty(self, timetable: Timetable, id: TripId) -> Duty { Duty(@trip(timetable, id)) }
+pub fn State.duty(self, timetable: Timetable, id: TripId) -> Duty {
+  Duty([Run { id, trip: @trip(timetable, id) }])
+}
 
-pub fn State.save(edit self, id: TripId, duty: Duty, now: Now) {
+// Whether these are the trips that are saved.
+pub spec fn State.holds(self, duty: Duty) -> Bool {
+  every leg in duty.legs { identical(@saved(leg.id), some(duty.trip(leg))) }
+}
+
+pub fn State.save(edit self, duty: Duty, now: Now) {
   proved require duty.is_settled(now)
 
-  claim identical(@saved(id), some(duty.trip()))
+  claim @holds(duty)
   claim every other: TripId {
-    other == id or identical(@saved(other), (old self).saved(other))
+    duty.legs.any(leg => leg.id == other) or identical(@saved(other), (old self).saved(other))
   }
 
-  @notices.put(id, answer.notices(duty, now))
-  @trips.put(id, duty.trip())
+  for leg in duty.legs {
+    @notices.put(leg.id, answer.notices(duty, leg, now))
+    @trips.put(leg.id, duty.trip(leg))
+  }
 }
 
 // The trip is as it was, unless it has been forgotten and can never be named again.

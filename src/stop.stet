@@ -46,6 +46,8 @@ pub fn Stop.new(name: Name, scheduled: Minute, slack: Minutes, alighting: Riders
   Stop { name, scheduled, slack, alighting }
 }
 
+pub fn Stop.with_slack(self, slack: Minutes) -> Stop { Stop { ..self, slack } }
+
 // How late the bus gets here, if it leaves the stop before with this delay.
 pub fn Stop.remaining_delay(self, delay: Int) -> Int { max(delay - @slack, 0) }
 

@@ -1,5 +1,4 @@
 import random
-import ./duty { Duty }
 import ./forecast { Wait }
 import ./request { Estimate }
 import ./samples { red }
@@ -31,7 +30,7 @@ test "however late the bus is, a rider is saved the time until one they could ca
   for _ in 0..rng.below(5) { starts.push(starts[starts.size - 1] + 1 + rng.below(30)) }
   timetable = Timetable { ..read(sample), starts }
   start = starts[rng.below(starts.size)]
-  var duty = Duty(timetable.trip(start))
+  var duty = samples.unlinked(timetable.trip(start))
   for at in 0..duty.stops.size { duty.recount(at, 0) }
 
   // The bus is about to leave the depot, and the rider is a minute away.

@@ -1,9 +1,8 @@
 // One journey of the bus along its route, as it's saved. It only changes as part of a Duty.
 import server/store
 import ./headways { Headways }
-import ./rejection { Rejection }
 import ./stop { Stop }
-import ./units { Minute, Minutes, Name }
+import ./units { Minute, Minutes }
 
 // The bus has been told to WAIT at its stop until then. It could have left at `from`, had there
 // been no promises.
@@ -37,8 +36,4 @@ pub spec fn Trip.has_promise_from(self, now: Int) -> Bool {
   any stop in @stops {
     stop.left is none and any _, time in stop.promises { time >= now }
   }
-}
-
-pub fn Trip.find_stop(self, name: Name) -> Size {
-  @stops.find_where(stop => stop.name == name) else fail Rejection.stop
 }

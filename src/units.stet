@@ -9,6 +9,7 @@ pub type Minute = Int where 0 <= it < 2 * minutes_per_day
 pub type Now = Int where -minutes_per_day <= it < 2 * minutes_per_day
 
 pub type Minutes = Int where 0 <= it < 2 * minutes_per_day  // A length of time.
+pub type Turn = Int where 0 <= it <= 1_000  // The minutes that a bus needs between two trips.
 pub type Riders = Int where 0 <= it <= 1_000
 pub type Name = Text where is_name(it), "must be 1 to 40 letters, digits, - or _"
 

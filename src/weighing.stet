@@ -1,18 +1,23 @@
-// Decides whether the bus may make a wait. Nothing here changes a trip.
+// Decides whether the bus may make a wait. Nothing here changes a duty.
 part proofs/weighing
 
 import ./forecast { Basis, departure, departures, Wait }
-import ./headways { Headways }
+import ./leg { Leg, leg_at, leg_of }
 import ./stop { riders_only_gather, Stop }
+import ./timetable { TripId }
 import ./units { Minute, Name, Now }
 
 // Both are in rider-minutes.
 pub data Balance { saved: Int, cost: Int }
 
-pub type Refusal = breaks_promise(stop: Name) | costs_too_much(Balance)
+pub type Refusal =
+  | breaks_promise(stop: Name)
+  | costs_too_much(Balance)
+  | breaks_promise_on(trip: TripId, stop: Name)  // A later trip of the duty.
+
 pub type Verdict = allowed(Balance) | refused(Refusal)
 
-// The trip without any further wait: when the bus leaves each stop, and how many change onto it.
+// The duty without any further wait: when the bus leaves each stop, and how many change onto it.
 type Baseline { times: List<Int>, changing: List<Int> }
 
 fn Baseline.new(stops: [Stop], now: Now, basis: Basis) -> Baseline {
@@ -29,10 +34,10 @@ spec fn Baseline.describes(self, stops: [Stop], now: Now, basis: Basis) -> Bool 
   }
 }
 
-// A trip that's ready to have waits tried on it. Finding one offer may try thousands.
+// A duty that's ready to have waits tried on it. Finding one offer may try thousands.
 pub type Scales {
   pub readonly stops: [Stop],
-  pub readonly headways: read Headways,
+  pub readonly legs: [Leg],
   pub readonly now: Now,
   pub readonly since: Now,  // The present, less the minutes that the bus has been kept waiting.
   as_promised: Baseline,
@@ -43,11 +48,11 @@ pub type Scales {
   claim @unpromised.describes(@stops, @now, :unpromised)
   claim @unheld.describes(@stops, @since, :unpromised)
 
-pub fn Scales.new(stops: [Stop], headways: Headways, now: Now, since: Now) -> Scales {
+pub fn Scales.new(stops: [Stop], legs: [Leg], now: Now, since: Now) -> Scales {
   as_promised = Baseline(stops, now, :as_promised)
   unpromised = Baseline(stops, now, :unpromised)
   unheld = Baseline(stops, since, :unpromised)
-  Scales { stops, headways, now, since, as_promised, unpromised, unheld }
+  Scales { stops, legs, now, since, as_promised, unpromised, unheld }
 }
 
 // A wait has to be worth adding to the promises that stand, and also be worth making without them,
@@ -55,12 +60,17 @@ pub fn Scales.new(stops: [Stop], headways: Headways, now: Now, since: Now) -> Sc
 pub fn Scales.weigh(self, wait: Wait) -> Verdict {
   require wait.at < @stops.size and @stops[wait.at].left is none
 
-  claim (result is :allowed(_)) == is_allowed(@stops, @headways, @now, @since, wait)
+  claim (result is :allowed(_)) == is_allowed(@stops, @legs, @now, @since, wait)
   claim if result is :allowed(balance) {
-    balance.saved - balance.cost == gain(@stops, @headways, @now, :as_promised, wait)
+    balance.saved - balance.cost == gain(@stops, @legs, @now, :as_promised, wait)
   }
 
-  if @first_broken_promise(wait) is some(at) { return :refused(:breaks_promise(@stops[at].name)) }
+  if @first_broken_promise(wait) is some(at) {
+    leg = leg_at(@legs, at)
+    if leg.first <= wait.at { return :refused(:breaks_promise(@stops[at].name)) }
+    return :refused(:breaks_promise_on(leg.id, @stops[at].name))
+  }
+
   added = @weigh_cost(@now, :as_promised, @as_promised, wait)
   if added is :refused(_) { return added }
   alone = @weigh_cost(@now, :unpromised, @unpromised, wait)
@@ -98,43 +108,70 @@ fn delayed_departure(stop: Stop, usual: Int, delay: Int) -> Int {
   stop.left else max(usual, stop.scheduled + stop.remaining_delay(delay))
 }
 
-// Compares the trip with this wait to the trip without it.
+// Compares the duty with this wait to the duty without it.
 fn Scales.weigh_cost(self, now: Now, basis: Basis, before: Baseline, wait: Wait) -> Verdict {
   require wait.at < @stops.size and @stops[wait.at].left is none
   proved require before.describes(@stops, now, basis)
 
-  claim (result is :allowed(_)) == is_worth_it(@stops, @headways, now, basis, wait)
+  claim (result is :allowed(_)) == is_worth_it(@stops, @legs, now, basis, wait)
   claim if result is :allowed(balance) {
-    balance.saved - balance.cost == gain(@stops, @headways, now, basis, wait)
+    balance.saved - balance.cost == gain(@stops, @legs, now, basis, wait)
   }
 
   // If the bus will be there until then anyway, there's no wait to weigh.
   if wait.until <= before.times[wait.at] { return :allowed(Balance { saved: 0, cost: 0 }) }
 
+  next = next_bus(@stops, @legs, now, basis, before, wait.at)
   balance = Balance {
-    saved: minutes_saved(@stops[wait.at], @headways, before.times[wait.at], wait.until),
-    cost: minutes_lost(@stops, now, basis, before, wait),
+    saved: minutes_saved(@stops[wait.at], next, before.times[wait.at], wait.until),
+    cost: minutes_lost(@stops, @legs, now, basis, before, wait),
   }
 
   if balance.saved > balance.cost { :allowed(balance) } else { :refused(:costs_too_much(balance)) }
 }
 
 // Each rider who only catches the bus because it waits is spared the time until the next one.
-fn minutes_saved(stop: Stop, headways: Headways, from: Int, until: Minute) -> Int {
-  next = stop.scheduled + headways.next_bus(from - stop.scheduled)
+fn minutes_saved(stop: Stop, next: Int, from: Int, until: Minute) -> Int {
   (stop.ready_by(until) - stop.ready_by(from)) * max(next - until, 0)
 }
 
-fn minutes_lost(stops: [Stop], now: Now, basis: Basis, before: Baseline, wait: Wait) -> Int {
+// The next bus may be this very one, on a later trip, and then it comes when it's projected to.
+fn next_bus(stops: [Stop], legs: [Leg], now: Now, basis: Basis, before: Baseline, at: Size) -> Int {
+  proved require at < stops.size and before.describes(stops, now, basis)
+
+  claim result == next_bus_due(stops, legs, now, basis, at)
+
+  leg = leg_at(legs, at)
+  (missed, due) = (before.times[at], stops[at].scheduled)
+  other = leg.other_buses.next_bus(missed - due)
+  for again in at..stops.size by leg.end - leg.first {
+    own = before.times[again]
+    if own > missed {
+      return if other is some(gap) { min(own, due + gap) } else { own }
+    }
+  }
+
+  if other is some(gap) { due + gap } else { missed + leg.other_buses.after_last }
+}
+
+fn minutes_lost(
+  stops: [Stop],
+  legs: [Leg],
+  now: Now,
+  basis: Basis,
+  before: Baseline,
+  wait: Wait,
+) -> Int {
   proved require wait.at < stops.size and stops[wait.at].left is none
   proved require before.describes(stops, now, basis) and delays_bus(stops, now, basis, wait)
 
-  claim result == cost(stops, now, basis, wait)
+  claim result == cost(stops, legs, now, basis, wait)
 
+  trip_start = leg_at(legs, wait.at).first
   var total = 0, leaves: Int = wait.until
   proof wait_only_delays_what_follows(stops, now, basis, wait, wait.at - 1)
   for at, stop in stops {
-    invariant total == range_list(0, at).sum(i => cost_at(stops, now, basis, wait, i))
+    invariant total == range_list(0, at).sum(i => cost_at(stops, legs, now, basis, wait, i))
     invariant leaves == departure(stops, now, basis, wait, max(at - 1, wait.at))
 
     proof wait_only_delays_what_follows(stops, now, basis, wait, at - 1)
@@ -147,8 +184,11 @@ fn minutes_lost(stops: [Stop], now: Now, basis: Basis, before: Baseline, wait: W
       leaves = delayed_departure(stop, before.times[at], leaves - due)
     }
 
-    // Nobody says where riders who change get off, so they lose the most that they could.
-    total += before.changing[at] * (leaves - before.times[max(at, wait.at)])
+    // Nobody says where riders who change get off, so they lose the most that they could. Those
+    // of earlier trips have got off already.
+    if at >= trip_start {
+      total += before.changing[at] * (leaves - before.times[max(at, wait.at)])
+    }
   }
 
   total
@@ -183,13 +223,38 @@ spec fn riders_gained(stops: [Stop], now: Now, basis: Basis, wait: Wait) -> Int 
 }
 
 // When the first bus is due that a rider could catch at this stop, if they missed this one.
-spec fn next_bus_due(stops: [Stop], headways: Headways, now: Now, basis: Basis, at: Int) -> Int {
+spec fn next_bus_due(stops: [Stop], legs: [Leg], now: Now, basis: Basis, at: Int) -> Int {
   stop = stops.get(at) else return 0
-  stop.scheduled + headways.first_after(departure(stops, now, basis, none, at) - stop.scheduled)
+  leg = leg_of(legs, at) else return 0
+  missed = departure(stops, now, basis, none, at)
+  own = first_return(stops, now, basis, at, leg.end - leg.first, missed)
+  match (own, leg.other_buses.first_after(missed - stop.scheduled)) {
+    (some(time), some(gap)) => min(time, stop.scheduled + gap)
+    (some(time), none) => time
+    (none, some(gap)) => stop.scheduled + gap
+    (none, none) => missed + leg.other_buses.after_last
+  }
 }
 
-pub spec fn saving(stops: [Stop], headways: Headways, now: Now, basis: Basis, wait: Wait) -> Int {
-  spared = max(next_bus_due(stops, headways, now, basis, wait.at) - wait.until, 0)
+// When this bus first leaves a stop after `missed`, on this trip or a later one. Each trip of a
+// duty has the same list of stops, which has this `size`.
+spec fn first_return(
+  stops: [Stop],
+  now: Now,
+  basis: Basis,
+  at: Int,
+  size: Int,
+  missed: Int,
+) -> Int? {
+  decreases stops.size - at
+
+  if at >= stops.size or size <= 0 { return none }
+  time = departure(stops, now, basis, none, at)
+  if time > missed { time } else { first_return(stops, now, basis, at + size, size, missed) }
+}
+
+pub spec fn saving(stops: [Stop], legs: [Leg], now: Now, basis: Basis, wait: Wait) -> Int {
+  spared = max(next_bus_due(stops, legs, now, basis, wait.at) - wait.until, 0)
   riders_gained(stops, now, basis, wait) * spared
 }
 
@@ -199,44 +264,38 @@ spec fn lateness_on_arrival(stops: [Stop], now: Now, basis: Basis, wait: Wait?, 
 }
 
 // What the riders who get off at a stop lose, and those who change onto the bus there.
-spec fn cost_at(stops: [Stop], now: Now, basis: Basis, wait: Wait, at: Int) -> Int {
+spec fn cost_at(stops: [Stop], legs: [Leg], now: Now, basis: Basis, wait: Wait, at: Int) -> Int {
   stop = stops.get(at) else return 0
   later_by = lateness_on_arrival(stops, now, basis, wait, at)
     - lateness_on_arrival(stops, now, basis, none, at)
-  changing = stop.changing_by(departure(stops, now, basis, none, at))
+  is_earlier_trip = leg_of(legs, wait.at) is some(leg) and at < leg.first
+  changing = if is_earlier_trip {
+    0
+  } else {
+    stop.changing_by(departure(stops, now, basis, none, at))
+  }
+
   stop.alighting * later_by + changing * added_delay(stops, now, basis, wait, max(at, wait.at))
 }
 
-pub spec fn cost(stops: [Stop], now: Now, basis: Basis, wait: Wait) -> Int {
-  range_list(0, stops.size).sum(at => cost_at(stops, now, basis, wait, at))
+pub spec fn cost(stops: [Stop], legs: [Leg], now: Now, basis: Basis, wait: Wait) -> Int {
+  range_list(0, stops.size).sum(at => cost_at(stops, legs, now, basis, wait, at))
 }
 
-pub spec fn gain(stops: [Stop], headways: Headways, now: Now, basis: Basis, wait: Wait) -> Int {
+pub spec fn gain(stops: [Stop], legs: [Leg], now: Now, basis: Basis, wait: Wait) -> Int {
   if not delays_bus(stops, now, basis, wait) { return 0 }
-  saving(stops, headways, now, basis, wait) - cost(stops, now, basis, wait)
+  saving(stops, legs, now, basis, wait) - cost(stops, legs, now, basis, wait)
 }
 
-pub spec fn is_worth_it(
-  stops: [Stop],
-  headways: Headways,
-  now: Now,
-  basis: Basis,
-  wait: Wait,
-) -> Bool {
+pub spec fn is_worth_it(stops: [Stop], legs: [Leg], now: Now, basis: Basis, wait: Wait) -> Bool {
   not delays_bus(stops, now, basis, wait)
-    or saving(stops, headways, now, basis, wait) > cost(stops, now, basis, wait)
+    or saving(stops, legs, now, basis, wait) > cost(stops, legs, now, basis, wait)
 }
 
-pub spec fn is_allowed(
-  stops: [Stop],
-  headways: Headways,
-  now: Now,
-  since: Now,
-  wait: Wait,
-) -> Bool {
+pub spec fn is_allowed(stops: [Stop], legs: [Leg], now: Now, since: Now, wait: Wait) -> Bool {
   spares_later_promises(stops, now, wait)
-    and is_worth_it(stops, headways, now, :as_promised, wait)
-    and is_worth_it(stops, headways, now, :unpromised, wait)
+    and is_worth_it(stops, legs, now, :as_promised, wait)
+    and is_worth_it(stops, legs, now, :unpromised, wait)
     and (not delays_bus(stops, now, :unpromised, wait)
-      or is_worth_it(stops, headways, since, :unpromised, wait))
+      or is_worth_it(stops, legs, since, :unpromised, wait))
 }

@@ -1,3 +1,4 @@
+import ./trip { Trip }
 import ./units { Minutes }
 import ./samples { clock, depot, estimate, green, market, red, school, station }
 
@@ -9,7 +10,8 @@ fn weigh_at_market(
   headway: Minutes = 60,
 ) -> Verdict {
   stops[market].record(red, estimate(riders, time))
-  Scales(stops, samples.next_bus_in(headway), now: 0, since: 0)
+  samples.unlinked(Trip(stops, samples.next_bus_in(headway)))
+    .scales(now: 0)
     .weigh(Wait { at: market, until: clock(time) })
 }
 

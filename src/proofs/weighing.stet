@@ -5,7 +5,7 @@ part of weighing
 // there first, whichever promises have been made or given up since.
 pub proof fn allowed_wait_stays_harmless(
   stops: [Stop],
-  headways: Headways,
+  legs: [Leg],
   now: Now,
   since: Now,
   wait: Wait,
@@ -13,7 +13,7 @@ pub proof fn allowed_wait_stays_harmless(
   then: Now,
   at: Int,
 ) {
-  require is_allowed(stops, headways, now, since, wait) and wait.at < at < stops.size
+  require is_allowed(stops, legs, now, since, wait) and wait.at < at < stops.size
   require forecast.may_follow(stops, now, later, then)
 
   claim every _, promised in stops[at].promises {
@@ -25,20 +25,14 @@ pub proof fn allowed_wait_stays_harmless(
 }
 
 // Even an empty bus is never held for nobody, or until the next one is due.
-pub proof fn no_wait_is_pointless(
-  stops: [Stop],
-  headways: Headways,
-  now: Now,
-  basis: Basis,
-  wait: Wait,
-) {
+pub proof fn no_wait_is_pointless(stops: [Stop], legs: [Leg], now: Now, basis: Basis, wait: Wait) {
   require wait.at < stops.size
-  require is_worth_it(stops, headways, now, basis, wait) and delays_bus(stops, now, basis, wait)
+  require is_worth_it(stops, legs, now, basis, wait) and delays_bus(stops, now, basis, wait)
 
   claim riders_gained(stops, now, basis, wait) > 0
-  claim wait.until < next_bus_due(stops, headways, now, basis, wait.at)
+  claim wait.until < next_bus_due(stops, legs, now, basis, wait.at)
 
-  prove every at in 0..stops.size { cost_at(stops, now, basis, wait, at) >= 0 } by {
+  prove every at in 0..stops.size { cost_at(stops, legs, now, basis, wait, at) >= 0 } by {
     wait_only_delays_what_follows(stops, now, basis, wait, at - 1)
   }
 }
@@ -46,7 +40,7 @@ pub proof fn no_wait_is_pointless(
 // A wait that's allowed is still allowed, and gains no less, without minutes in which nobody comes.
 pub proof fn idle_minutes_gain_nothing(
   stops: [Stop],
-  headways: Headways,
+  legs: [Leg],
   now: Now,
   since: Now,
   short: Wait,
@@ -54,16 +48,15 @@ pub proof fn idle_minutes_gain_nothing(
 ) {
   require short.at == long.at < stops.size and short.until <= long.until
   require stops[long.at].changing_by(short.until) == stops[long.at].changing_by(long.until)
-  require is_allowed(stops, headways, now, since, long)
+  require is_allowed(stops, legs, now, since, long)
 
-  claim is_allowed(stops, headways, now, since, short)
-  claim gain(stops, headways, now, :as_promised, short)
-    >= gain(stops, headways, now, :as_promised, long)
+  claim is_allowed(stops, legs, now, since, short)
+  claim gain(stops, legs, now, :as_promised, short) >= gain(stops, legs, now, :as_promised, long)
 
-  shorter_gains_no_less(stops, headways, now, :as_promised, short, long)
-  shorter_gains_no_less(stops, headways, now, :unpromised, short, long)
+  shorter_gains_no_less(stops, legs, now, :as_promised, short, long)
+  shorter_gains_no_less(stops, legs, now, :unpromised, short, long)
   if delays_bus(stops, now, :unpromised, long) {
-    shorter_gains_no_less(stops, headways, since, :unpromised, short, long)
+    shorter_gains_no_less(stops, legs, since, :unpromised, short, long)
   }
 
   prove every at in short.at + 1..stops.size { spares_promises_at(stops, now, short, at) } by {
@@ -73,7 +66,7 @@ pub proof fn idle_minutes_gain_nothing(
 
 proof fn shorter_gains_no_less(
   stops: [Stop],
-  headways: Headways,
+  legs: [Leg],
   now: Now,
   basis: Basis,
   short: Wait,
@@ -81,21 +74,21 @@ proof fn shorter_gains_no_less(
 ) {
   require short.at == long.at < stops.size and short.until <= long.until
   require stops[long.at].changing_by(short.until) == stops[long.at].changing_by(long.until)
-  require is_worth_it(stops, headways, now, basis, long)
+  require is_worth_it(stops, legs, now, basis, long)
 
-  claim gain(stops, headways, now, basis, short) >= gain(stops, headways, now, basis, long)
+  claim gain(stops, legs, now, basis, short) >= gain(stops, legs, now, basis, long)
 
   if delays_bus(stops, now, basis, long) {
-    no_wait_is_pointless(stops, headways, now, basis, long)
+    no_wait_is_pointless(stops, legs, now, basis, long)
     riders_only_gather(stops[long.at], short.until, departure(stops, now, basis, none, long.at))
     prove every at in 0..stops.size {
-      cost_at(stops, now, basis, short, at) <= cost_at(stops, now, basis, long, at)
+      cost_at(stops, legs, now, basis, short, at) <= cost_at(stops, legs, now, basis, long, at)
     } by {
       shorter_is_no_later(stops, now, basis, short, long, at - 1)
       shorter_is_no_later(stops, now, basis, short, long, max(at, long.at))
     }
 
-    prove saving(stops, headways, now, basis, short) >= saving(stops, headways, now, basis, long)
+    prove saving(stops, legs, now, basis, short) >= saving(stops, legs, now, basis, long)
   }
 }
 
