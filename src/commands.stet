@@ -1,6 +1,7 @@
 // Carries out commands on the State, and returns their replies. Nothing here waits.
 import ./answer { answer }
 import ./forecast { Wait }
+import ./links { Link }
 import ./protocol { Change }
 import ./rejection { Rejection }
 import ./replies { Reply }
@@ -10,7 +11,7 @@ import ./timetable { Timetable, TripId }
 import ./duty {
   adds_only_possible_departures, keeps_reports, keeps_riders_aboard, keeps_timetable, Duty, Run,
 }
-import ./units { Name, Now }
+import ./units { Name, Now, Turn }
 
 // `route` is the one whose token the caller gave.
 pub data Session { timetable: read Timetable, route: Text }
@@ -110,9 +111,49 @@ fn Session.change_duty(self, edit duty: Duty, at: Size, change: Change, now: Now
   reply
 }
 
+pub fn Session.link(
+  self,
+  edit state: State,
+  moment: Moment,
+  id: TripId,
+  next: TripId,
+  turn: Turn,
+) -> Reply {
+  if not @is_own_bus() { fail Rejection.role }
+  now = @now_for(id, moment)
+  earlier = state.trip(@timetable, id)
+  _ = @now_for(next, moment)
+  later = state.trip(@timetable, next)
+  if next.0 != id.0 or not earlier.can_lead_to(later, turn) { fail Rejection.link }
+
+  var links = state.links_on(id.0)
+  links.add(id.1, Link { next: next.1, turn })
+  if later.stops[0].left is not none { fail Rejection.left }
+  state.set_links(id.0, links)
+  state.reconsider(@timetable, id, now)
+  state.forget_days_long_before(id.0, @timetable, moment)
+  :done
+}
+
+pub fn Session.unlink(self, edit state: State, moment: Moment, id: TripId) -> Reply {
+  if not @is_own_bus() { fail Rejection.role }
+  now = @now_for(id, moment)
+  _ = state.trip(@timetable, id)
+
+  var links = state.links_on(id.0)
+  if links.remove(id.1) is some(link) {
+    state.set_links(id.0, links)
+    state.reconsider(@timetable, (id.0, link.next), now)
+  }
+
+  state.reconsider(@timetable, id, now)
+  state.forget_days_long_before(id.0, @timetable, moment)
+  :done
+}
+
 pub fn Session.plan(self, state: State, moment: Moment, id: TripId) -> Text {
   now = @now_for(id, moment)
-  replies.for_plan(state.trip(@timetable, id), now)
+  replies.for_plan(state.duty(@timetable, id), id, state.links_on(id.0).by_start.get(id.1), now)
 }
 
 // ## The terms of the claims

@@ -19,10 +19,19 @@ import ./timetable as timetables { Timetable }
 // No command can make a promise without weighing it.
 claim never uses stop.Stop.promise except [duty.Duty.grant]
 
-// Every change to the saved trips goes through `apply` or `adopt`, so their claims cover them all.
+// Every change to the saved trips goes through `apply`, `link`, `unlink` or `adopt`, so their
+// claims cover them all.
 claim never uses saved_state.Database.change except [talk.respond, adopt]
-claim never uses state.State.save except [commands.Session.apply]
-claim never uses state.State.forget_days_long_before except [commands.Session.apply]
+claim never uses state.State.save except [commands.Session.apply, state.State.reconsider]
+claim never uses state.State.reconsider except [commands.Session.link, commands.Session.unlink]
+claim never uses state.State.set_links except [commands.Session.link, commands.Session.unlink]
+
+claim never uses state.State.forget_days_long_before except [
+  commands.Session.apply,
+  commands.Session.link,
+  commands.Session.unlink,
+]
+
 claim never uses state.State.adopt except [adopt]
 
 data Options is cli.Cli {

@@ -3,9 +3,14 @@ import time
 import ./rejection { Rejection }
 import ./request { Estimate }
 import ./timetable { TripId }
-import ./units { Minute, Name, Riders }
+import ./units { Minute, Name, Riders, Turn }
 
-pub type Command = watch | plan(trip: TripId) | change(trip: TripId, stop: Name, change: Change)
+pub type Command =
+  | watch
+  | plan(trip: TripId)
+  | change(trip: TripId, stop: Name, change: Change)
+  | link(trip: TripId, next: TripId, turn: Turn)
+  | unlink(trip: TripId)
 
 // Something that happens at one stop of one trip.
 pub type Change =
@@ -39,6 +44,8 @@ pub fn parse(line: [u8]) -> Command {
       change_at(trip, stop, :accept(parse_name(bus), parse_time(until)))
     ["RELEASE", trip, stop, bus] => change_at(trip, stop, :release(parse_name(bus)))
     ["CANCEL", trip, stop, bus] => change_at(trip, stop, :cancel(parse_name(bus)))
+    ["LINK", trip, next, turn] => :link(parse_trip(trip), parse_trip(next), parse_turn(turn))
+    ["UNLINK", trip] => :unlink(parse_trip(trip))
     else => fail Rejection.command
   }
 }
@@ -67,4 +74,9 @@ fn parse_name(word: Str) -> Name { Name.of(word) else fail Rejection.value }
 fn parse_riders(word: Str) -> Riders {
   number = word.parse_digits(10) else fail Rejection.value
   Riders.of(number) else fail Rejection.value
+}
+
+fn parse_turn(word: Str) -> Turn {
+  number = word.parse_digits(10) else fail Rejection.value
+  Turn.of(number) else fail Rejection.value
 }

@@ -12,5 +12,6 @@ pub type Rejection =
   | terminus  // Nobody boards at the last stop.
   | many      // The route has too many requests on this trip.
   | request   // That bus hasn't asked for a wait there.
-  | left      // The bus has left that stop, so it's too late to cancel.
+  | left      // The bus has left that stop, so it's too late to cancel, or to link that trip.
   | offer     // That wait isn't on offer, or no longer is.
+  | link      // One bus can't run those trips in turn, or one of them is linked to another.

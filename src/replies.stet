@@ -1,9 +1,10 @@
 // The text that the server sends.
 import ./answer { Answer }
+import ./duty { Duty }
 import ./forecast
+import ./links { Link }
 import ./stop { Clearance }
 import ./timetable { format_trip, TripId }
-import ./trip { Trip }
 import ./units { Minute, Name, format_time, Now }
 import ./weighing { Balance }
 
@@ -48,14 +49,20 @@ fn for_promise(until: Minute) -> Text { "PROMISE {format_time(until)}" }
 
 fn for_balance(balance: Balance) -> Text { "saves={balance.saved} costs={balance.cost}" }
 
-pub fn for_plan(trip: Trip, now: Now) -> Text {
-  times = forecast.departures(trip.stops, now)
-  var reply = "PLAN {trip.stops.size}"
-  for at, stop in trip.stops {
+pub fn for_plan(duty: Duty, id: TripId, link: Link?, now: Now) -> Text {
+  times = forecast.departures(duty.stops, now)
+  leg = duty.leg(id)
+  var reply = "PLAN {leg.end - leg.first}"
+  for at in leg.first..leg.end {
+    stop = duty.stops[at]
     verb = if stop.left is none { "leaves" } else { "left" }
     reply.add("\n{stop.name} {format_time(stop.scheduled)} {verb}={format_time(times[at])}")
     reply.add(" alighting={stop.alighting}")
     if not stop.promises.is_empty() { reply.add(" promised={format_time(stop.held_until())}") }
+  }
+
+  if link is some(onward) {
+    reply.add(" next={format_time(onward.next)} turn={onward.turn}")
   }
 
   reply

@@ -1,9 +1,10 @@
-// The saved data: each trip that something has happened to.
+// The saved data: each trip that something has happened to, and the links between them.
 import time
 import server/saved_state
 import server/store
 import ./answer { Answer, Notice }
 import ./duty { Duty, Run }
+import ./links { Links }
 import ./revision { fate }
 import ./timetable { Timetable, TimetableFile, TripId }
 import ./trip { Trip }
@@ -11,7 +12,8 @@ import ./units { Name, Now }
 
 pub type State {
   trips: store.Table<TripId, Trip> = store.Table(),
-  notices: store.Table<TripId, List<Notice>> = store.Table(),  // As of each trip's last change.
+  notices: store.Table<TripId, List<Notice>> = store.Table(),  // As of each duty's last change.
+  links: store.Table<time.Date, Links> = store.Table(),
 
   // This has one row. As a plain field, it would stop any start on a full disk.
   timetable: store.Table<Text, TimetableFile> = store.Table(),
@@ -36,8 +38,21 @@ pub fn State.trip(self, timetable: Timetable, id: TripId) -> Trip {
   @trips.get(id) else timetable.trip(id.1)
 }
 
+pub fn State.links_on(self, day: time.Date) -> Links { @links.get(day) else Links() }
+
+// The duties that this changes have to be reconsidered.
+pub fn State.set_links(edit self, day: time.Date, take links: Links) { @links.put(day, links) }
+
+// The duty that has this trip.
 pub fn State.duty(self, timetable: Timetable, id: TripId) -> Duty {
-  Duty([Run { id, trip: @trip(timetable, id) }])
+  links = @links_on(id.0)
+  var runs = List<Run>()
+  for start in links.duty_of(id.1) {
+    turn = links.by_start.get(start)?.turn else 0
+    runs.push(Run { id: (id.0, start), trip: @trip(timetable, (id.0, start)), turn })
+  }
+
+  Duty(runs)
 }
 
 // Whether these are the trips that are saved.
@@ -57,6 +72,13 @@ pub fn State.save(edit self, duty: Duty, now: Now) {
     @notices.put(leg.id, answer.notices(duty, leg, now))
     @trips.put(leg.id, duty.trip(leg))
   }
+}
+
+// Reconsiders the duty that has this trip, once its links have changed.
+pub fn State.reconsider(edit self, timetable: Timetable, id: TripId, now: Now) {
+  var duty = @duty(timetable, id) catch _ { panic("only real trips are linked") }
+  duty.reconsider(now)
+  @save(duty, now)
 }
 
 // The trip is as it was, unless it has been forgotten and can never be named again.
@@ -83,7 +105,9 @@ pub fn State.forget_days_long_before(
   oldest_kept = open_day.plus_days(-3) else panic("an open day is close to today")
   for id in @trips.all().before(oldest_kept).keys() {
     // Three days is enough in any real time zone, but no promise should depend on that.
-    if timetable.is_over(id.0, moment) { @forget(id) }
+    if not timetable.is_over(id.0, moment) { continue }
+    @forget(id)
+    @links.remove(id.0)
   }
 }
 

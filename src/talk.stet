@@ -99,6 +99,12 @@ fn respond(session: Session, edit watcher: Watcher?, line: [u8]) -> Text {
     :change(id, stop, change) => database.change(rules.no_caller(), (state, tx) => {
       replies.for_change(session.apply(edit state, tx.now, id, stop, change))
     })
+    :link(id, next, turn) => database.change(rules.no_caller(), (state, tx) => {
+      replies.for_change(session.link(edit state, tx.now, id, next, turn))
+    })
+    :unlink(id) => database.change(rules.no_caller(), (state, tx) => {
+      replies.for_change(session.unlink(edit state, tx.now, id))
+    })
   }
 }
 

@@ -2,7 +2,7 @@
 import server/store
 import ./headways { Headways }
 import ./stop { Stop }
-import ./units { Minute, Minutes }
+import ./units { Minute, Minutes, Turn }
 
 // The bus has been told to WAIT at its stop until then. It could have left at `from`, had there
 // been no promises.
@@ -36,4 +36,10 @@ pub spec fn Trip.has_promise_from(self, now: Int) -> Bool {
   any stop in @stops {
     stop.left is none and any _, time in stop.promises { time >= now }
   }
+}
+
+// Whether one bus could run this trip and then that one, on the same day.
+pub fn Trip.can_lead_to(self, next: Trip, turn: Turn) -> Bool {
+  @stops.map(stop => stop.name) == next.stops.map(stop => stop.name)
+    and @stops[@stops.size - 1].scheduled + turn <= next.stops[0].scheduled
 }
