@@ -23,8 +23,18 @@ claim never uses stop.Stop.promise except [duty.Duty.grant]
 // claims cover them all.
 claim never uses saved_state.Database.change except [talk.respond, adopt]
 claim never uses state.State.save except [commands.Session.apply, state.State.reconsider]
-claim never uses state.State.reconsider except [commands.Session.link, commands.Session.unlink]
-claim never uses state.State.set_links except [commands.Session.link, commands.Session.unlink]
+
+claim never uses state.State.reconsider except [
+  commands.Session.link,
+  commands.Session.unlink,
+  adopt,
+]
+
+claim never uses state.State.set_links except [
+  commands.Session.link,
+  commands.Session.unlink,
+  adopt,
+]
 
 claim never uses state.State.forget_days_long_before except [
   commands.Session.apply,

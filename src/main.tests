@@ -1103,3 +1103,62 @@ test "the first fault that applies is the one that rejects a LINK or an UNLINK" 
     expect send("blue", "LINK {t} {u}") == "ERR command"
   })
 }
+
+test "a new timetable only removes an altered trip's links, and then always starts" {
+  with_link(() => {
+    expect restart_with(sample().replace(`"10:40"`, `"10:40", "11:10"`)) == :taken
+    expect send("blue", "PLAN {t}").ends_with("next=10:10 turn=15")
+    set_clock(samples.clock("09:10"))
+    expect send("blue", "DEPART {t} depot") == "GO 09:10"
+    expect restart_with(with_market_moved()) == :taken
+    expect send("blue", "PLAN {t}").ends_with("alighting=12")
+    expect send("red", "ASK {t} station r1 8 09:43") == "PROMISE 09:43"
+    crash_and_restart()
+    expect send("blue", "PLAN {t}").contains("promised=09:43")
+  })
+}
+
+test "dropping a trip from the middle of a duty reconsiders both sides of it" {
+  with_link(() => {
+    first = "2027-03-01/07:10"
+    set_clock(samples.clock("07:00"))
+    expect send("blue", "LINK {first} {s} 0") == "OK"
+    expect send("blue", "LINK {s} {t} 18") == "OK"
+    expect send("red", "ASK {s} station r1 4 08:55") == "DECLINE cost saves=180 costs=530"
+    expect send("red", "ASK {first} station r2 1 08:05") == "DECLINE cost saves=35 costs=344"
+    expect send("red", "ASK {u} depot r3 1 10:20") == "DECLINE cost saves=20 costs=226"
+    expect restart_with(with_start_moved()) == :taken
+    expect send("blue", "PLAN {first}").ends_with("next=08:10 turn=0")
+    expect send("blue", "PLAN {s}").ends_with("alighting=12")
+    expect send("blue", "PLAN {t}") == "ERR trip"
+    expect send("blue", "DEPART {u} depot") == "WAIT 10:10"
+    expect send("red", "WATCH") == """
+      OK
+      UPDATE {first} station r2 DECLINE cost saves=50 costs=344
+      UPDATE {s} station r1 PROMISE 08:55
+      UPDATE {u} depot r3 DECLINE cost saves=20 costs=226
+      """
+  })
+}
+
+test "a timetable that's refused removes no link, and no link gets one refused, however old" {
+  with_link(() => {
+    expect send("red", "ASK {u} market r1 5 10:22") == "PROMISE 10:22"
+    expect restart_with(with_market_moved()) == :refused([u])
+    move_clock(each(4h, 24h, 72h))
+    expect restart_with(with_market_moved()) == :taken
+  })
+}
+
+test "a trip that kept its old timetable can be linked if its stops have the same names" {
+  with_server(() => {
+    (changed, reply) =
+      each((with_market_moved(), "OK"), (sample().replace("school", "college"), "ERR link"))
+    move_clock(10m)
+    expect send("blue", "DEPART {t} depot") == "GO 09:10"
+    expect restart_with(changed) == :taken
+    expect send("blue", "LINK {t} {u} 15") == reply
+    crash_and_restart()
+    expect send("blue", "PLAN {t}").contains("next=10:10") == (reply == "OK")
+  })
+}

@@ -8,7 +8,7 @@ import ./links { Links }
 import ./revision { fate }
 import ./timetable { Timetable, TimetableFile, TripId }
 import ./trip { Trip }
-import ./units { Name, Now }
+import ./units { Minute, Name, Now }
 
 pub type State {
   trips: store.Table<TripId, Trip> = store.Table(),
@@ -114,7 +114,8 @@ pub fn State.forget_days_long_before(
 // The timetable alters these trips, which riders are counting on.
 pub data Conflict { trips: List<TripId> }
 
-// Forgets each trip that has to follow this timetable, unless any is in its way.
+// Unlinks the trips that this timetable alters, and forgets each that has to follow it, unless any
+// is in its way.
 pub fn State.adopt(edit self, timetable: Timetable, moment: Moment) {
   // The timetable that was last taken always starts, and changes nothing.
   spec is_new = (old self).last_taken() != timetable.file
@@ -156,8 +157,30 @@ pub fn State.adopt(edit self, timetable: Timetable, moment: Moment) {
   if @last_taken() == timetable.file { return }
   in_the_way = @trips_with_fate(:in_the_way, timetable, moment)
   if not in_the_way.is_empty() { fail Conflict { trips: in_the_way } }
-  for id in @trips_with_fate(:forgotten, timetable, moment) { @forget(id) }
+
+  forgotten = @trips_with_fate(:forgotten, timetable, moment)
+  for day in @links.all().keys() { @unlink_altered(timetable, day, moment) }
+  for id in forgotten { @forget(id) }
   @timetable.put("taken", timetable.file)
+}
+
+// All of the links go first, so that nothing is promised for a duty that's about to be split again.
+fn State.unlink_altered(edit self, timetable: Timetable, day: time.Date, moment: Moment) {
+  var links = @links_on(day), ends = List<Minute>()
+  for start, link in @links_on(day).by_start {
+    if @is_altered(timetable, (day, start)) or @is_altered(timetable, (day, link.next)) {
+      _ = links.remove(start)
+      ends.extend([start, link.next])
+    }
+  }
+
+  @set_links(day, links)
+  now = timetable.minute_of(day, moment) else return  // Nothing more can be promised on that day.
+  for start in ends { @reconsider(timetable, (day, start), now) }
+}
+
+fn State.is_altered(self, timetable: Timetable, id: TripId) -> Bool {
+  @trips.get(id) is some(trip) and timetable.alters(id.1, trip)
 }
 
 fn State.trips_with_fate(
