@@ -1,5 +1,6 @@
 // Runs the real duty and the model through the same days, and compares them after every step.
 import random
+import ./duty { Run }
 import ./headways { Headways }
 import ./model { Model, Party, Place }
 import ./replies
@@ -8,7 +9,7 @@ import ./stop { Stop }
 import ./trip { Trip }
 import ./units { Minutes }
 
-const stop_count = 5
+const stop_count = 5  // On each trip.
 
 fn feeder_of(who: Int) -> Feeder { Feeder { route: "route-{who}", bus: "bus" } }
 
@@ -23,25 +24,44 @@ type Day {
   grants: Map<(Int, Int), Grant> = Map(),  // By stop and party.
 }
 
-fn Day.new(seed: u64) -> Day {
-  var rng = random.new(seed), places = List<Place>()
-  for at in 0..stop_count {
-    (slack, alighting) = (rng.below(4), rng.below(7))
-    places.push(Place { name: "stop-{at}", due: 10 + 6 * at, slack, alighting })
+fn Day.new(seed: u64, trip_count: Int) -> Day {
+  var rng = random.new(seed), own: List<Int> = [10], turns = List<Int>()
+  for _ in 1..trip_count {
+    gap = rng.below(8)
+    own.push(own[own.size - 1] + 6 * (stop_count - 1) + gap)
+    turns.push(rng.below(gap + 1))
   }
 
-  var later = List<Minutes>()
-  for _ in 0..rng.below(4) { later.push((later.last() else 0) + 5 + rng.below(40)) }
+  var starts = copy own, other = 10
+  for _ in 0..rng.below(4) {
+    other += 5 + rng.below(40)
+    starts.push_unique(other)
+  }
+
+  starts.sort()
   after_last = 5 + rng.below(40)
-  stops = places.map(place => Stop(place.name, place.due, place.slack, place.alighting))
-  model = Model { places, later_buses: later.map(gap => Int(gap)), last_bus_minutes: after_last }
-  Day { duty: samples.unlinked(Trip(stops, Headways { later, after_last })), model, rng }
+  var places = List<Place>(), runs = List<Run>()
+  for i, start in own {
+    var stops = List<Stop>()
+    for at in 0..stop_count {
+      (name, due, slack, alighting) = ("stop-{at}", start + 6 * at, rng.below(4), rng.below(7))
+      ride = if at == 0 { turns.get(i - 1) else 0 } else { 6 - slack }
+      places.push(Place { trip: start, name, due, ride, alighting })
+      stops.push(Stop(name, due, slack, alighting))
+    }
+
+    later: List<Minutes> = starts.filter(next => next > start).map(next => next - start)
+    trip = Trip(stops, Headways { later, after_last })
+    runs.push(Run { id: samples.trip_at(start), trip, turn: turns.get(i) else 0 })
+  }
+
+  Day { duty: Duty(runs), model: Model { places, starts, last_bus_minutes: after_last }, rng }
 }
 
 fn Day.step(edit self) {
   before = copy @model
   @steps += 1
-  at = @rng.below(stop_count - 1)
+  at = stop_count * @rng.below(@duty.legs.size) + @rng.below(stop_count - 1)
   who = @rng.below(3)
   match (@rng.below(11), @model.find(at, who)) {
     (0, _) => @model.pass(@rng.below(14))
@@ -138,8 +158,8 @@ fn Day.depart(edit self) {
 
 // Reports a few departures near the bus's stop and its projected times, some of them impossible.
 fn Day.report(edit self) {
-  next = @model.places.find_where(place => place.left is none) else stop_count
-  first = (next - 1 + @rng.below(3)).clamp(0, stop_count - 1)
+  next = @model.places.find_where(place => place.left is none) else @model.places.size
+  first = (next - 1 + @rng.below(3)).clamp(0, @model.places.size - 1)
   var times = List<Minute>()
   for at in first..=first + @rng.below(3) {
     near = if @rng.below(2) == 0 { @model.now - 3 } else { @model.places.get(at)?.due else 0 }
@@ -189,24 +209,24 @@ fn Day.expect_agreement(self) {
 }
 
 test "every promise, offer, refusal and departure is the model's" (seed: u64) {
-  var day = Day(seed)
-  for _ in 0..60 {
+  var day = Day(seed, trip_count: each(1, 3))
+  for _ in 0..60 * day.duty.legs.size {
     day.step()
     day.expect_agreement()
   }
 }
 
 test "whatever is given up, no wait delays an older promise farther along" (seed: u64) {
-  var day = Day(seed)
-  for _ in 0..60 {
+  var day = Day(seed, trip_count: each(1, 3))
+  for _ in 0..60 * day.duty.legs.size {
     day.step()
     day.expect_no_promise_is_overtaken()
   }
 }
 
 test "a route that's declined can't get a longer promise by ACCEPT" (seed: u64) {
-  var day = Day(seed)
-  for _ in 0..60 {
+  var day = Day(seed, trip_count: each(1, 3))
+  for _ in 0..60 * day.duty.legs.size {
     day.step()
     day.expect_no_refusal_hides_an_offer()
   }
@@ -214,10 +234,15 @@ test "a route that's declined can't get a longer promise by ACCEPT" (seed: u64) 
 
 // This doesn't use the rule for granting a wait, and only looks at how long the bus stays.
 test "however estimates slip, all the time that the bus is kept at a stop is worth it" (seed: u64) {
-  var day = Day(seed)
-  for at in 0..stop_count - 1 {
+  var day = Day(seed, trip_count: each(1, 3))
+  for at in 0..day.model.places.size - 1 {
     ready = day.model.drive()[at] + day.rng.below(3)
     day.model.now = ready
+    if at % stop_count == stop_count - 1 {
+      day.depart()
+      day.settle()
+    }
+
     while day.model.places[at].left is none {
       held = max(day.duty.stops[at].held_until(), day.model.now)
       who = day.rng.below(2)

@@ -1,12 +1,20 @@
 // A slow, plain version of the agent, which drives the bus a minute at a time and follows each
 // rider. It calls none of the real code.
 
-pub data Place { name: Text, due: Int, slack: Int, alighting: Int, left: Int? = none }
+pub data Place {
+  trip: Int,  // When its trip starts.
+  name: Text,
+  due: Int,
+  ride: Int,  // The least time that it takes from leaving the place before to leaving this one.
+  alighting: Int,
+  left: Int? = none,
+}
+
 pub data Party { at: Int, who: Int, riders: Int, first: Int, last: Int, promised: Int? = none }
 
 pub data Model {
   places: List<Place>,
-  later_buses: List<Int>,  // How long after this one each is due.
+  starts: List<Int>,  // Of all the day's trips, whichever bus runs them.
   last_bus_minutes: Int,
   parties: List<Party> = [],
   now: Int = 0,
@@ -34,7 +42,7 @@ fn Party.arrivals(self) -> List<Int> {
 pub fn Model.drive(self, held_at: Int = 0, until: Int = 0) -> List<Int> {
   var times = List<Int>(), time = 0
   for at, place in @places {
-    if at > 0 { time += place.due - @places[at - 1].due - place.slack }
+    if at > 0 { time += place.ride }
     while time < place.due
         or time < @now
         or (at == held_at and time < until)
@@ -49,7 +57,7 @@ pub fn Model.drive(self, held_at: Int = 0, until: Int = 0) -> List<Int> {
   times
 }
 
-// The same trip, if only the chosen parties still held their promises.
+// The same duty, if only the chosen parties still held their promises.
 pub fn Model.keeping(self, is_kept: fn(Party) -> Bool) -> Model {
   parties =
     @parties.map(party => if is_kept(party) { party } else { Party { ..party, promised: none } })
@@ -57,34 +65,44 @@ pub fn Model.keeping(self, is_kept: fn(Party) -> Bool) -> Model {
 }
 
 data Tally { saved: Int = 0, lost: Int = 0 }
-type Ruling = allowed(Tally) | too_costly(Tally) | blocked(by: Text)
+type Ruling = allowed(Tally) | too_costly(Tally) | blocked(by: Place)
 
 // When someone gets away from a stop, if this bus left without them at `missed`.
 fn Model.next_bus(self, at: Int, missed: Int) -> Int {
-  times = @later_buses.map(gap => @places[at].due + gap)
+  (here, projected) = (@places[at], @drive())
+  times = @starts.filter(start => start > here.trip).map(start => {
+    own = @places.find_where(place => place.trip == start and place.name == here.name)
+    if own is some(again) { projected[again] } else { here.due + start - here.trip }
+  })
+
   times.filter(time => time > missed).min() else (missed + @last_bus_minutes)
 }
 
 // The rider-minutes that are saved and lost if the bus is held at `at` until `until`.
 fn Model.tally(self, at: Int, until: Int) -> Tally {
   (usual, held) = (@drive(), @drive(at, until))
+  next_bus = @next_bus(at, usual[at])
   var tally = Tally {}
   for party in @parties {
     for arrival in party.arrivals() {
       if arrival <= usual[party.at] {
         var worst = 0
-        for later in party.at..usual.size { worst = max(worst, held[later] - usual[later]) }
+        for later in party.at..usual.size {
+          if @places[later].trip != @places[party.at].trip { break }
+          worst = max(worst, held[later] - usual[later])
+        }
+
         tally.lost += worst
       } else if party.at == at and arrival <= until {
-        tally.saved += max(@next_bus(at, usual[at]) - until, 0)
+        tally.saved += max(next_bus - until, 0)
       }
     }
   }
 
   for next in 1..usual.size {
     place = @places[next]
-    ride = place.due - @places[next - 1].due - place.slack
-    late = max(held[next - 1] + ride, place.due) - max(usual[next - 1] + ride, place.due)
+    late =
+      max(held[next - 1] + place.ride, place.due) - max(usual[next - 1] + place.ride, place.due)
     tally.lost += place.alighting * late
   }
 
@@ -105,7 +123,7 @@ fn Model.rule_on(self, at: Int, until: Int) -> Ruling {
     if party.at > at
         and party.promised is some(time)
         and alone[party.at] > max(time, soonest[party.at]) {
-      return :blocked(@places[party.at].name)
+      return :blocked(@places[party.at])
     }
   }
 
@@ -173,7 +191,8 @@ pub fn Model.reply(self, party: Party) -> Text {
   match @rule_on(party.at, until) {
     :allowed(tally) => "OFFER {shown(until)} saves={tally.saved} costs={tally.lost}{standing}"
     :too_costly(tally) => "DECLINE cost saves={tally.saved} costs={tally.lost}{standing}"
-    :blocked(name) => "DECLINE promise stop={name}{standing}"
+    :blocked(by) if by.trip == place.trip => "DECLINE promise stop={by.name}{standing}"
+    :blocked(by) => "DECLINE promise stop={by.name} trip=2027-03-01/{shown(by.trip)}{standing}"
   }
 }
 
@@ -189,7 +208,7 @@ pub fn Model.settle(edit self) {
 // Takes a DEPARTED, and returns the reply.
 pub fn Model.report(edit self, first: Int, times: [Int]) -> Text {
   if first > 0 and @places[first - 1].left is none { return "ERR order" }
-  if first + times.size > @places.size { return "ERR value" }
+  if @places.get(first + times.size - 1)?.trip != @places[first].trip { return "ERR value" }
 
   var places = copy @places, faults = List<Text>()
   for i, time in times {
