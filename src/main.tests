@@ -1162,3 +1162,55 @@ test "a trip that kept its old timetable can be linked if its stops have the sam
     expect send("blue", "PLAN {t}").contains("next=10:10") == (reply == "OK")
   })
 }
+
+test "the minutes waited on a later trip still count once it's unlinked or linked again" {
+  with_link(() => {
+    expect send("red", "ASK {u} depot r1 2 10:13") == "PROMISE 10:13"
+    set_clock(samples.clock("10:10"))
+    expect send("blue", "DEPARTED {t} depot 09:10 09:20 09:28 09:40 09:52") == "OK"
+    expect send("blue", "DEPART {u} depot") == "WAIT 10:13"
+    move_clock(3m)
+    expect send("blue", each("UNLINK {t}", "LINK {t} {u} 10", "DEPARTED {t} hospital 09:52"))
+      == "OK"
+    expect send("red", "ASK {u} depot r1 2 10:15")
+      == "DECLINE cost saves=50 costs=68 promised=10:13"
+  })
+}
+
+test "when a link races with requests on both its trips, they all take effect in some order" {
+  with_server(() => {
+    (linked, early, late) = simulate(
+      only: [],
+      () => tasks.all(
+        () => send("blue", "LINK {t} {u} 15"),
+        () => send("red", "ASK {t} station r1 12 09:50"),
+        () => send("green", "ASK {u} market g1 5 10:22"),
+      ),
+    )
+    expect (linked, late) == ("OK", "PROMISE 10:22")
+    plan = send("blue", "PLAN {u}")
+    expect (early == "PROMISE 09:50" and plan.contains("market 10:20 leaves=10:25"))
+      or (early == "DECLINE promise stop=market trip={u}"
+        and plan.contains("market 10:20 leaves=10:22"))
+  })
+}
+
+test "whatever fails, an UNLINK is saved together with what it promises, or not at all" {
+  with_link(() => {
+    expect send("red", "ASK {t} station r1 12 10:10").starts_with("DECLINE")
+    reply = simulate(() => send("blue", "UNLINK {t}"))
+    crash_and_restart()
+    plan = send("blue", "PLAN {t}")
+    expect plan.contains("next=10:10") != plan.contains("promised=10:10")
+    expect reply != "OK" or plan.contains("promised=10:10")
+  })
+}
+
+test "a day's links are forgotten with its trips" {
+  with_link(() => {
+    move_clock(24h * 7)
+    expect send("blue", "UNLINK 2027-03-08/09:10") == "OK"
+    move_clock(-24h * 7)
+    expect send("blue", "PLAN {t}").ends_with("alighting=12")
+  })
+}

@@ -11,7 +11,7 @@ const sample = """
     \{"name": "school", "minutes": 20, "alighting": 5}]}
   """
 
-fn read(text: Str) -> Timetable { from_file(json.decode<TimetableFile>(text)) }
+pub fn read(text: Str) -> Timetable { from_file(json.decode<TimetableFile>(text)) }
 
 fn minute_of(day: Str, moment: Str) -> Now? {
   read(sample).minute_of(try time.Date.read(day), try time.parse(moment))

@@ -1,0 +1,133 @@
+// Links and unlinks trips at random, among other commands, and checks what's saved after each.
+import random
+import time
+import ./model { Model, Party, Place, shown }
+import ./protocol
+import ./samples { trip_at }
+
+const starts: List<Int> = [20, 40, 50, 60, 80]
+
+// Each trip takes 16 minutes.
+const file = `{"route": "blue", "zone": "UTC", "last_bus_minutes": 30, "stops": [`
+  + `{"name": "a", "minutes": 2, "slack": 1, "alighting": 1},`
+  + `{"name": "b", "minutes": 10, "slack": 2, "alighting": 3},`
+  + `{"name": "c", "minutes": 18, "alighting": 4}],`
+  + `"starts": ["00:20", "00:40", "00:50", "01:00", "01:20"]}`
+
+// `links` is the test's own record of them.
+type Town { timetable: Timetable, state: State, links: Map<Int, Link> = Map(), now: Int = 0 }
+
+fn name_of(start: Int) -> Text { "2027-03-01/{shown(start)}" }
+
+// Returns whether the command was carried out.
+fn Town.send(edit self, route: Str, line: Str) -> Bool {
+  session = Session { timetable: @timetable, route }
+  moment = (time.parse("2027-03-01T00:00:00Z") else panic("that isn't a time")) + 1m * @now
+  command = protocol.parse(line)
+  _ = match command {
+    :change(id, stop, change) => session.apply(edit @state, moment, id, stop, change)
+    :link(id, next, turn) => session.link(edit @state, moment, id, next, turn)
+    :unlink(id) => session.unlink(edit @state, moment, id)
+    :watch | :plan(_) => panic("those change nothing")
+  } catch _ {
+    return false
+  }
+
+  true
+}
+
+fn Town.duty_of(self, start: Int) -> List<Int> {
+  starts.filter(other => @last_trip_after(other) == @last_trip_after(start))
+}
+
+fn Town.last_trip_after(self, start: Int) -> Int {
+  if @links.get(start) is some(link) { @last_trip_after(link.next) } else { start }
+}
+
+// Sends one command, and returns the trips whose duties it should have reconsidered.
+fn Town.step(edit self, edit rng: random.Rng) -> List<Int> {
+  (start, next) = (starts[rng.below(starts.size)], starts[rng.below(starts.size)])
+  place = "{name_of(start)} {["a", "b", "c"][rng.below(3)]}"
+  is_done = match rng.below(12) {
+    0..=3 => {
+      turn = rng.below(6)
+      fits = start + 16 + turn <= next
+        and @links.all((from, link) => (from == start) == (link.next == next))
+      expected = fits and @state.trip(@timetable, trip_at(next)).stops[0].left is none
+      expect @send("blue", "LINK {name_of(start)} {name_of(next)} {turn}") == expected
+      if expected { @links[start] = Link { next, turn } }
+      expected
+    }
+    4 => {
+      expect @send("blue", "UNLINK {name_of(start)}")
+      return [start, @links.swap_remove(start)?.next else start]
+    }
+    5..=7 => {
+      @now += rng.below(4)
+      @send("blue", "DEPART {place}")
+    }
+    8 => @send("red", "CANCEL {place} r1")
+    else => {
+      first = start + rng.below(20)
+      @send("red", "ASK {place} r1 {1 + rng.below(9)} {shown(first)}-{shown(first + rng.below(9))}")
+    }
+  }
+
+  if is_done { [start] } else { [] }
+}
+
+// The model of this trip's duty, as it's saved.
+fn Town.model(self, member: Int) -> Model {
+  var model = Model { places: [], starts, last_bus_minutes: 30, now: @now }, turn = 0
+  for start in @duty_of(member) {
+    trip = @state.trip(@timetable, trip_at(start))
+    if trip.hold is some(hold) { model.waited = max(min(@now, hold.until) - hold.from, 0) }
+    for i, stop in trip.stops {
+      for feeder, asked in stop.requests {
+        (riders, first, last, promised) =
+          (asked.riders, asked.first, asked.last, stop.promises.get(feeder))
+        model.put(Party { at: model.places.size, who: 0, riders, first, last, promised })
+      }
+
+      (name, due, alighting, left) = (stop.name, stop.scheduled, stop.alighting, stop.left)
+      model.places.push(Place { trip: start, name, due, ride: [turn, 6, 8][i], alighting, left })
+    }
+
+    turn = @links.get(start)?.turn else 0
+  }
+
+  model
+}
+
+fn Town.expect_reconsidered(self, start: Int) {
+  var model = @model(start)
+  model.settle()
+  expect model == @model(start)
+  answers = @state.answers_for("red")
+  for party in model.parties {
+    place = model.places[party.at]
+    expect replies.for_answer(answers[(trip_at(place.trip), place.name, "r1")])
+      == model.reply(party)
+  }
+}
+
+fn Town.expect_unchanged(self, before: Town, start: Int) {
+  id = trip_at(start)
+  expect @state.trip(@timetable, id) == before.state.trip(@timetable, id)
+  expect @state.answers_for("red").filter((key, _) => key.0 == id)
+    == before.state.answers_for("red").filter((key, _) => key.0 == id)
+}
+
+test "a command reconsiders all of each duty that it touches, and changes no other" (seed: u64) {
+  var rng = random.new(seed), town = Town { timetable: timetable.read(file), state: state.empty() }
+  for _ in 0..150 {
+    before = copy town
+    touched = town.step(edit rng)
+    for start in touched { town.expect_reconsidered(start) }
+    for start in starts {
+      if not touched.any(other => town.duty_of(other).has(start)) {
+        town.expect_unchanged(before, start)
+      }
+    }
+  }
+}
