@@ -22,16 +22,24 @@ pub data Answer { decision: Decision, promised: Minute? }
 // The answer to one of a trip's requests.
 pub data Notice { stop: Name, feeder: Feeder, answer: Answer }
 
-pub fn notices(duty: Duty, leg: Leg, now: Now) -> List<Notice> {
-  var all = List<Notice>()
-  for at in leg.first..leg.end {
-    stop = duty.stops[at]
-    for feeder, estimate in stop.requests {
-      all.push(Notice { stop: stop.name, feeder, answer: answer(duty, at, feeder, estimate, now) })
+// The answers for each of the duty's trips in turn.
+pub fn notices(duty: Duty, now: Now) -> List<List<Notice>> {
+  scales = duty.scales(now)
+  duty.legs.map(leg => {
+    var all = List<Notice>()
+    for at in leg.first..leg.end {
+      stop = duty.stops[at]
+      for feeder, estimate in stop.requests {
+        all.push(Notice {
+          stop: stop.name,
+          feeder,
+          answer: answer_by(scales, at, feeder, estimate),
+        })
+      }
     }
-  }
 
-  all
+    all
+  })
 }
 
 // The duty has to have granted this request already, if it can.
@@ -40,23 +48,22 @@ pub fn answer(duty: Duty, at: Size, feeder: Feeder, estimate: Estimate, now: Now
 
   claim result.is_true_of(duty, at, feeder, estimate, now)
 
+  answer_by(duty.scales(now), at, feeder, estimate)
+}
+
+fn answer_by(scales: Scales, at: Size, feeder: Feeder, estimate: Estimate) -> Answer {
   Answer {
-    decision: decide(duty, at, feeder, estimate, now),
-    promised: duty.stops[at].promises.get(feeder),
+    decision: decide(scales, at, feeder, estimate),
+    promised: scales.stops[at].promises.get(feeder),
   }
 }
 
-fn decide(duty: Duty, at: Size, feeder: Feeder, estimate: Estimate, now: Now) -> Decision {
-  require at < duty.stops.size
-
-  claim result.is_true_of(duty, at, feeder, estimate, now)
-
-  stop = duty.stops[at]
+fn decide(scales: Scales, at: Size, feeder: Feeder, estimate: Estimate) -> Decision {
+  stop = scales.stops[at]
   if stop.left is some(time) { return :left(time) }
   if stop.promises.get(feeder) is some(time) and estimate.last <= time { return :promise(time) }
   if estimate.last <= stop.scheduled { return :on_time(stop.scheduled) }
 
-  scales = duty.scales(now)
   :refused(refusal) = scales.weigh(Wait { at, until: estimate.last })
     else panic("a wait that's allowed has been promised")
   if best_offer(scales, at, feeder, estimate) is some(offer) {
@@ -83,7 +90,7 @@ fn best_offer(scales: Scales, at: Size, feeder: Feeder, estimate: Estimate) -> O
 
   stop = scales.stops[at]
   var best: Offer? = none
-  for until in estimate.first..estimate.last {
+  for until in estimate.first..min(estimate.last, scales.horizon(at) + 1) {
     invariant if best is some(offer) {
       offer.until < until
         and is_open(scales, at, feeder, estimate, offer.until)

@@ -221,15 +221,24 @@ fn Duty.grant_next(edit self, now: Now) -> Bool {
   claim result != (old self).is_settled(now)
   claim result or identical(self, old self)
 
+  (feeder, wait) = @first_allowed_request(now) else return false
+  @grant(feeder, wait, now)
+}
+
+// The duty is only projected once, however many requests are refused.
+fn Duty.first_allowed_request(self, now: Now) -> (Feeder, Wait)? {
+  claim (result is none) == @is_settled(now)
+  claim if result is some((_, wait)) { @allows(wait, now) }
+
+  scales = @scales(now)
   unmet = @unmet_requests()
   for tried, (feeder, wait) in unmet {
-    invariant identical(self, old self)
     invariant every (_, refused) in unmet[..tried] { not @allows(refused, now) }
 
-    if @grant(feeder, wait, now) { return true }
+    if @stops[wait.at].left is none and scales.weigh(wait) is :allowed(_) { return (feeder, wait) }
   }
 
-  false
+  none
 }
 
 // Earlier stops come first, since a promise at a later one would block them. Shorter waits come

@@ -68,8 +68,9 @@ pub fn State.save(edit self, duty: Duty, now: Now) {
     duty.legs.any(leg => leg.id == other) or identical(@saved(other), (old self).saved(other))
   }
 
-  for leg in duty.legs {
-    @notices.put(leg.id, answer.notices(duty, leg, now))
+  notices = answer.notices(duty, now)
+  for i, leg in duty.legs {
+    @notices.put(leg.id, notices[i])
     @trips.put(leg.id, duty.trip(leg))
   }
 }

@@ -82,6 +82,17 @@ pub fn Scales.weigh(self, wait: Wait) -> Verdict {
   if whole is :refused(_) { whole } else { added }
 }
 
+// No wait at this stop is allowed past this time.
+pub fn Scales.horizon(self, at: Size) -> Int {
+  require at < @stops.size
+
+  claim every until: Minute {
+    if is_allowed(@stops, @legs, @now, @since, Wait { at, until }) { until <= result }
+  }
+
+  next_bus(@stops, @legs, @now, :as_promised, @as_promised, at)
+}
+
 // The wait is taken by itself, so that it can't hide behind a promise that's later given up.
 fn Scales.first_broken_promise(self, wait: Wait) -> Size? {
   require wait.at < @stops.size and @stops[wait.at].left is none

@@ -1,7 +1,8 @@
 #!/bin/bash
 # Runs the built server on a long route: a promise survives a kill, the other two routes fill
 # their quotas with the largest requests, the bus sends the longest report, and a timetable that
-# moves the start is refused. The test runner sets PROGRAM and PORT.
+# moves the start is refused. Then one bus runs that route for all of a service day, with full
+# quotas on each trip. The test runner sets PROGRAM and PORT.
 set -e
 trap 'kill "$pid" 2> /dev/null || true' EXIT
 
@@ -77,3 +78,37 @@ sed 's/12:00/12:01/' timetable.json > moved.json
 code=0
 timeout 20 "$PROGRAM" --listen "127.0.0.1:$PORT" --timetable moved.json 2> refusal.txt || code=$?
 [[ $code == 2 && $(< refusal.txt) == *" $trip "* ]] || { echo "a moved start gave $code"; exit 1; }
+
+rm -r data
+sed -i 's/"12:00"/"00:00", "06:40", "13:20", "20:00", "26:40", "33:20", "40:00"/; s/2879/90/' \
+  timetable.json
+start_server
+clock() { printf %02d:%02d $(($1 / 60)) $(($1 % 60)); }
+nth_trip() { echo "${trip%/*}/$(clock $((400 * $1)))"; }
+
+for route in red green; do
+  sign_in $route
+  for n in $(seq 0 6); do
+    for bus in $(seq 32); do
+      due=$(clock $((400 * n + 2 * bus)))
+      expect_reply "ASK $(nth_trip "$n") s$bus b$bus 1000 $due-47:59" 'OFFER *'
+    done
+  done
+done
+
+sign_in blue
+for n in $(seq 6); do expect_reply "LINK $(nth_trip $((n - 1))) $(nth_trip "$n") 2" OK; done
+
+kill -9 "$pid"
+wait "$pid" 2> /dev/null || true
+start_server
+sign_in red
+expect_reply "ASK $(nth_trip 6) s1 b1 1000 40:03" 'PROMISE 40:03'
+expect_reply "ASK $(nth_trip 0) s1 b1 1000 47:59" "DECLINE promise stop=s1 trip=$(nth_trip 6)"
+sign_in blue
+expect_reply "DEPART $(nth_trip 6) s0" 'ERR order'
+expect_reply "UNLINK $(nth_trip 5)" OK
+expect_reply "DEPART $(nth_trip 6) s0" 'WAIT 40:00'
+
+kill "$pid"
+wait "$pid"
