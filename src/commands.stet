@@ -140,9 +140,8 @@ pub fn Session.unlink(self, edit state: State, moment: Moment, id: TripId) -> Re
   now = @now_for(id, moment)
   _ = state.trip(@timetable, id)
 
-  var links = state.links_on(id.0)
-  if links.remove(id.1) is some(link) {
-    state.set_links(id.0, links)
+  if state.link_from(id) is some(link) {
+    state.unlink(id)
     state.reconsider(@timetable, (id.0, link.next), now)
   }
 
@@ -153,7 +152,7 @@ pub fn Session.unlink(self, edit state: State, moment: Moment, id: TripId) -> Re
 
 pub fn Session.plan(self, state: State, moment: Moment, id: TripId) -> Text {
   now = @now_for(id, moment)
-  replies.for_plan(state.duty(@timetable, id), id, state.links_on(id.0).by_start.get(id.1), now)
+  replies.for_plan(state.duty(@timetable, id), id, state.link_from(id), now)
 }
 
 // ## The terms of the claims

@@ -34,7 +34,7 @@ pub fn Links.add(edit self, start: Minute, link: Link) {
   @by_start[start] = link
 }
 
-pub fn Links.remove(edit self, start: Minute) -> Link? { @by_start.swap_remove(start) }
+pub fn Links.remove(edit self, start: Minute) { @by_start.swap_remove(start) }
 
 // All the trips of the duty that has this one, in order.
 pub fn Links.duty_of(self, start: Minute) -> List<Minute> {

@@ -4,7 +4,7 @@ import server/saved_state
 import server/store
 import ./answer { Answer, Notice }
 import ./duty { Duty, Run }
-import ./links { Links }
+import ./links { Link, Links }
 import ./revision { fate }
 import ./timetable { Timetable, TimetableFile, TripId }
 import ./trip { Trip }
@@ -40,8 +40,16 @@ pub fn State.trip(self, timetable: Timetable, id: TripId) -> Trip {
 
 pub fn State.links_on(self, day: time.Date) -> Links { @links.get(day) else Links() }
 
-// The duties that this changes have to be reconsidered.
+pub fn State.link_from(self, id: TripId) -> Link? { @links_on(id.0).by_start.get(id.1) }
+
+// The duties that this or `unlink` changes have to be reconsidered.
 pub fn State.set_links(edit self, day: time.Date, take links: Links) { @links.put(day, links) }
+
+pub fn State.unlink(edit self, id: TripId) {
+  var links = @links_on(id.0)
+  links.remove(id.1)
+  @set_links(id.0, links)
+}
 
 // The duty that has this trip.
 pub fn State.duty(self, timetable: Timetable, id: TripId) -> Duty {
@@ -160,24 +168,26 @@ pub fn State.adopt(edit self, timetable: Timetable, moment: Moment) {
   if not in_the_way.is_empty() { fail Conflict { trips: in_the_way } }
 
   forgotten = @trips_with_fate(:forgotten, timetable, moment)
-  for day in @links.all().keys() { @unlink_altered(timetable, day, moment) }
+  @unlink_altered(timetable, moment)
   for id in forgotten { @forget(id) }
   @timetable.put("taken", timetable.file)
 }
 
 // All of the links go first, so that nothing is promised for a duty that's about to be split again.
-fn State.unlink_altered(edit self, timetable: Timetable, day: time.Date, moment: Moment) {
-  var links = @links_on(day), ends = List<Minute>()
-  for start, link in @links_on(day).by_start {
-    if @is_altered(timetable, (day, start)) or @is_altered(timetable, (day, link.next)) {
-      _ = links.remove(start)
-      ends.extend([start, link.next])
+fn State.unlink_altered(edit self, timetable: Timetable, moment: Moment) {
+  var ends = List<TripId>()
+  for id in @trips.all().keys() {
+    link = @link_from(id) else continue
+    if @is_altered(timetable, id) or @is_altered(timetable, (id.0, link.next)) {
+      @unlink(id)
+      ends.extend([id, (id.0, link.next)])
     }
   }
 
-  @set_links(day, links)
-  now = timetable.minute_of(day, moment) else return  // Nothing more can be promised on that day.
-  for start in ends { @reconsider(timetable, (day, start), now) }
+  for id in ends {
+    // Nothing more is promised on a day that no command can name.
+    if timetable.minute_of(id.0, moment) is some(now) { @reconsider(timetable, id, now) }
+  }
 }
 
 fn State.is_altered(self, timetable: Timetable, id: TripId) -> Bool {
