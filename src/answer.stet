@@ -33,7 +33,7 @@ pub fn notices(duty: Duty, now: Now) -> List<List<Notice>> {
         all.push(Notice {
           stop: stop.name,
           feeder,
-          answer: answer_by(scales, at, feeder, estimate),
+          answer: answer_by(duty, scales, at, feeder, estimate),
         })
       }
     }
@@ -48,18 +48,28 @@ pub fn answer(duty: Duty, at: Size, feeder: Feeder, estimate: Estimate, now: Now
 
   claim result.is_true_of(duty, at, feeder, estimate, now)
 
-  answer_by(duty.scales(now), at, feeder, estimate)
+  answer_by(duty, duty.scales(now), at, feeder, estimate)
 }
 
-fn answer_by(scales: Scales, at: Size, feeder: Feeder, estimate: Estimate) -> Answer {
+fn answer_by(duty: Duty, scales: Scales, at: Size, feeder: Feeder, estimate: Estimate) -> Answer {
+  require at < duty.stops.size
+  proved require duty.is_on(scales)
+
+  claim result.is_true_of(duty, at, feeder, estimate, scales.now)
+
   Answer {
-    decision: decide(scales, at, feeder, estimate),
-    promised: scales.stops[at].promises.get(feeder),
+    decision: decide(duty, scales, at, feeder, estimate),
+    promised: duty.stops[at].promises.get(feeder),
   }
 }
 
-fn decide(scales: Scales, at: Size, feeder: Feeder, estimate: Estimate) -> Decision {
-  stop = scales.stops[at]
+fn decide(duty: Duty, scales: Scales, at: Size, feeder: Feeder, estimate: Estimate) -> Decision {
+  require at < duty.stops.size
+  proved require duty.is_on(scales)
+
+  claim result.is_true_of(duty, at, feeder, estimate, scales.now)
+
+  stop = duty.stops[at]
   if stop.left is some(time) { return :left(time) }
   if stop.promises.get(feeder) is some(time) and estimate.last <= time { return :promise(time) }
   if estimate.last <= stop.scheduled { return :on_time(stop.scheduled) }

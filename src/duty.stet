@@ -127,6 +127,12 @@ pub fn Duty.ready_since(self, now: Now) -> Now {
 
 pub fn Duty.scales(self, now: Now) -> Scales { Scales(@stops, @legs, now, @ready_since(now)) }
 
+pub spec fn Duty.is_on(self, scales: Scales) -> Bool {
+  identical(scales.stops, @stops[..])
+    and identical(scales.legs, @legs[..])
+    and scales.since == @ready_since(scales.now)
+}
+
 pub spec fn Duty.allows(self, wait: Wait, now: Now) -> Bool {
   @stops.get(wait.at) is some(stop)
     and stop.left is none

@@ -88,6 +88,10 @@ pub fn Scales.horizon(self, at: Size) -> Int {
 
   claim every until: Minute {
     if is_allowed(@stops, @legs, @now, @since, Wait { at, until }) { until <= result }
+  } by {
+    if delays_bus(@stops, @now, :as_promised, Wait { at, until }) {
+      no_wait_is_pointless(@stops, @legs, @now, :as_promised, Wait { at, until })
+    }
   }
 
   next_bus(@stops, @legs, @now, :as_promised, @as_promised, at)
