@@ -9,7 +9,7 @@ import ./request { Feeder }
 import ./state { State }
 import ./timetable { Timetable, TripId }
 import ./duty {
-  adds_only_possible_departures, keeps_reports, keeps_riders_aboard, keeps_timetable, Duty, Run,
+  adds_only_possible_departures, keeps_reports, keeps_riders_aboard, keeps_timetable, Duty,
 }
 import ./units { Name, Now, Turn }
 
@@ -38,24 +38,32 @@ pub fn Session.apply(
   stop: Name,
   change: Change,
 ) -> Reply {
-  // No other duty is touched, and a command that's rejected changes nothing.
+  // No other duty is touched, nor any link, and a command that's rejected changes nothing.
   claim every other: TripId {
-    other == id or state.spares(old state, other, @timetable, moment)
+    (old state).shares_duty(id, other)
+      or state.keeps(old state, other)
+      or state.is_past(other, @timetable, moment)
+  }
+
+  claim every other: TripId {
+    state.link_from(other) == (old state).link_from(other)
+      or @timetable.is_never_open(other.0, moment)
   }
 
   claim if fails { identical(state, old state) }
 
   // What's saved for this duty is what the caller may do to it, and what the caller is told.
   claim if succeeds {
-    state.saved(id).map(trip => Duty([Run { id, trip }])) is some(after)
-      and @timetable.minute_of(id.0, moment) is some(now)
-      and after.is_settled(now)
-      and adds_only_possible_departures((old state).duty(@timetable, id), after, now)
-      and any at, named in after.stops {
-        named.name == stop
-          and @is_told_the_truth(result, change, after, at, now)
-          and @may_make(change, at, (old state).duty(@timetable, id), after)
-      }
+    @timetable.minute_of(id.0, moment) is some(now) and any after: Duty {
+      state.holds(after)
+        and after.is_settled(now)
+        and adds_only_possible_departures((old state).duty(@timetable, id), after, now)
+        and any at in 0..after.stops.size {
+          after.is_stop(at, id, stop)
+            and @is_told_the_truth(result, change, after, at, now)
+            and @may_make(change, at, (old state).duty(@timetable, id), after)
+        }
+    }
   }
 
   if is_for_own_bus(change) != @is_own_bus() { fail Rejection.role }
@@ -119,6 +127,31 @@ pub fn Session.link(
   next: TripId,
   turn: Turn,
 ) -> Reply {
+  // Only this route's bus makes a link, and no other link changes.
+  claim if succeeds {
+    @route == @timetable.route
+      and next.0 == id.0
+      and state.link_from(id) == Link { next: next.1, turn }
+  }
+
+  claim if fails { identical(state, old state) }
+  claim every other: TripId {
+    other == id
+      or state.link_from(other) == (old state).link_from(other)
+      or @timetable.is_never_open(other.0, moment)
+  }
+
+  // Every promise stands, and no other duty is touched.
+  claim every other: TripId {
+    state.only_gains_promises(old state, other) or state.is_past(other, @timetable, moment)
+  }
+
+  claim every other: TripId {
+    state.shares_duty(id, other)
+      or state.keeps(old state, other)
+      or state.is_past(other, @timetable, moment)
+  }
+
   if not @is_own_bus() { fail Rejection.role }
   now = @now_for(id, moment)
   earlier = state.trip(@timetable, id)
@@ -136,6 +169,27 @@ pub fn Session.link(
 }
 
 pub fn Session.unlink(self, edit state: State, moment: Moment, id: TripId) -> Reply {
+  // Only this route's bus removes a link, and no other link changes.
+  claim if succeeds { @route == @timetable.route and state.link_from(id) is none }
+  claim if fails { identical(state, old state) }
+  claim every other: TripId {
+    other == id
+      or state.link_from(other) == (old state).link_from(other)
+      or @timetable.is_never_open(other.0, moment)
+  }
+
+  // Every promise stands, and no other duty is touched.
+  claim every other: TripId {
+    state.only_gains_promises(old state, other) or state.is_past(other, @timetable, moment)
+  }
+
+  claim every other: TripId {
+    state.shares_duty(id, other)
+      or ((old state).link_from(id) is some(link) and state.shares_duty((id.0, link.next), other))
+      or state.keeps(old state, other)
+      or state.is_past(other, @timetable, moment)
+  }
+
   if not @is_own_bus() { fail Rejection.role }
   now = @now_for(id, moment)
   _ = state.trip(@timetable, id)

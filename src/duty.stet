@@ -17,7 +17,10 @@ pub type Duty {
   pub readonly legs: List<Leg>,
   pub readonly hold: Hold? = none,
 }
-  claim every leg in @legs { leg.first <= leg.end <= @stops.size }
+  claim are_end_to_end(@legs, @stops.size)
+  claim every i, leg in @legs {
+    every j in 0..i { @legs[j].id != leg.id }
+  }
 
   // Only the two methods by which a feeder gives up its promise can remove or shorten one.
   claim every method except [release, cancel] { keeps_promises(old self, self) }
@@ -29,6 +32,13 @@ pub type Duty {
 
   // Riders who have got on count against every later wait, whatever their route says afterward.
   claim every method { keeps_riders_aboard(old self, self) }
+
+// Each of this many stops is on just one of the trips.
+spec fn are_end_to_end(legs: [Leg], size: Int) -> Bool {
+  (legs.last()?.end else 0) == size and every i, leg in legs {
+    leg.first == (legs.get(i - 1)?.end else 0) and leg.first <= leg.end <= size
+  }
+}
 
 pub spec fn keeps_timetable(before: Duty, after: Duty) -> Bool {
   after.legs == before.legs
@@ -80,9 +90,19 @@ spec fn affects_only(feeder: Feeder, at: Size, before: Duty, after: Duty) -> Boo
 pub data Run { id: TripId, trip: Trip, turn: Turn = 0 }
 
 pub fn Duty.new(runs: [Run]) -> Duty {
+  proved require every i, run in runs {
+    every j in 0..i { runs[j].id != run.id }
+  }
+
+  claim joins(runs, result.stops, result.legs)
+  claim if runs.size == 1 { result.hold == runs[0].trip.hold }
+
   starts = Set.of(runs.map(run => Int(run.id.1)))
   var stops = List<Stop>(), legs = List<Leg>(), hold: Hold? = none
   for i, run in runs {
+    invariant are_end_to_end(legs, stops.size) and joins(runs[..i], stops, legs)
+    invariant if i == 1 { hold == runs[0].trip.hold }
+
     first = stops.size
     if has_reached(stops, first) { hold = run.trip.hold }
     stops.extend(run.trip.stops)
@@ -98,11 +118,26 @@ pub fn Duty.new(runs: [Run]) -> Duty {
   Duty { stops, legs, hold }
 }
 
+// The slack before a linked trip's first stop is the timetable's gap, less the turn.
+pub spec fn joins(runs: [Run], stops: [Stop], legs: [Leg]) -> Bool {
+  legs.size == runs.size and every i, leg in legs {
+    leg.id == runs[i].id
+      and leg.spans(runs[i].trip, stops)
+      and (i == 0 or leg.turn_before(stops) == runs[i - 1].turn)
+  }
+}
+
 // Whether the bus has left the stop before this one.
 fn has_reached(stops: [Stop], at: Size) -> Bool { at == 0 or stops[at - 1].left is not none }
 
+pub spec fn Duty.has_trip(self, leg: Leg, trip: Trip) -> Bool {
+  leg.spans(trip, @stops) and (@legs.size > 1 or trip.hold == @hold)
+}
+
 // One of its trips, as it's saved. The hold goes with the trip that the bus is on.
 pub fn Duty.trip(self, leg: Leg) -> Trip {
+  claim if @legs.has(leg) { @has_trip(leg, result) }
+
   is_over = leg.end < @stops.size and has_reached(@stops, leg.end)
   hold = if has_reached(@stops, leg.first) and not is_over { @hold } else { none }
   Trip(@stops[leg.first..leg.end], leg.headways, hold)
@@ -112,7 +147,14 @@ pub fn Duty.leg(self, id: TripId) -> read Leg {
   @legs.first_where(leg => leg.id == id) else panic("a trip is in its own duty")
 }
 
+// Whether the stop with index `at` is the one with that name on that trip.
+pub spec fn Duty.is_stop(self, at: Int, id: TripId, name: Name) -> Bool {
+  @stops.get(at)?.name == name and any leg in @legs { leg.id == id and leg.first <= at < leg.end }
+}
+
 pub fn Duty.find_stop(self, id: TripId, name: Name) -> Size {
+  claim if succeeds { @is_stop(result, id, name) }
+
   leg = @leg(id)
   at = @stops[leg.first..leg.end].find_where(stop => stop.name == name) else fail Rejection.stop
   leg.first + at

@@ -19,6 +19,9 @@ pub fn Links.new() -> Links { Links {} }
 
 // The trip that leads to this one.
 fn Links.previous(self, next: Minute) -> Minute? {
+  claim every start, link in @by_start { link.next != next or result == start }
+  claim if result is some(start) { @by_start.get(start)?.next == next }
+
   for start, link in @by_start {
     if link.next == next { return start }
   }
@@ -28,6 +31,10 @@ fn Links.previous(self, next: Minute) -> Minute? {
 
 // A repeat sets the turn anew.
 pub fn Links.add(edit self, start: Minute, link: Link) {
+  claim succeeds
+    == (start < link.next
+      and every from, other in old @by_start { (from == start) == (other.next == link.next) })
+
   leads_elsewhere = @by_start.get(start) is some(other) and other.next != link.next
   follows_another = @previous(link.next) is some(earlier) and earlier != start
   if link.next <= start or leads_elsewhere or follows_another { fail Rejection.link }
@@ -38,8 +45,30 @@ pub fn Links.remove(edit self, start: Minute) { @by_start.swap_remove(start) }
 
 // All the trips of the duty that has this one, in order.
 pub fn Links.duty_of(self, start: Minute) -> List<Minute> {
+  claim result.has(start) and @is_chain(result)
+  claim every _, link in @by_start { link.next != result[0] }
+  claim not @by_start.has(result[result.size - 1])
+
   var starts: List<Minute> = [start]
-  while @previous(starts[0]) is some(earlier) { starts.insert(0, earlier) }
-  while @by_start.get(starts[starts.size - 1]) is some(link) { starts.push(link.next) }
+  while @previous(starts[0]) is some(earlier) {
+    invariant starts.has(start) and @is_chain(starts)
+
+    starts.insert(0, earlier)
+  }
+
+  while @by_start.get(starts[starts.size - 1]) is some(link) {
+    invariant starts.has(start) and @is_chain(starts)
+    invariant every _, other in @by_start { other.next != starts[0] }
+
+    starts.push(link.next)
+  }
+
   starts
+}
+
+// Each of these trips leads to the next, and so they're in order.
+pub spec fn Links.is_chain(self, starts: [Minute]) -> Bool {
+  every i in 1..starts.size {
+    @by_start.get(starts[i - 1])?.next == starts[i] and every j in 0..i { starts[j] < starts[i] }
+  }
 }

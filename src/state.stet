@@ -42,20 +42,51 @@ pub fn State.links_on(self, day: time.Date) -> Links { @links.get(day) else Link
 
 pub fn State.link_from(self, id: TripId) -> Link? { @links_on(id.0).by_start.get(id.1) }
 
+pub spec fn State.has_link(self, id: TripId) -> Bool {
+  @links.row(id.0) is some(links)
+    and any start, link in links.by_start { id.1 == start or id.1 == link.next }
+}
+
 // The duties that this or `unlink` changes have to be reconsidered.
 pub fn State.set_links(edit self, day: time.Date, take links: Links) { @links.put(day, links) }
 
 pub fn State.unlink(edit self, id: TripId) {
+  claim every other: TripId {
+    @link_from(other) == if other == id { none } else { (old self).link_from(other) }
+  }
+
+  claim every other: TripId { (old self).has_link(other) or not @has_link(other) }
+
   var links = @links_on(id.0)
   links.remove(id.1)
   @set_links(id.0, links)
 }
 
+// Whether one bus runs both trips.
+pub fn State.shares_duty(self, id: TripId, other: TripId) -> Bool {
+  other.0 == id.0 and @links_on(id.0).duty_of(id.1).has(other.1)
+}
+
 // The duty that has this trip.
 pub fn State.duty(self, timetable: Timetable, id: TripId) -> Duty {
+  spec starts = @links_on(id.0).duty_of(id.1)
+  claim if succeeds {
+    result.legs.size == starts.size and every i, leg in result.legs {
+      leg.id == (id.0, starts[i])
+        and result.has_trip(leg, @trip(timetable, leg.id))
+        and (i == 0 or leg.turn_before(result.stops) == @link_from((id.0, starts[i - 1]))?.turn)
+    }
+  }
+
   links = @links_on(id.0)
   var runs = List<Run>()
-  for start in links.duty_of(id.1) {
+  for done, start in links.duty_of(id.1) {
+    invariant runs.size == done and every i, run in runs {
+      run.id == (id.0, starts[i])
+        and identical(run.trip, @trip(timetable, run.id))
+        and run.turn == (links.by_start.get(starts[i])?.turn else 0)
+    }
+
     turn = links.by_start.get(start)?.turn else 0
     runs.push(Run { id: (id.0, start), trip: @trip(timetable, (id.0, start)), turn })
   }
@@ -63,9 +94,9 @@ pub fn State.duty(self, timetable: Timetable, id: TripId) -> Duty {
   Duty(runs)
 }
 
-// Whether these are the trips that are saved.
+// Whether its trips are the ones that are saved.
 pub spec fn State.holds(self, duty: Duty) -> Bool {
-  every leg in duty.legs { identical(@saved(leg.id), some(duty.trip(leg))) }
+  every leg in duty.legs { @saved(leg.id) is some(trip) and duty.has_trip(leg, trip) }
 }
 
 pub fn State.save(edit self, duty: Duty, now: Now) {
@@ -73,7 +104,7 @@ pub fn State.save(edit self, duty: Duty, now: Now) {
 
   claim @holds(duty)
   claim every other: TripId {
-    duty.legs.any(leg => leg.id == other) or identical(@saved(other), (old self).saved(other))
+    duty.legs.any(leg => leg.id == other) or @keeps(old self, other)
   }
 
   notices = answer.notices(duty, now)
@@ -85,21 +116,28 @@ pub fn State.save(edit self, duty: Duty, now: Now) {
 
 // Reconsiders the duty that has this trip, once its links have changed.
 pub fn State.reconsider(edit self, timetable: Timetable, id: TripId, now: Now) {
+  claim every other: TripId { (old self).shares_duty(id, other) or @keeps(old self, other) }
+  claim every other: TripId { other == id or @has_link(other) or @keeps(old self, other) }
+  claim every other: TripId { @only_gains_promises(old self, other) }
+
   var duty = @duty(timetable, id) catch _ { panic("only real trips are linked") }
   duty.reconsider(now)
   @save(duty, now)
 }
 
-// The trip is as it was, unless it has been forgotten and can never be named again.
-pub spec fn State.spares(
-  self,
-  before: State,
-  id: TripId,
-  timetable: Timetable,
-  moment: Moment,
-) -> Bool {
-  identical(@saved(id), before.saved(id))
-    or (@saved(id) is none and timetable.is_never_open(id.0, moment))
+pub spec fn State.only_gains_promises(self, before: State, id: TripId) -> Bool {
+  was = before.saved(id) else return true
+  @saved(id) is some(trip) and trip.only_gains_promises(was)
+}
+
+// The trip and its answers are as they were.
+pub spec fn State.keeps(self, before: State, id: TripId) -> Bool {
+  identical(@saved(id), before.saved(id)) and identical(@notices.row(id), before.notices.row(id))
+}
+
+// The trip has been forgotten, and can never be named again.
+pub spec fn State.is_past(self, id: TripId, timetable: Timetable, moment: Moment) -> Bool {
+  @saved(id) is none and timetable.is_never_open(id.0, moment)
 }
 
 // `open_day` may be tomorrow, while yesterday's last trip is still running.
@@ -109,7 +147,10 @@ pub fn State.forget_days_long_before(
   timetable: Timetable,
   moment: Moment,
 ) {
-  claim every id: TripId { @spares(old self, id, timetable, moment) }
+  claim every id: TripId { @keeps(old self, id) or @is_past(id, timetable, moment) }
+  claim every day: time.Date {
+    identical(@links_on(day), (old self).links_on(day)) or timetable.is_never_open(day, moment)
+  }
 
   oldest_kept = open_day.plus_days(-3) else panic("an open day is close to today")
   for id in @trips.all().before(oldest_kept).keys() {
@@ -137,7 +178,7 @@ pub fn State.adopt(edit self, timetable: Timetable, moment: Moment) {
         and is_new
         and (old self).saved(id) is some(trip)
         and trip.has_promise_from(timetable.minutes_into(id.0, moment)) {
-      identical(@saved(id), some(trip)) and timetable.lists(id.1, trip)
+      @only_gains_promises(old self, id) and timetable.lists(id.1, trip)
     }
   }
 
@@ -150,7 +191,8 @@ pub fn State.adopt(edit self, timetable: Timetable, moment: Moment) {
       and any stop in trip.stops { stop.held_until() >= timetable.minutes_into(id.0, moment) }
   }
 
-  // The trips that go are just the altered ones with no request or departure. No other changes.
+  // The trips that go are just the altered ones with no request or departure. No other changes,
+  // except that one with a link may gain promises.
   claim every id: TripId {
     if succeeds
         and is_new
@@ -158,8 +200,10 @@ pub fn State.adopt(edit self, timetable: Timetable, moment: Moment) {
         and not timetable.lists(id.1, trip)
         and (every stop in trip.stops { stop.requests.is_empty() and stop.left is none }) {
       @saved(id) is none
+    } else if (old self).has_link(id) {
+      @only_gains_promises(old self, id)
     } else {
-      identical(@saved(id), (old self).saved(id))
+      @keeps(old self, id)
     }
   }
 
@@ -169,14 +213,29 @@ pub fn State.adopt(edit self, timetable: Timetable, moment: Moment) {
 
   forgotten = @trips_with_fate(:forgotten, timetable, moment)
   @unlink_altered(timetable, moment)
-  for id in forgotten { @forget(id) }
+  spec unlinked = self
+  for done, id in forgotten {
+    invariant every other: TripId {
+      if forgotten[..done].has(other) { @saved(other) is none } else { @keeps(unlinked, other) }
+    }
+
+    @forget(id)
+  }
+
   @timetable.put("taken", timetable.file)
 }
 
 // All of the links go first, so that nothing is promised for a duty that's about to be split again.
 fn State.unlink_altered(edit self, timetable: Timetable, moment: Moment) {
+  claim every id: TripId { @only_gains_promises(old self, id) }
+  claim every id: TripId { (old self).has_link(id) or @keeps(old self, id) }
+
   var ends = List<TripId>()
   for id in @trips.all().keys() {
+    invariant every other: TripId {
+      if ends.has(other) or @has_link(other) { (old self).has_link(other) }
+    }
+
     link = @link_from(id) else continue
     if @is_altered(timetable, id) or @is_altered(timetable, (id.0, link.next)) {
       @unlink(id)
@@ -185,6 +244,9 @@ fn State.unlink_altered(edit self, timetable: Timetable, moment: Moment) {
   }
 
   for id in ends {
+    invariant every other: TripId { @only_gains_promises(old self, other) }
+    invariant every other: TripId { (old self).has_link(other) or @keeps(old self, other) }
+
     // Nothing more is promised on a day that no command can name.
     if timetable.minute_of(id.0, moment) is some(now) { @reconsider(timetable, id, now) }
   }

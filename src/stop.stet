@@ -48,6 +48,20 @@ pub fn Stop.new(name: Name, scheduled: Minute, slack: Minutes, alighting: Riders
 
 pub fn Stop.with_slack(self, slack: Minutes) -> Stop { Stop { ..self, slack } }
 
+pub spec fn Stop.differs_only_in_slack(self, other: Stop) -> Bool {
+  @only_gains_promises(other) and identical(@promises, other.promises)
+}
+
+// Its slack may differ too.
+pub spec fn Stop.only_gains_promises(self, before: Stop) -> Bool {
+  @name == before.name
+    and @scheduled == before.scheduled
+    and @alighting == before.alighting
+    and @left == before.left
+    and identical(@requests, before.requests)
+    and @keeps_promises_of(before)
+}
+
 // How late the bus gets here, if it leaves the stop before with this delay.
 pub fn Stop.remaining_delay(self, delay: Int) -> Int { max(delay - @slack, 0) }
 

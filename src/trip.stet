@@ -38,6 +38,13 @@ pub spec fn Trip.has_promise_from(self, now: Int) -> Bool {
   }
 }
 
+// It has the same times, counts, requests and departures, and has lost no promise.
+pub spec fn Trip.only_gains_promises(self, before: Trip) -> Bool {
+  @headways == before.headways
+    and @stops.size == before.stops.size
+    and every at, stop in before.stops { @stops[at].only_gains_promises(stop) }
+}
+
 // Whether one bus could run this trip and then that one, on the same day.
 pub fn Trip.can_lead_to(self, next: Trip, turn: Turn) -> Bool {
   @stops.map(stop => stop.name) == next.stops.map(stop => stop.name)
