@@ -7,7 +7,7 @@ import ./request { Estimate, Feeder }
 import ./stop { changes_only, Clearance, keeps_what_is_needed, Stop }
 import ./timetable { TripId }
 import ./trip { Hold, Trip }
-import ./units { Minute, Name, Now, Riders, Turn }
+import ./units { Minute, Minutes, Name, Now, Riders, Turn }
 import ./weighing { Scales }
 
 const max_requests_per_route = 32  // On one trip.
@@ -95,12 +95,18 @@ pub fn Duty.new(runs: [Run]) -> Duty {
   }
 
   claim joins(runs, result.stops, result.legs)
+  claim every leg in result.legs { knows_other_buses(leg, runs) }
   claim if runs.size == 1 { result.hold == runs[0].trip.hold }
 
   starts = Set.of(runs.map(run => Int(run.id.1)))
+  prove every start: Int {
+    starts.has(start) == any run in runs { run.id.1 == start }
+  }
+
   var stops = List<Stop>(), legs = List<Leg>(), hold: Hold? = none
   for i, run in runs {
     invariant are_end_to_end(legs, stops.size) and joins(runs[..i], stops, legs)
+    invariant every leg in legs { knows_other_buses(leg, runs) }
     invariant if i == 1 { hold == runs[0].trip.hold }
 
     first = stops.size
@@ -113,6 +119,7 @@ pub fn Duty.new(runs: [Run]) -> Duty {
 
     other_buses = run.trip.headways.without(starts, run.id.1)
     legs.push(Leg { id: run.id, first, end: stops.size, headways: run.trip.headways, other_buses })
+    prove knows_other_buses(legs[i], runs)
   }
 
   Duty { stops, legs, hold }
@@ -124,6 +131,14 @@ pub spec fn joins(runs: [Run], stops: [Stop], legs: [Leg]) -> Bool {
     leg.id == runs[i].id
       and leg.spans(runs[i].trip, stops)
       and (i == 0 or leg.turn_before(stops) == runs[i - 1].turn)
+  }
+}
+
+// The buses that are taken to be on time are just the later ones that aren't in the duty.
+spec fn knows_other_buses(leg: Leg, runs: [Run]) -> Bool {
+  leg.other_buses.after_last == leg.headways.after_last and every gap: Minutes {
+    leg.other_buses.later.has(gap)
+      == (leg.headways.later.has(gap) and every run in runs { run.id.1 != leg.id.1 + gap })
   }
 }
 

@@ -20,5 +20,9 @@ pub fn Headways.next_bus(self, delay: Int) -> Minutes? {
 
 // These headways, of the trip that sets out at `start`, without the trips that have these starts.
 pub fn Headways.without(self, starts: Set<Int>, start: Minute) -> Headways {
+  claim every gap: Minutes {
+    result.later.has(gap) == (@later.has(gap) and not starts.has(start + gap))
+  }
+
   Headways { ..self, later: @later.filter(gap => not starts.has(start + gap)) }
 }

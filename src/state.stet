@@ -207,6 +207,15 @@ pub fn State.adopt(edit self, timetable: Timetable, moment: Moment) {
     }
   }
 
+  // The links that go are just those to or from an altered trip.
+  claim every id: TripId {
+    if succeeds and is_new and (old self).loses_link(timetable, id) {
+      @link_from(id) is none
+    } else {
+      @link_from(id) == (old self).link_from(id)
+    }
+  }
+
   if @last_taken() == timetable.file { return }
   in_the_way = @trips_with_fate(:in_the_way, timetable, moment)
   if not in_the_way.is_empty() { fail Conflict { trips: in_the_way } }
@@ -229,9 +238,19 @@ pub fn State.adopt(edit self, timetable: Timetable, moment: Moment) {
 fn State.unlink_altered(edit self, timetable: Timetable, moment: Moment) {
   claim every id: TripId { @only_gains_promises(old self, id) }
   claim every id: TripId { (old self).has_link(id) or @keeps(old self, id) }
+  claim every id: TripId {
+    @link_from(id)
+      == if (old self).loses_link(timetable, id) { none } else { (old self).link_from(id) }
+  }
 
   var ends = List<TripId>()
-  for id in @trips.all().keys() {
+  ids = @trips.all().keys()
+  for done, id in ids {
+    invariant every other: TripId {
+      is_cut = ids[..done].has(other) and (old self).loses_link(timetable, other)
+      @link_from(other) == if is_cut { none } else { (old self).link_from(other) }
+    }
+
     invariant every other: TripId {
       if ends.has(other) or @has_link(other) { (old self).has_link(other) }
     }
@@ -250,6 +269,13 @@ fn State.unlink_altered(edit self, timetable: Timetable, moment: Moment) {
     // Nothing more is promised on a day that no command can name.
     if timetable.minute_of(id.0, moment) is some(now) { @reconsider(timetable, id, now) }
   }
+}
+
+spec fn State.loses_link(self, timetable: Timetable, id: TripId) -> Bool {
+  trip = @saved(id) else return false
+  link = @links.row(id.0)?.by_start.get(id.1) else return false
+  not timetable.lists(id.1, trip)
+    or (@saved((id.0, link.next)) is some(next) and not timetable.lists(link.next, next))
 }
 
 fn State.is_altered(self, timetable: Timetable, id: TripId) -> Bool {
