@@ -149,7 +149,8 @@ pub spec fn Duty.has_trip(self, leg: Leg, trip: Trip) -> Bool {
   leg.spans(trip, @stops) and (@legs.size > 1 or trip.hold == @hold)
 }
 
-// One of its trips, as it's saved. The hold goes with the trip that the bus is on.
+// One of its trips, as it's saved. The hold goes with the trip that the bus is on. Its first stop
+// keeps the slack of the turn, which has no effect once it's unlinked.
 pub fn Duty.trip(self, leg: Leg) -> Trip {
   claim if @legs.has(leg) { @has_trip(leg, result) }
 

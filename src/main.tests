@@ -1214,3 +1214,15 @@ test "a day's links are forgotten with its trips" {
     expect send("blue", "PLAN {t}").ends_with("alighting=12")
   })
 }
+
+test "a bus that turns faster than it said still makes the wait that looked free" {
+  with_link(() => {
+    expect send("green", "ASK {u} station g1 5 10:41") == "PROMISE 10:41"
+    set_clock(samples.clock("10:10"))
+    expect send("blue", "DEPARTED {t} depot 09:10 09:20 09:28 09:40 10:09") == "OK"
+    expect send("red", "ASK {u} market r1 1 10:34") == "PROMISE 10:34"
+    expect send("blue", "DEPART {u} depot") == "GO 10:10"
+    expect send("blue", "DEPART {u} market") == "WAIT 10:34"
+    expect send("blue", "PLAN {u}").contains("station 10:40 leaves=10:50")
+  })
+}
