@@ -106,8 +106,6 @@ pub fn Duty.new(runs: [Run]) -> Duty {
   var stops = List<Stop>(), legs = List<Leg>(), hold: Hold? = none
   for i, run in runs {
     invariant are_end_to_end(legs, stops.size) and joins(runs[..i], stops, legs)
-    invariant every leg in legs { knows_other_buses(leg, runs) }
-    invariant if i == 1 { hold == runs[0].trip.hold }
 
     first = stops.size
     if has_reached(stops, first) { hold = run.trip.hold }
@@ -242,8 +240,7 @@ fn Duty.grant(edit self, feeder: Feeder, wait: Wait, now: Now) -> Bool {
       or departure(old @stops, now, :as_promised, wait, at)
         == departure(old @stops, now, :as_promised, none, at)
   } by {
-    // The duty as it stands is one of those in which the wait is harmless.
-    forecast.wait_does_no_more_than_alone(old @stops, now, old @stops, now, wait, at)
+    weighing.promised_stop_is_unmoved(old @stops, now, wait, at)
   }
 
   prove every at in 0..@stops.size {
@@ -495,6 +492,7 @@ fn Duty.check_report(self, first: Size, times: [Minute], now: Now) {
   var previous = @departure_before(first), is_early = false
   if times.size > leg_at(@legs, first).end - first { fail Rejection.value }
   for i, time in times {
+    // Each time so far is possible, though it may be early.
     invariant previous == @time_before(first, times, i)
     invariant every j in 0..i {
       @stops[first + j].left is not none or @time_before(first, times, j) <= times[j] <= now

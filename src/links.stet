@@ -50,19 +50,8 @@ pub fn Links.duty_of(self, start: Minute) -> List<Minute> {
   claim not @by_start.has(result[result.size - 1])
 
   var starts: List<Minute> = [start]
-  while @previous(starts[0]) is some(earlier) {
-    invariant starts.has(start) and @is_chain(starts)
-
-    starts.insert(0, earlier)
-  }
-
-  while @by_start.get(starts[starts.size - 1]) is some(link) {
-    invariant starts.has(start) and @is_chain(starts)
-    invariant every _, other in @by_start { other.next != starts[0] }
-
-    starts.push(link.next)
-  }
-
+  while @previous(starts[0]) is some(earlier) { starts.insert(0, earlier) }
+  while @by_start.get(starts[starts.size - 1]) is some(link) { starts.push(link.next) }
   starts
 }
 

@@ -24,6 +24,15 @@ pub proof fn allowed_wait_stays_harmless(
   forecast.wait_does_no_more_than_alone(stops, now, later, then, wait, at)
 }
 
+// The duty as it stands is one of those in which the wait is harmless.
+pub proof fn promised_stop_is_unmoved(stops: [Stop], now: Now, wait: Wait, at: Int) {
+  require spares_later_promises(stops, now, wait) and wait.at < at < stops.size
+
+  claim stops[at].promises.is_empty() or added_delay(stops, now, :as_promised, wait, at) == 0
+
+  forecast.wait_does_no_more_than_alone(stops, now, stops, now, wait, at)
+}
+
 // Even an empty bus is never held for nobody, or until the next one is due.
 pub proof fn no_wait_is_pointless(stops: [Stop], legs: [Leg], now: Now, basis: Basis, wait: Wait) {
   require wait.at < stops.size
