@@ -1,8 +1,7 @@
 // Works out what to tell a route about its request.
-import ./forecast { Wait }
-import ./leg { Leg }
-import ./request { Estimate, Feeder }
 import ./duty { Duty }
+import ./forecast { Wait }
+import ./request { Estimate, Feeder }
 import ./units { Minute, Name, Now }
 import ./weighing { Balance, Refusal, Scales }
 

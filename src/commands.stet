@@ -1,5 +1,8 @@
 // Carries out commands on the State, and returns their replies. Nothing here waits.
 import ./answer { answer }
+import ./duty {
+  adds_only_possible_departures, keeps_reports, keeps_riders_aboard, keeps_timetable, Duty,
+}
 import ./forecast { Wait }
 import ./links { Link }
 import ./protocol { Change }
@@ -8,9 +11,6 @@ import ./replies { Reply }
 import ./request { Feeder }
 import ./state { State }
 import ./timetable { Timetable, TripId }
-import ./duty {
-  adds_only_possible_departures, keeps_reports, keeps_riders_aboard, keeps_timetable, Duty,
-}
 import ./units { Name, Now, Turn }
 
 // `route` is the one whose token the caller gave.
