@@ -26,7 +26,7 @@ fn Session.now_for(self, id: TripId, moment: Moment) -> Now {
 }
 
 table is_for_own_bus(change: Change) -> Bool {
-  :depart or :departed(_) or :count(_)                     => true
+  :depart or :departed(_) or :stay or :count(_)            => true
   :ask(_, _) or :accept(_, _) or :release(_) or :cancel(_) => false
 }
 
@@ -90,6 +90,10 @@ fn Session.change_duty(self, edit duty: Duty, at: Size, change: Change, now: Now
     :depart => :clearance(duty.depart(at, now))
     :departed(times) => {
       duty.report_departures(at, times, now)
+      :done
+    }
+    :stay => {
+      duty.stay(at)
       :done
     }
     :count(alighting) => {
@@ -212,13 +216,17 @@ pub fn Session.plan(self, state: State, moment: Moment, id: TripId) -> Text {
 // ## The terms of the claims
 
 // A command at the stop with index `at` can only give up the promise, or change the request, of the
-// caller's own bus there. Only this route's bus can change a count or a departure, and DEPARTED
-// records just the ones that it reports.
+// caller's own bus there. Only this route's bus can change a count or a departure. DEPARTED records
+// just the ones that it reports, and only STAY takes one back.
 spec fn Session.may_make(self, change: Change, at: Int, before: Duty, after: Duty) -> Bool {
   keeps_timetable(before, after)
-    and keeps_riders_aboard(before, after)
+    and (if change is :stay {
+      @route == @timetable.route and after.has_taken_back(before, at)
+    } else {
+      keeps_riders_aboard(before, after)
+    })
     and (keeps_reports(before, after)
-      or (@route == @timetable.route and change is :depart | :departed(_) | :count(_)))
+      or (@route == @timetable.route and change is :depart | :departed(_) | :stay | :count(_)))
     and (if change is :departed(times) { after.has_recorded(before, at, times) })
     and every i, was in before.stops {
       every feeder: Feeder {
@@ -259,7 +267,7 @@ spec fn Session.is_told_the_truth(
     :accept(bus, until) => reply is :promise(time)
       and stop.promises.get(Feeder { route: @route, bus }) is some(saved)
       and until <= time <= saved
-    :departed(_) | :release(_) => reply is :done
+    :departed(_) | :stay | :release(_) => reply is :done
     :cancel(bus) => reply is :done and not stop.requests.has(Feeder { route: @route, bus })
   }
 }

@@ -25,13 +25,15 @@ pub type Duty {
   // Only the two methods by which a feeder gives up its promise can remove or shorten one.
   claim every method except [release, cancel] { keeps_promises(old self, self) }
 
-  // Only a feeder changes a request, and only the bus changes a count or leaves a stop.
+  // Only a feeder changes a request, and only the bus changes a count or a departure.
   claim every method except [ask, cancel] { keeps_requests(old self, self) }
-  claim every method except [recount, depart, report_departures] { keeps_reports(old self, self) }
+  claim every method except [recount, depart, report_departures, stay] {
+    keeps_reports(old self, self)
+  }
   claim every method { keeps_timetable(old self, self) }
 
   // Riders who have got on count against every later wait, whatever their route says afterward.
-  claim every method { keeps_riders_aboard(old self, self) }
+  claim every method except [stay] { keeps_riders_aboard(old self, self) }
 
 // Each of this many stops is on just one of the trips.
 spec fn are_end_to_end(legs: [Leg], size: Int) -> Bool {
@@ -514,6 +516,22 @@ fn Duty.check_report(self, first: Size, times: [Minute], now: Now) {
   if is_early { fail Rejection.early }
 }
 
+// Takes back the departure from this stop, if there's one.
+pub fn Duty.stay(edit self, at: Size) {
+  require at < @stops.size
+
+  claim fails == ((old @stops)[at].left is not none and (old @stops).get(at + 1)?.left is not none)
+  claim if succeeds { @has_taken_back(old self, at) } else { identical(self, old self) }
+  claim keeps_promises(self, old self)
+
+  if @stops[at].left is none { return }
+
+  // The bus would have left the next stop before this one.
+  if @stops.get(at + 1)?.left is not none { fail Rejection.order }
+  @stops[at].stay()
+  @hold = none
+}
+
 // When the bus left the stop before this one. For the first stop, it's the start of the day.
 fn Duty.departure_before(self, at: Size) -> Minute {
   require at < @stops.size
@@ -530,6 +548,17 @@ spec fn Duty.time_before(self, first: Int, times: [Minute], i: Int) -> Int {
 pub spec fn Duty.has_recorded(self, before: Duty, first: Int, times: [Minute]) -> Bool {
   first + times.size <= @stops.size == before.stops.size
     and every at, stop in before.stops { @stops[at].left == (stop.left else times.get(at - first)) }
+}
+
+// This stop has no departure, and every other departure and count is as it was. The minutes waited
+// are forgotten just if it had one.
+pub spec fn Duty.has_taken_back(self, before: Duty, at: Int) -> Bool {
+  @hold == (if before.stops.get(at)?.left is none { before.hold } else { none })
+    and @stops.size == before.stops.size
+    and every i, stop in before.stops {
+      @stops[i].alighting == stop.alighting
+        and @stops[i].left == if i == at { none } else { stop.left }
+    }
 }
 
 // No new departure is after the present, or out of order. Stop's claim rules out an early one.

@@ -16,6 +16,7 @@ pub type Command =
 pub type Change =
   | depart
   | departed(times: List<Minute>)  // From this stop, and then from each that follows.
+  | stay
   | count(alighting: Riders)
   | ask(bus: Name, estimate: Estimate)
   | accept(bus: Name, until: Minute)
@@ -37,6 +38,7 @@ pub fn parse(line: [u8]) -> Command {
     ["DEPART", trip, stop] => change_at(trip, stop, :depart)
     ["DEPARTED", trip, stop, _, ..] =>
       change_at(trip, stop, :departed(words[3..].map(word => parse_time(word))))
+    ["STAY", trip, stop] => change_at(trip, stop, :stay)
     ["COUNT", trip, stop, riders] => change_at(trip, stop, :count(parse_riders(riders)))
     ["ASK", trip, stop, bus, riders, window] =>
       change_at(trip, stop, :ask(parse_name(bus), parse_estimate(riders, window)))

@@ -7,7 +7,7 @@ pub type Rejection =
   | date      // The trip isn't yesterday's, today's or tomorrow's.
   | trip      // No trip starts at that time.
   | stop      // The trip has no such stop.
-  | order     // The bus hasn't left the stop before.
+  | order     // The bus hasn't left the stop before, or for STAY, has left the one after.
   | early     // A reported departure is before the timetable, or a promise at that stop.
   | terminus  // Nobody boards at the last stop.
   | many      // The route has too many requests on this trip.

@@ -18,14 +18,12 @@ pub type Stop {
     time >= @scheduled and every _, promised in @promises { time >= promised }
   }
   claim every feeder, _ in @promises { @requests.has(feeder) }
-  claim every method { keeps_history(old self, self) }
+
+  // The timetable is never rewritten, and nor is a departure unless the bus takes it back.
+  claim every method { @scheduled == old @scheduled }
+  claim every method except [stay] { old @left is none or @left == old @left }
   claim every method except [release, cancel] { @keeps_promises_of(old self) }
   claim every method except [promise] { (old self).keeps_promises_of(self) }
-
-// Neither the timetable nor a departure is ever rewritten.
-spec fn keeps_history(before: Stop, after: Stop) -> Bool {
-  after.scheduled == before.scheduled and (before.left is none or after.left == before.left)
-}
 
 pub spec fn Stop.keeps_promises_of(self, before: Stop) -> Bool {
   every feeder, time in before.promises { @promises.get(feeder) is some(kept) and kept >= time }
@@ -197,3 +195,5 @@ pub fn Stop.depart(edit self, now: Now) -> Clearance {
   @left = now
   :go(now)
 }
+
+pub fn Stop.stay(edit self) { @left = none }
