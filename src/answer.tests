@@ -10,6 +10,7 @@ import ./trip { Trip }
 import ./units { Minutes }
 
 const stop_count = 5  // On each trip.
+const steps_per_trip = 80
 
 fn feeder_of(who: Int) -> Feeder { Feeder { route: "route-{who}", bus: "bus" } }
 
@@ -63,7 +64,7 @@ fn Day.step(edit self) {
   @steps += 1
   at = stop_count * @rng.below(@duty.legs.size) + @rng.below(stop_count - 1)
   who = @rng.below(3)
-  match (@rng.below(11), @model.find(at, who)) {
+  match (@rng.below(12), @model.find(at, who)) {
     (0, _) => @model.pass(@rng.below(14))
     (1, _) => @depart()
     (2, _) => {
@@ -86,6 +87,7 @@ fn Day.step(edit self) {
     (5..=6, some(party)) => if @model.offer(party) is some(until) { @accept(party, until) }
     (7, some(party)) => @accept(party, party.first - 1 + @rng.below(party.last - party.first + 3))
     (8, _) => @report()
+    (9, _) => @stay()
     else => @ask(at, who, first: @model.places[at].due - 3 + @rng.below(10), spread: @rng.below(12))
   }
 
@@ -179,6 +181,19 @@ fn Day.report(edit self) {
   }
 }
 
+// Names the bus's stop, or one of the two before it.
+fn Day.stay(edit self) {
+  next = @model.places.find_where(place => place.left is none) else @model.places.size
+  at = (next - @rng.below(3)).clamp(0, @model.places.size - 1)
+  expected = @model.take_back(at)
+  @duty.stay(at) catch reason {
+    expect "ERR {reason.name}" == expected
+    return
+  }
+
+  expect expected == "OK"
+}
+
 // Earlier grants assumed that the bus couldn't leave a stop as soon as it has.
 fn Day.beat_projection(edit self) {
   for key in @grants.keys() { @grants[key] = Grant { ..@grants[key], step: @steps } }
@@ -200,6 +215,7 @@ fn Day.expect_no_promise_is_overtaken(self) {
 
 fn Day.expect_agreement(self) {
   expect forecast.departures(@duty.stops, @model.now) == @model.drive()
+  expect @duty.ready_since(@model.now) == @model.now - @model.waited
   for party in @model.parties {
     feeder = feeder_of(party.who)
     real = answer(@duty, party.at, feeder, @duty.stops[party.at].requests[feeder], @model.now)
@@ -210,7 +226,7 @@ fn Day.expect_agreement(self) {
 
 test "every promise, offer, refusal and departure is the model's" (seed: u64) {
   var day = Day(seed, trip_count: each(1, 3))
-  for _ in 0..60 * day.duty.legs.size {
+  for _ in 0..steps_per_trip * day.duty.legs.size {
     day.step()
     day.expect_agreement()
   }
@@ -218,7 +234,7 @@ test "every promise, offer, refusal and departure is the model's" (seed: u64) {
 
 test "whatever is given up, no wait delays an older promise farther along" (seed: u64) {
   var day = Day(seed, trip_count: each(1, 3))
-  for _ in 0..60 * day.duty.legs.size {
+  for _ in 0..steps_per_trip * day.duty.legs.size {
     day.step()
     day.expect_no_promise_is_overtaken()
   }
@@ -226,7 +242,7 @@ test "whatever is given up, no wait delays an older promise farther along" (seed
 
 test "a route that's declined can't get a longer promise by ACCEPT" (seed: u64) {
   var day = Day(seed, trip_count: each(1, 3))
-  for _ in 0..60 * day.duty.legs.size {
+  for _ in 0..steps_per_trip * day.duty.legs.size {
     day.step()
     day.expect_no_refusal_hides_an_offer()
   }

@@ -48,7 +48,7 @@ fn Town.last_trip_after(self, start: Int) -> Int {
 fn Town.step(edit self, edit rng: random.Rng) -> List<Int> {
   (start, next) = (starts[rng.below(starts.size)], starts[rng.below(starts.size)])
   place = "{name_of(start)} {["a", "b", "c"][rng.below(3)]}"
-  is_done = match rng.below(12) {
+  is_done = match rng.below(13) {
     0..=3 => {
       turn = rng.below(6)
       fits = start + 16 + turn <= next
@@ -67,6 +67,7 @@ fn Town.step(edit self, edit rng: random.Rng) -> List<Int> {
       @send("blue", "DEPART {place}")
     }
     8 => @send("red", "CANCEL {place} r1")
+    9 => @stay(start, rng.below(3 * @duty_of(start).size))
     else => {
       first = start + rng.below(20)
       @send("red", "ASK {place} r1 {1 + rng.below(9)} {shown(first)}-{shown(first + rng.below(9))}")
@@ -74,6 +75,15 @@ fn Town.step(edit self, edit rng: random.Rng) -> List<Int> {
   }
 
   if is_done { [start] } else { [] }
+}
+
+// Sends STAY for the stop with this index in the trip's duty, and returns whether it got OK.
+fn Town.stay(edit self, start: Int, at: Int) -> Bool {
+  var model = @model(start)
+  expected = model.take_back(at) == "OK"
+  expect @send("blue", "STAY {name_of(model.places[at].trip)} {model.places[at].name}") == expected
+  expect (@model(start).places, @model(start).waited) == (model.places, model.waited)
+  expected
 }
 
 // The model of this trip's duty, as it's saved.
@@ -111,6 +121,16 @@ fn Town.expect_reconsidered(self, start: Int) {
   }
 }
 
+// This doesn't use the rules for LINK or STAY, so it would notice if they left a gap between them.
+fn Town.expect_departures_in_order(self, start: Int) {
+  places = @model(start).places
+  for at in 1..places.size {
+    if places[at].left is some(time) {
+      expect places[at - 1].left is some(previous) and previous <= time
+    }
+  }
+}
+
 fn Town.expect_unchanged(self, before: Town, start: Int) {
   id = trip_at(start)
   expect @state.trip(@timetable, id) == before.state.trip(@timetable, id)
@@ -129,5 +149,23 @@ test "a command reconsiders all of each duty that it touches, and changes no oth
         town.expect_unchanged(before, start)
       }
     }
+  }
+}
+
+test "as buses drive on and take it back, and links change, departures stay in order" (seed: u64) {
+  var rng = random.new(seed), town = Town { timetable: timetable.read(file), state: state.empty() }
+  for _ in 0..60 {
+    _ = town.step(edit rng)
+    town.now += rng.below(4)
+    start = starts[rng.below(starts.size)]
+    places = town.model(start).places
+    next = places.find_where(place => place.left is none) else places.size
+    if next < places.size and rng.below(4) > 0 {
+      expect town.send("blue", "DEPART {name_of(places[next].trip)} {places[next].name}")
+    } else if town.stay(start, max(next - 1 - rng.below(2), 0)) {
+      town.expect_reconsidered(start)
+    }
+
+    for other in starts { town.expect_departures_in_order(other) }
   }
 }

@@ -233,6 +233,16 @@ pub fn Model.report(edit self, first: Int, times: [Int]) -> Text {
   "OK"
 }
 
+// Takes a STAY, and returns the reply.
+pub fn Model.take_back(edit self, at: Int) -> Text {
+  if @places[at].left is none { return "OK" }
+  if @places[at + 1..].any(place => place.left is not none) { return "ERR order" }
+  @places[at].left = none
+  @told_to_wait = 0
+  @waited = 0
+  "OK"
+}
+
 pub fn Model.find(self, at: Int, who: Int) -> Party? {
   @parties.first_where(party => party.at == at and party.who == who)
 }
