@@ -1374,3 +1374,89 @@ test "that order runs through a link" {
     expect send("blue", "PLAN {t}").contains("hospital 09:52 leaves=10:10")
   })
 }
+
+test "the minutes waited at the next stop end with the departure before it, even on the next trip" {
+  with_link(() => {
+    (place, answer) = each(
+      ("{u} depot", "DECLINE cost saves=50 costs=68 promised=10:13"),
+      ("{t} hospital", "PROMISE 10:15"),
+    )
+    expect send("red", "ASK {u} depot r1 2 10:13") == "PROMISE 10:13"
+    set_clock(samples.clock("10:10"))
+    expect send("blue", "DEPARTED {t} depot 09:10 09:20 09:28 09:40 09:52") == "OK"
+    expect send("blue", "DEPART {u} depot") == "WAIT 10:13"
+    move_clock(3m)
+    expect send("blue", "STAY {place}") == "OK"
+    expect send("blue", "DEPARTED {t} hospital 09:52") == "OK"
+    expect send("red", "ASK {u} depot r1 2 10:15") == answer
+  })
+}
+
+test "a promise and its estimate outlast a departure, and hold the one that's recorded anew" {
+  with_server(() => {
+    expect send("red", "ASK {t} market r1 6 09:24") == "PROMISE 09:24"
+    expect run_to_market() == "WAIT 09:24"
+    move_clock(5m)
+    expect send("blue", "DEPART {t} market") == "GO 09:25"
+    expect send("red", "ASK {t} market r1 40 09:28") == "LEFT 09:25"
+    expect send("blue", "STAY {t} market") == "OK"
+    expect send("red", "WATCH") == "OK\nUPDATE {t} market r1 PROMISE 09:24"
+    expect send("blue", "DEPARTED {t} market 09:23") == "ERR early"
+    expect send("blue", "DEPARTED {t} market 09:24") == "OK"
+  })
+}
+
+test "a new timetable sees a stop that's taken back as one that the bus hasn't left" {
+  with_server(() => {
+    expect send("red", "ASK {t} market r1 6 09:20") == "ONTIME 09:20"
+    expect run_to_market() == "GO 09:20"
+    expect send("blue", "STAY {t} market") == "OK"
+    expect restart_with(with_market_moved()) == :refused([t])
+    expect restart_with(sample()) == :taken
+    expect send("red", "CANCEL {t} market r1") == "OK"
+    expect send("blue", "STAY {t} depot") == "OK"
+    expect restart_with(with_market_moved()) == :taken
+    expect send("blue", "PLAN {t}").contains("market 09:23")
+  })
+}
+
+test "when STAY races with a request and a DEPART, the bus doesn't leave before a promise" {
+  with_server(() => {
+    expect run_to_market() == "GO 09:20"
+    move_clock(4m)
+    sign_in("second", "blue")
+    (stayed, answer, clearance) = simulate(
+      only: [],
+      () => tasks.all(
+        () => send("blue", "STAY {t} market"),
+        () => send("red", "ASK {t} market r1 8 09:26"),
+        () => send("second", "DEPART {t} market"),
+      ),
+    )
+    expect stayed == "OK"
+    outcomes = [
+      ("LEFT 09:20", "GO 09:20", "leaves=09:24 alighting=4"),
+      ("LEFT 09:20", "GO 09:24", "left=09:24 alighting=4"),
+      ("LEFT 09:24", "GO 09:24", "left=09:24 alighting=4"),
+      ("PROMISE 09:26", "GO 09:20", "leaves=09:26 alighting=4 promised=09:26"),
+      ("PROMISE 09:26", "WAIT 09:26", "leaves=09:26 alighting=4 promised=09:26"),
+    ]
+    plan = send("blue", "PLAN {t}")
+    expect outcomes.any(((told, cleared, shown)) => {
+      told == answer and cleared == clearance and plan.contains("market 09:20 {shown}\n")
+    })
+  })
+}
+
+test "whatever fails, a STAY is saved together with what it promises, or not at all" {
+  with_server(() => {
+    expect send("red", "ASK {t} market r1 1 09:27").starts_with("DECLINE")
+    expect run_to_market() == "GO 09:20"
+    move_clock(6m)
+    reply = simulate(() => send("blue", "STAY {t} market"))
+    crash_and_restart()
+    plan = send("blue", "PLAN {t}")
+    expect plan.contains("left=09:20") != plan.contains("promised=09:27")
+    expect reply != "OK" or plan.contains("promised=09:27")
+  })
+}

@@ -1,8 +1,8 @@
 #!/bin/bash
 # Runs the built server on a long route: a promise survives a kill, the other two routes fill
-# their quotas with the largest requests, the bus sends the longest report, and a timetable that
-# moves the start is refused. Then one bus runs that route for all of a service day, with full
-# quotas on each trip. The test runner sets PROGRAM and PORT.
+# their quotas with the largest requests, the bus sends the longest report and takes it all back,
+# and a timetable that moves the start is refused. Then one bus runs that route for all of a service
+# day, with full quotas on each trip. The test runner sets PROGRAM and PORT.
 set -e
 trap 'kill "$pid" 2> /dev/null || true' EXIT
 
@@ -71,6 +71,14 @@ expect_reply "DEPARTED $past s0$(times_of 0 164)" OK
 expect_reply "DEPARTED $past s165$(times_of 165 199)" OK
 expect_reply "DEPART $past s199" 'GO 18:38'
 
+expect_reply "STAY $past s198" 'ERR order'
+for at in $(seq 199 -1 0); do expect_reply "STAY $past s$at" OK; done
+kill -9 "$pid"
+wait "$pid" 2> /dev/null || true
+start_server
+sign_in blue
+expect_reply "DEPART $past s1" 'ERR order'
+
 kill "$pid"
 wait "$pid" || { echo "the server didn't exit cleanly on SIGTERM"; exit 1; }
 
@@ -107,6 +115,7 @@ expect_reply "ASK $(nth_trip 6) s1 b1 1000 40:03" 'PROMISE 40:03'
 expect_reply "ASK $(nth_trip 0) s1 b1 1000 47:59" "DECLINE promise stop=s1 trip=$(nth_trip 6)"
 sign_in blue
 expect_reply "DEPART $(nth_trip 6) s0" 'ERR order'
+expect_reply "STAY $(nth_trip 6) s0" OK
 expect_reply "UNLINK $(nth_trip 5)" OK
 expect_reply "DEPART $(nth_trip 6) s0" 'WAIT 40:00'
 
