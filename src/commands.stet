@@ -1,7 +1,8 @@
 // Carries out commands on the State, and returns their replies. Nothing here waits.
 import ./answer { answer }
 import ./duty {
-  adds_only_possible_departures, keeps_reports, keeps_riders_aboard, keeps_timetable, Duty,
+  adds_only_possible_departures, keeps_departures_in_order, keeps_reports, keeps_riders_aboard,
+  keeps_timetable, Duty,
 }
 import ./forecast { Wait }
 import ./links { Link }
@@ -220,6 +221,7 @@ pub fn Session.plan(self, state: State, moment: Moment, id: TripId) -> Text {
 // just the ones that it reports, and only STAY takes one back.
 spec fn Session.may_make(self, change: Change, at: Int, before: Duty, after: Duty) -> Bool {
   keeps_timetable(before, after)
+    and keeps_departures_in_order(before, after)
     and (if change is :stay {
       @route == @timetable.route and after.has_taken_back(before, at)
     } else {

@@ -35,6 +35,9 @@ pub type Duty {
   // Riders who have got on count against every later wait, whatever their route says afterward.
   claim every method except [stay] { keeps_riders_aboard(old self, self) }
 
+  // Whatever is recorded or taken back, the bus is never past a stop that it hasn't left.
+  claim every method { keeps_departures_in_order(old self, self) }
+
 // Each of this many stops is on just one of the trips.
 spec fn are_end_to_end(legs: [Leg], size: Int) -> Bool {
   (legs.last()?.end else 0) == size and every i, leg in legs {
@@ -65,6 +68,16 @@ pub spec fn keeps_riders_aboard(before: Duty, after: Duty) -> Bool {
   after.stops.size == before.stops.size and every at, stop in before.stops {
     stop.left is none
       or (after.stops[at].left == stop.left and identical(after.stops[at].requests, stop.requests))
+  }
+}
+
+pub spec fn keeps_departures_in_order(before: Duty, after: Duty) -> Bool {
+  not are_left_in_order(before.stops) or are_left_in_order(after.stops)
+}
+
+spec fn are_left_in_order(stops: [Stop]) -> Bool {
+  every at in 1..stops.size {
+    if stops[at].left is some(time) { stops[at - 1].left is some(previous) and previous <= time }
   }
 }
 

@@ -95,12 +95,13 @@ pub proof fn promise_has_projected_effect(
 }
 
 // Whether `later` is the same trip, with any promises at all, after time has passed in which the
-// bus has made up no more delay than its slack.
-pub spec fn may_follow(stops: [Stop], now: Now, later: [Stop], then: Now) -> Bool {
+// bus has made up no more delay than its slack. A departure from any stop before the index
+// `wait_at` may have been taken back, and recorded anew at no earlier a time.
+pub spec fn may_follow(stops: [Stop], now: Now, wait_at: Int, later: [Stop], then: Now) -> Bool {
   now <= then and later.size == stops.size and every at, stop in stops {
     later[at].scheduled == stop.scheduled
       and later[at].slack == stop.slack
-      and (stop.left is none or later[at].left == stop.left)
+      and (if stop.left is some(time) { later[at].left == time or (at < wait_at and time <= then) })
       and (if later[at].left is some(time) { time >= departure(stops, now, :unpromised, none, at) })
   }
 }
@@ -115,10 +116,11 @@ pub proof fn wait_does_no_more_than_alone(
   wait: Wait,
   at: Int,
 ) {
-  require may_follow(stops, now, later, then)
+  require may_follow(stops, now, wait.at, later, then)
 
   spec without = departure(later, then, :as_promised, none, at)
   claim without >= departure(stops, now, :unpromised, none, at)
+  claim if at < wait.at { departure(later, then, :as_promised, wait, at) == without }
   claim without
     <= departure(later, then, :as_promised, wait, at)
     <= max(without, departure(stops, now, :unpromised, wait, at))

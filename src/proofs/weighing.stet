@@ -2,7 +2,7 @@
 part of weighing
 
 // A wait that was allowed never makes the bus leave a later stop after a time that was promised
-// there first, whichever promises have been made or given up since.
+// there first, whichever promises have been made or given up since, or departures taken back.
 pub proof fn allowed_wait_stays_harmless(
   stops: [Stop],
   legs: [Leg],
@@ -14,7 +14,7 @@ pub proof fn allowed_wait_stays_harmless(
   at: Int,
 ) {
   require is_allowed(stops, legs, now, since, wait) and wait.at < at < stops.size
-  require forecast.may_follow(stops, now, later, then)
+  require forecast.may_follow(stops, now, wait.at, later, then)
 
   claim every _, promised in stops[at].promises {
     departure(later, then, :as_promised, wait, at)
