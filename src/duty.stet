@@ -507,8 +507,9 @@ fn Duty.check_report(self, first: Size, times: [Minute], now: Now) {
   var previous = @departure_before(first), is_early = false
   if times.size > leg_at(@legs, first).end - first { fail Rejection.value }
   for i, time in times {
-    // Each time so far is possible, though it may be early.
     invariant previous == @time_before(first, times, i)
+
+    // Each time so far is possible, though it may be early.
     invariant every j in 0..i {
       @stops[first + j].left is not none or @time_before(first, times, j) <= times[j] <= now
     }
