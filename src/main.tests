@@ -633,6 +633,18 @@ test "a bus that has set out keeps its timetable, unless a request ahead of it s
   })
 }
 
+test "a running bus's start can't be moved until its last time has passed" {
+  with_server(() => {
+    move_clock(10m)
+    expect send("blue", "DEPART {trip} depot") == "GO 09:10"
+    expect restart_with(with_start_moved()) == :refused([trip])
+    move_clock(42m)
+    expect restart_with(with_start_moved()) == :refused([trip])
+    move_clock(1m)
+    expect restart_with(with_start_moved()) == :taken
+  })
+}
+
 test "a refusal names each trip that's in the way, and forgets no other" {
   with_server(() => {
     expect send("blue", "COUNT 2027-03-01/08:10 school 25") == "OK"
