@@ -732,7 +732,7 @@ data History {
   asked_at: Int where 0 <= it < 4,
   minutes_late: Int where 0 <= it <= 20,
   is_canceled: Bool,
-  stops_left: Int where 0 <= it <= 3,
+  stops_left: Int where 0 <= it <= 5,
   minutes_later: Int where 0 <= it <= 65,
 }
 
@@ -751,6 +751,19 @@ test "so it is for each change to a trip that's overdue" {
   is_canceled = each(true, false)
   history = History { asked_at: 0, minutes_late: 0, is_canceled, stops_left: 0, minutes_later: 11 }
   try_revision(history, each(0..revisions.size))
+}
+
+test "and for a moved start or a renamed stop, wherever the bus has got to" {
+  stops_left = each(0..=5)
+  history = History {
+    asked_at: 0,
+    minutes_late: 0,
+    is_canceled: true,
+    stops_left,
+    minutes_later: 0,
+  }
+
+  try_revision(history, each(0, 2))
 }
 
 fn try_revision(history: History, choice: Int) {
@@ -773,10 +786,13 @@ fn try_revision(history: History, choice: Int) {
     set_clock(now)
     plan = send("blue", "PLAN {trip}")
     (text, replacement, is_altered) = revisions[choice]
-    restart = restart_with(sample().replace(text, replacement))
+    revised = sample().replace(text, replacement)
+    restart = restart_with(revised)
 
     is_awaited = not history.is_canceled and history.asked_at >= history.stops_left
-    if is_altered and is_awaited and now <= max(until, samples.clock("09:52")) {
+    loses_its_start = 0 < history.stops_left < stops.size and not revised.contains("09:10")
+    has_time_to_come = now <= samples.clock("09:52") or (now <= until and not history.is_canceled)
+    if has_time_to_come and (loses_its_start or (is_altered and is_awaited)) {
       expect restart == :refused([trip])
       return
     }

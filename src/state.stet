@@ -182,6 +182,16 @@ pub fn State.adopt(edit self, timetable: Timetable, moment: Moment) {
     }
   }
 
+  // A running bus keeps its start, so the other routes go on asking for the trip that it's on.
+  claim every id: TripId {
+    if succeeds
+        and is_new
+        and (old self).saved(id) is some(trip)
+        and trip.is_running(timetable.minutes_into(id.0, moment)) {
+      @saved(id) is not none and timetable.starts.has(id.1)
+    }
+  }
+
   // It's refused just if it alters a trip that has a request ahead of the bus and a time to come.
   claim fails == any id: TripId {
     is_new

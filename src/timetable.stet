@@ -32,7 +32,7 @@ pub type Timetable {
   pub readonly file: TimetableFile,  // As it was read.
   pub readonly route: Name,
   zone: zone.Zone,
-  starts: List<Minute>,
+  pub readonly starts: List<Minute>,
   last_bus_minutes: Minutes,
   stops: List<ListedStop>,
 }

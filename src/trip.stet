@@ -38,6 +38,14 @@ pub spec fn Trip.has_promise_from(self, now: Int) -> Bool {
   }
 }
 
+// Whether the bus is between its first stop and its last, with a time or a promise in this minute
+// or later.
+pub spec fn Trip.is_running(self, now: Int) -> Bool {
+  @stops.first()?.left is not none and @stops.last()?.left is none and any stop in @stops {
+    stop.scheduled >= now or any _, time in stop.promises { time >= now }
+  }
+}
+
 // It has the same times, counts, requests and departures, and has lost no promise.
 pub spec fn Trip.only_gains_promises(self, before: Trip) -> Bool {
   @headways == before.headways
