@@ -55,7 +55,8 @@ fn adopt(timetable: Timetable) {
     saved.adopt(timetable, tx.now)
   }) catch state.Conflict(conflict) {
     for id in conflict.trips {
-      Log.line("the trip {timetables.format_trip(id)} has a request at a stop that's still to come")
+      trip = timetables.format_trip(id)
+      Log.line("the trip {trip} has a request at a stop that's still to come, or is under way")
     }
 
     fail config.invalid("--timetable", "it alters the trips above, which riders are counting on")

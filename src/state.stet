@@ -192,13 +192,14 @@ pub fn State.adopt(edit self, timetable: Timetable, moment: Moment) {
     }
   }
 
-  // It's refused just if it alters a trip that has a request ahead of the bus and a time to come.
+  // It's refused just if it alters a trip that has a request ahead of the bus, or lacks the start
+  // of one that's running.
   claim fails == any id: TripId {
+    now = timetable.minutes_into(id.0, moment)
     is_new
       and (old self).saved(id) is some(trip)
-      and not timetable.lists(id.1, trip)
-      and (any stop in trip.stops { stop.left is none and not stop.requests.is_empty() })
-      and any stop in trip.stops { stop.held_until() >= timetable.minutes_into(id.0, moment) }
+      and ((trip.has_request_ahead(now) and not timetable.lists(id.1, trip))
+        or (trip.is_running(now) and not timetable.starts.has(id.1)))
   }
 
   // The trips that go are just the altered ones with no request or departure. No other changes,

@@ -38,12 +38,19 @@ pub spec fn Trip.has_promise_from(self, now: Int) -> Bool {
   }
 }
 
-// Whether the bus is between its first stop and its last, with a time or a promise in this minute
-// or later.
-pub spec fn Trip.is_running(self, now: Int) -> Bool {
-  @stops.first()?.left is not none and @stops.last()?.left is none and any stop in @stops {
+// Whether any of its times or promises is in this minute or later.
+pub spec fn Trip.has_time_from(self, now: Int) -> Bool {
+  any stop in @stops {
     stop.scheduled >= now or any _, time in stop.promises { time >= now }
   }
+}
+
+pub spec fn Trip.has_request_ahead(self, now: Int) -> Bool {
+  @has_time_from(now) and any stop in @stops { stop.left is none and not stop.requests.is_empty() }
+}
+
+pub spec fn Trip.is_running(self, now: Int) -> Bool {
+  @has_time_from(now) and @stops.first()?.left is not none and @stops.last()?.left is none
 }
 
 // It has the same times, counts, requests and departures, and has lost no promise.
