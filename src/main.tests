@@ -557,6 +557,7 @@ test "a trip's answers are kept until a change to a trip four days later" {
 fn sample() -> Text { timetable_file.utf8_lossy() }
 fn with_start_moved() -> Text { sample().replace("09:10", "09:12") }
 fn with_market_moved() -> Text { sample().replace(`"minutes": 10`, `"minutes": 13`) }
+fn in_zone(name: Str) -> Text { sample().replace("Europe/London", name) }
 
 type Restart = taken | refused(named_trips: List<Text>)
 
@@ -805,6 +806,29 @@ fn try_revision(history: History, choice: Int) {
     } else {
       expect new_plan == plan
     }
+  })
+}
+
+// ## A changed time zone
+
+test "the time zone can't be changed until a promise is given up" {
+  with_server(() => {
+    expect send("red", "ASK {trip} depot r1 8 09:14") == "PROMISE 09:14"
+    expect restart_with(in_zone("Asia/Tokyo")) == :refused([trip])
+    expect restart_with(sample()) == :taken
+    expect send("blue", "DEPART {trip} depot") == "WAIT 09:14"
+    expect send("red", "CANCEL {trip} depot r1") == "OK"
+    expect restart_with(in_zone("Asia/Tokyo")) == :taken
+  })
+}
+
+test "a running bus stops a change of time zone, but not one of its stops' times" {
+  with_server(() => {
+    move_clock(10m)
+    expect send("blue", "DEPART {trip} depot") == "GO 09:10"
+    expect restart_with(in_zone("Asia/Tokyo")) == :refused([trip])
+    expect restart_with(sample().replace(`"minutes": 42`, `"minutes": 44`)) == :taken
+    expect send("blue", "PLAN {trip}").ends_with("hospital 09:52 leaves=09:52 alighting=12")
   })
 }
 
