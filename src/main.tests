@@ -767,33 +767,43 @@ test "and for a moved start or a renamed stop, wherever the bus has got to" {
   try_revision(history, each(0, 2))
 }
 
+// What the trip's history leaves in a new timetable's way.
+data Standing { is_awaited: Bool, is_under_way: Bool }
+
+fn play(history: History) -> Standing {
+  stops = samples.stops()
+  place = "{trip} {stops[history.asked_at].name}"
+  until = stops[history.asked_at].scheduled + history.minutes_late
+  expect send("red", "ASK {place} r1 100 {format_time(until)}").ends_with(format_time(until))
+  if history.is_canceled { expect send("red", "CANCEL {place} r1") == "OK" }
+  expect send("blue", "COUNT {trip} hospital 7") == "OK"
+
+  var now: Int = samples.clock("09:00")
+  for at, passed in stops[..history.stops_left] {
+    now = max(now, if at == history.asked_at { until } else { passed.scheduled })
+    set_clock(now)
+    expect send("blue", "DEPART {trip} {passed.name}") == "GO {format_time(now)}"
+  }
+
+  now += history.minutes_later
+  set_clock(now)
+  has_time_to_come = now <= samples.clock("09:52") or (now <= until and not history.is_canceled)
+  has_request = not history.is_canceled and history.asked_at >= history.stops_left
+  Standing {
+    is_awaited: has_time_to_come and has_request,
+    is_under_way: has_time_to_come and 0 < history.stops_left < stops.size,
+  }
+}
+
 fn try_revision(history: History, choice: Int) {
   with_server(() => {
-    stops = samples.stops()
-    place = "{trip} {stops[history.asked_at].name}"
-    until = stops[history.asked_at].scheduled + history.minutes_late
-    expect send("red", "ASK {place} r1 100 {format_time(until)}").ends_with(format_time(until))
-    if history.is_canceled { expect send("red", "CANCEL {place} r1") == "OK" }
-    expect send("blue", "COUNT {trip} hospital 7") == "OK"
-
-    var now: Int = samples.clock("09:00")
-    for at, passed in stops[..history.stops_left] {
-      now = max(now, if at == history.asked_at { until } else { passed.scheduled })
-      set_clock(now)
-      expect send("blue", "DEPART {trip} {passed.name}") == "GO {format_time(now)}"
-    }
-
-    now += history.minutes_later
-    set_clock(now)
+    standing = play(history)
     plan = send("blue", "PLAN {trip}")
     (text, replacement, is_altered) = revisions[choice]
     revised = sample().replace(text, replacement)
     restart = restart_with(revised)
-
-    is_awaited = not history.is_canceled and history.asked_at >= history.stops_left
-    loses_its_start = 0 < history.stops_left < stops.size and not revised.contains("09:10")
-    has_time_to_come = now <= samples.clock("09:52") or (now <= until and not history.is_canceled)
-    if has_time_to_come and (loses_its_start or (is_altered and is_awaited)) {
+    if (standing.is_awaited and is_altered)
+        or (standing.is_under_way and not revised.contains("09:10")) {
       expect restart == :refused([trip])
       return
     }
@@ -829,6 +839,17 @@ test "a running bus stops a change of time zone, but not one of its stops' times
     expect restart_with(in_zone("Asia/Tokyo")) == :refused([trip])
     expect restart_with(sample().replace(`"minutes": 42`, `"minutes": 44`)) == :taken
     expect send("blue", "PLAN {trip}").ends_with("hospital 09:52 leaves=09:52 alighting=12")
+  })
+}
+
+// The trip is long over in Tokyo, and hours away in New York. GB is another name for London's zone.
+test "a change of time zone waits for just what a dropped start does, by the old zone's clock" (
+  history: History,
+) {
+  with_server(() => {
+    standing = play(history)
+    expect restart_with(in_zone(each("Asia/Tokyo", "America/New_York", "GB")))
+      == if standing.is_awaited or standing.is_under_way { :refused([trip]) } else { :taken }
   })
 }
 

@@ -1,12 +1,13 @@
 // The saved data: each trip that something has happened to, and the links between them.
 import time
+import tzdata
 import server/saved_state
 import server/store
 import ./answer { Answer, Notice }
 import ./duty { Duty, Run }
 import ./links { Link, Links }
 import ./revision { fate }
-import ./timetable { Timetable, TimetableFile, TripId }
+import ./timetable { local_minute, Timetable, TimetableFile, TripId }
 import ./trip { Trip }
 import ./units { Minute, Name, Now }
 
@@ -189,6 +190,18 @@ pub fn State.adopt(edit self, timetable: Timetable, moment: Moment) {
         and (old self).saved(id) is some(trip)
         and trip.is_running(timetable.minutes_into(id.0, moment)) {
       @saved(id) is not none and timetable.starts.has(id.1)
+    }
+  }
+
+  // Those times go on meaning the same moments. What's still to come goes by the zone that they
+  // were given in.
+  claim every id: TripId {
+    if succeeds
+        and (old self).saved(id) is some(trip)
+        and (old self).last_taken() is some(previous)
+        and tzdata.load(previous.zone) is some(old_zone) {
+      now = local_minute(old_zone, id.0, moment)
+      if trip.has_promise_from(now) or trip.is_running(now) { timetable.file.zone == previous.zone }
     }
   }
 

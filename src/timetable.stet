@@ -128,10 +128,14 @@ pub spec fn Timetable.is_never_open(self, day: time.Date, from: Moment) -> Bool 
   every moment: Moment { moment < from or @minute_of(day, moment) is none }
 }
 
-// As in GTFS, times count from 12 hours before noon, so they don't jump when the clocks change.
 pub fn Timetable.minutes_into(self, day: time.Date, moment: Moment) -> Int {
+  local_minute(@zone, day, moment)
+}
+
+// As in GTFS, times count from 12 hours before noon, so they don't jump when the clocks change.
+pub fn local_minute(local_zone: zone.Zone, day: time.Date, moment: Moment) -> Int {
   midday = time.TimeOfDay { hour: 12, minute: 0, second: 0, ms: 0 }
-  noon = match @zone.to_moment(zone.LocalTime { date: day, time: midday }) {
+  noon = match local_zone.to_moment(zone.LocalTime { date: day, time: midday }) {
     :unique(first) | :ambiguous(first, _) | :skipped(first, _) => first
   }
 
