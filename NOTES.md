@@ -11,7 +11,7 @@
 5. I'm not turned down for a wait that those rules allow, even if it only became possible after I asked.
 6. A promise that I was told of, or a link or a STAY that got OK, survives a crash or a power cut.
 7. No other route can change my request or release my promise, and only the bus itself can link its trips, say that it's leaving or has left, or take back a departure.
-8. Changing the starts or stops never costs me a promise that's still to come.
+8. Changing the timetable, even its time zone, never costs me a promise that's still to come.
 9. No departure is ever recorded before the timetable or a promise, after the present, or out of order. So once the clock has been set back, a GO that would come before the departure from the stop before is `ERR order`, until the clock catches up.
 10. No command changes a request, promise or answer in a duty that it doesn't touch, apart from forgetting old days.
 11. The timetable that was last taken always starts, and changes no trip.
@@ -38,6 +38,7 @@
 - LINK checks `trip` for `ERR date` and `ERR trip` before it checks `next`. A trip that has kept an old timetable is linked by its own stops and times.
 - The minutes that a bus has waited count throughout its duty, and an UNLINK leaves them with the trip that it's on. A WAIT at a trip's first stop is forgotten if that trip is linked behind one that hasn't ended.
 - A timetable is the one that was last taken if all its values are the same, however the file is laid out. Any other has to be saved before the server starts, so it can't be taken on a full disk.
+- Once a changed zone has passed its own check, the timetable's other changes are checked by the new zone's clock, so they may still be refused. A zone on record that this build's zone data lacks counts as none.
 - A new timetable removes all of its altered trips' links before any duty is reconsidered. A day that no command can name any more keeps its answers.
 - Times count from 12 hours before local noon, as in GTFS, so on a night when the clocks change, some in the small hours differ from the wall clock by an hour.
 - A route may have 32 requests on one trip, counting those at stops that the bus has left. A count of riders is at most 1,000, a name is at most 40 characters, and a line at most 1,024 bytes.

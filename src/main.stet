@@ -59,7 +59,13 @@ fn adopt(timetable: Timetable) {
       Log.line("the trip {trip} has a request at a stop that's still to come, or is under way")
     }
 
-    fail config.invalid("--timetable", "it alters the trips above, which riders are counting on")
+    reason: LogLine = if conflict.is_about_zone {
+      "it changes the time zone of the trips above, which riders are counting on"
+    } else {
+      "it alters the trips above, which riders are counting on"
+    }
+
+    fail config.invalid("--timetable", reason)
   }
 }
 

@@ -842,6 +842,17 @@ test "a running bus stops a change of time zone, but not one of its stops' times
   })
 }
 
+test "a refused time zone names the trips that are still to come in the old one" {
+  with_server(() => {
+    for asked in ["2027-03-01/07:10", trip, "2027-03-02/07:10"] {
+      expect send("red", "ASK {asked} depot r1 1 07:00").starts_with("ONTIME")
+    }
+
+    expect restart_with(in_zone(each("Asia/Tokyo", "America/New_York")))
+      == :refused([trip, "2027-03-02/07:10"])
+  })
+}
+
 // The trip is long over in Tokyo, and hours away in New York. GB is another name for London's zone.
 test "a change of time zone waits for just what a dropped start does, by the old zone's clock" (
   history: History,

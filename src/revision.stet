@@ -20,7 +20,8 @@ pub fn fate(timetable: Timetable, id: TripId, trip: Trip, moment: Moment) -> Fat
   if is_idle(trip) { :forgotten } else { :kept }
 }
 
-fn needs_its_start(trip: Trip, now: Int) -> Bool {
+// Such a start can neither be dropped, nor be read in another time zone.
+pub fn needs_its_start(trip: Trip, now: Int) -> Bool {
   is_awaited(trip, now) or is_under_way(trip, now)
 }
 

@@ -1,12 +1,13 @@
 // The saved data: each trip that something has happened to, and the links between them.
 import time
 import tzdata
+import zone
 import server/saved_state
 import server/store
 import ./answer { Answer, Notice }
 import ./duty { Duty, Run }
 import ./links { Link, Links }
-import ./revision { fate }
+import ./revision { fate, needs_its_start }
 import ./timetable { local_minute, Timetable, TimetableFile, TripId }
 import ./trip { Trip }
 import ./units { Minute, Name, Now }
@@ -32,6 +33,12 @@ pub const database = saved_state.Database<State>.new()
 pub spec fn State.saved(self, id: TripId) -> Trip? { @trips.row(id) }
 
 fn State.last_taken(self) -> TimetableFile? { @timetable.get("taken") }
+
+// The zone that the saved times are in, if this timetable names another.
+fn State.replaced_zone(self, timetable: Timetable) -> zone.Zone? {
+  previous = try @last_taken()
+  if previous.zone == timetable.file.zone { none } else { tzdata.load(previous.zone) }
+}
 
 pub fn State.trip(self, timetable: Timetable, id: TripId) -> Trip {
   claim if @saved(id) is some(trip) { succeeds and identical(result, trip) }
@@ -162,8 +169,8 @@ pub fn State.forget_days_long_before(
   }
 }
 
-// The timetable alters these trips, which riders are counting on.
-pub data Conflict { trips: List<TripId> }
+// The timetable alters these trips, or else changes their zone, and riders are counting on them.
+pub data Conflict { trips: List<TripId>, is_about_zone: Bool = false }
 
 // Unlinks the trips that this timetable alters, and forgets each that has to follow it, unless any
 // is in its way.
@@ -206,14 +213,8 @@ pub fn State.adopt(edit self, timetable: Timetable, moment: Moment) {
   }
 
   // It's refused just if it alters a trip that has a request ahead of the bus, or lacks the start
-  // of one that's running.
-  claim fails == any id: TripId {
-    now = timetable.minutes_into(id.0, moment)
-    is_new
-      and (old self).saved(id) is some(trip)
-      and ((trip.has_request_ahead(now) and not timetable.lists(id.1, trip))
-        or (trip.is_running(now) and not timetable.starts.has(id.1)))
-  }
+  // of one that's running, or changes the zone of either.
+  claim fails == (is_new and any id: TripId { (old self).is_in_the_way(id, timetable, moment) })
 
   // The trips that go are just the altered ones with no request or departure. No other changes,
   // except that one with a link may gain promises.
@@ -241,10 +242,9 @@ pub fn State.adopt(edit self, timetable: Timetable, moment: Moment) {
   }
 
   if @last_taken() == timetable.file { return }
-  in_the_way = @trips_with_fate(:in_the_way, timetable, moment)
-  if not in_the_way.is_empty() { fail Conflict { trips: in_the_way } }
+  @check_for_conflict(timetable, moment)
 
-  forgotten = @trips_with_fate(:forgotten, timetable, moment)
+  forgotten = @trips_where((id, trip) => fate(timetable, id, trip, moment) is :forgotten)
   @unlink_altered(timetable, moment)
   spec unlinked = self
   for done, id in forgotten {
@@ -256,6 +256,30 @@ pub fn State.adopt(edit self, timetable: Timetable, moment: Moment) {
   }
 
   @timetable.put("taken", timetable.file)
+}
+
+fn State.check_for_conflict(self, timetable: Timetable, moment: Moment) {
+  claim fails == any id: TripId { @is_in_the_way(id, timetable, moment) }
+
+  if @replaced_zone(timetable) is some(old_zone) {
+    needed = @trips_where((id, trip) => needs_its_start(trip, local_minute(old_zone, id.0, moment)))
+    if not needed.is_empty() { fail Conflict { trips: needed, is_about_zone: true } }
+  }
+
+  in_the_way = @trips_where((id, trip) => fate(timetable, id, trip, moment) is :in_the_way)
+  if not in_the_way.is_empty() { fail Conflict { trips: in_the_way } }
+}
+
+spec fn State.is_in_the_way(self, id: TripId, timetable: Timetable, moment: Moment) -> Bool {
+  trip = @saved(id) else return false
+  if @replaced_zone(timetable) is some(old_zone) {
+    old_now = local_minute(old_zone, id.0, moment)
+    if trip.has_request_ahead(old_now) or trip.is_running(old_now) { return true }
+  }
+
+  now = timetable.minutes_into(id.0, moment)
+  (trip.has_request_ahead(now) and not timetable.lists(id.1, trip))
+    or (trip.is_running(now) and not timetable.starts.has(id.1))
 }
 
 // All of the links go first, so that nothing is promised for a duty that's about to be split again.
@@ -306,19 +330,12 @@ fn State.is_altered(self, timetable: Timetable, id: TripId) -> Bool {
   @trips.get(id) is some(trip) and timetable.alters(id.1, trip)
 }
 
-fn State.trips_with_fate(
-  self,
-  wanted: revision.Fate,
-  timetable: Timetable,
-  moment: Moment,
-) -> List<TripId> {
+fn State.trips_where(self, is_wanted: pure fn(TripId, Trip) -> Bool) -> List<TripId> {
   claim every id: TripId {
-    result.has(id) == (@saved(id) is some(trip) and fate(timetable, id, trip, moment) == wanted)
+    result.has(id) == (@saved(id) is some(trip) and is_wanted(id, trip))
   }
 
-  @trips.all()
-    .keys()
-    .filter(id => @trips.get(id) is some(trip) and fate(timetable, id, trip, moment) == wanted)
+  @trips.all().keys().filter(id => @trips.get(id) is some(trip) and is_wanted(id, trip))
 }
 
 fn State.forget(edit self, id: TripId) {

@@ -37,7 +37,7 @@ pub type Timetable {
   stops: List<ListedStop>,
 }
 
-// allow(mass-assignment): the file is the operator's own, and what's saved of it is only compared.
+// allow(mass-assignment): the file is the operator's own, and is only saved to check the next one.
 pub fn load(path: Path) -> Timetable { from_file(settings.json_file<TimetableFile>(path)) }
 
 fn from_file(file: TimetableFile) -> Timetable {
