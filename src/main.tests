@@ -1544,3 +1544,34 @@ test "whatever fails, a STAY is saved together with what it promises, or not at 
     expect reply != "OK" or plan.contains("promised=09:27")
   })
 }
+
+// ## A new timetable's later buses
+
+fn without_last_bus() -> Text { sample().replace(`, "10:40"`, "") }
+
+test "a saved trip doesn't count on a bus that's withdrawn" {
+  with_server(() => {
+    expect send("blue", "LINK {t} {u} 15") == "OK"
+    expect send("red", "ASK {u} market r1 2 10:27") == "DECLINE cost saves=46 costs=96"
+    expect restart_with(without_last_bus()) == :taken
+    expect send("red", "WATCH") == "OK\nUPDATE {u} market r1 PROMISE 10:27"
+    expect send("blue", "PLAN {t}").ends_with("next=10:10 turn=15")
+  })
+}
+
+test "a saved trip takes a new cost of the last bus and an added bus, and keeps the rest" {
+  with_server(() => {
+    expect send("red", "ASK {v} market r1 1 10:57") == "DECLINE cost saves=83 costs=96"
+    costlier = sample().replace(`"last_bus_minutes": 90`, `"last_bus_minutes": 120`)
+    expect restart_with(costlier) == :taken
+    expect send("red", "WATCH") == "OK\nUPDATE {v} market r1 PROMISE 10:57"
+    expect send("red", "CANCEL {v} market r1") == "OK"
+    expect send("blue", "COUNT {v} school 20") == "OK"
+    expect send("green", "ASK {v} station g1 3 11:13") == "PROMISE 11:13"
+    expect restart_with(costlier.replace(`"10:40"`, `"10:40", "10:50"`)) == :taken
+    expect send("red", "ASK {v} station r1 5 11:20") == "DECLINE cost saves=0 costs=105"
+    plan = send("blue", "PLAN {v}")
+    expect plan.contains("school 10:58 leaves=10:58 alighting=20\n")
+    expect plan.contains("station 11:10 leaves=11:13 alighting=8 promised=11:13\n")
+  })
+}
