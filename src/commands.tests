@@ -14,15 +14,27 @@ const file = `{"route": "blue", "zone": "UTC", "last_bus_minutes": 30, "stops": 
   + `{"name": "c", "minutes": 18, "alighting": 4}],`
   + `"starts": ["00:20", "00:40", "00:50", "01:00", "01:20"]}`
 
-// `links` is the test's own record of them.
-type Town { timetable: Timetable, state: State, links: Map<Int, Link> = Map(), now: Int = 0 }
+type Town {
+  timetable: Timetable,
+  state: State,
+  now: Int = 0,
+
+  // These are the test's own records.
+  links: Map<Int, Link> = Map(),
+  buses: List<Int> = starts,
+  last_bus_minutes: Int = 30,
+}
 
 fn name_of(start: Int) -> Text { "2027-03-01/{shown(start)}" }
+
+fn Town.moment(self) -> Moment {
+  (time.parse("2027-03-01T00:00:00Z") else panic("that isn't a time")) + 1m * @now
+}
 
 // Returns whether the command was carried out.
 fn Town.send(edit self, route: Str, line: Str) -> Bool {
   session = Session { timetable: @timetable, route }
-  moment = (time.parse("2027-03-01T00:00:00Z") else panic("that isn't a time")) + 1m * @now
+  moment = @moment()
   command = protocol.parse(line)
   _ = match command {
     :change(id, stop, change) => session.apply(edit @state, moment, id, stop, change)
@@ -88,7 +100,8 @@ fn Town.stay(edit self, start: Int, at: Int) -> Bool {
 
 // The model of this trip's duty, as it's saved.
 fn Town.model(self, member: Int) -> Model {
-  var model = Model { places: [], starts, last_bus_minutes: 30, now: @now }, turn = 0
+  var model = Model { places: [], starts: @buses, last_bus_minutes: @last_bus_minutes, now: @now }
+  var turn = 0
   for start in @duty_of(member) {
     trip = @state.trip(@timetable, trip_at(start))
     if trip.hold is some(hold) { model.waited = max(min(@now, hold.until) - hold.from, 0) }
@@ -167,5 +180,51 @@ test "as buses drive on and take it back, and links change, departures stay in o
     }
 
     for other in starts { town.expect_departures_in_order(other) }
+  }
+}
+
+// The same town, once it has taken a timetable with other buses, slack and usual counts.
+fn Town.revised(self, edit rng: random.Rng) -> Town? {
+  buses = [10, 20, 30, 40, 50, 55, 60, 80, 90].filter(_ => rng.below(4) > 0)
+  if buses.is_empty() { return none }
+  last_bus_minutes = [30, 30, 5, 200][rng.below(4)]
+  listed = @timetable.file.starts.join(`", "`)
+  text = file
+    .replace(`"last_bus_minutes": 30`, "\"last_bus_minutes\": {last_bus_minutes}")
+    .replace(`"slack": 2, "alighting": 3`, `"slack": 5, "alighting": 9`)
+    .replace(listed, buses.map(shown).join(`", "`))
+
+  var town = Town { ..copy self, timetable: timetable.read(text), buses, last_bus_minutes }
+  town.links.retain((start, link) => buses.has(start) and buses.has(link.next))
+  town.state.adopt(town.timetable, @moment()) catch _ { return none }
+  town
+}
+
+// What this trip's requests are weighed with, of the things that a new timetable can change.
+fn Town.outlook(self, start: Int) -> (List<Int>, List<Int>, Int) {
+  duty = @duty_of(start)
+  (duty, @buses.filter(bus => bus > duty[0]), @last_bus_minutes)
+}
+
+test "whatever buses come and go, saved trips are only weighed by the new timetable's" (seed: u64) {
+  var rng = random.new(seed), town = Town { timetable: timetable.read(file), state: state.empty() }
+  for start in starts { expect town.send("blue", "COUNT {name_of(start)} c 4") }
+  for _ in 0..60 {
+    _ = town.step(edit rng)
+    town.now += rng.below(3)
+    after = town.revised(edit rng) else continue
+    for start in starts.filter(start => after.buses.has(start)) {
+      expect after.state.link_from(trip_at(start)) == after.links.get(start)
+      if after.outlook(start) == town.outlook(start) {
+        after.expect_unchanged(town, start)
+        continue
+      }
+
+      var expected = Town { ..copy after, state: copy town.state }.model(start)
+      expected.settle()
+      expected.parties.sort_by(party => party.at)
+      expect after.model(start) == expected
+      after.expect_reconsidered(start)
+    }
   }
 }

@@ -212,6 +212,13 @@ pub fn State.adopt(edit self, timetable: Timetable, moment: Moment) {
     }
   }
 
+  // No trip that it lists counts on a bus that doesn't run, or ignores one that does.
+  claim every id: TripId {
+    if succeeds and is_new and (old self).saved(id) is some(was) and timetable.lists(id.1, was) {
+      @saved(id) is some(trip) and timetable.bears_out(id.1, trip.headways)
+    }
+  }
+
   // It's refused just if it alters a trip that has a request ahead of the bus, or lacks the start
   // of one that's running, or changes the zone of either.
   claim fails == (is_new and any id: TripId { (old self).is_in_the_way(id, timetable, moment) })

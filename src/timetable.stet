@@ -111,6 +111,13 @@ pub spec fn Timetable.lists(self, start: Minute, trip: Trip) -> Bool {
   }
 }
 
+// Whether the trip's later buses, and the cost of missing the last, are just this timetable's.
+pub spec fn Timetable.bears_out(self, start: Minute, headways: Headways) -> Bool {
+  headways.after_last == @last_bus_minutes and every gap: Minutes {
+    headways.later.has(gap) == (gap > 0 and any next in @starts { next == start + gap })
+  }
+}
+
 // Returns the minute of a service day in which a moment falls, or none if it's too far from that
 // day for a command to name its trips.
 pub fn Timetable.minute_of(self, day: time.Date, moment: Moment) -> Now? {
