@@ -34,12 +34,12 @@
 - Trips outside the duty are taken to be on time, so a bus that's later than one of them is taken to have been overtaken by it. A delay only carries over to the next trip along a link.
 - Until a bus is told GO at a stop, or reports it by DEPARTED, it's taken not to have left there, however late that makes it. It isn't told GO unless that can be saved.
 - Time passing doesn't send an UPDATE by itself. Requests are reconsidered at each change to their duty, which includes every DEPART, DEPARTED, STAY, LINK and UNLINK, even a repeat, a STAY that finds no departure or an UNLINK that finds no link.
-- A saved trip keeps the slack, usual counts, later buses and `last_bus_minutes` that it had at its first change, unless it's altered and follows a new timetable. A LINK is a change to both of its trips. A later trip of its duty counts as a later bus even if that start was added since.
+- A trip that keeps its old timetable keeps its old later buses and `last_bus_minutes` too. A later trip of its duty counts as a later bus even if that start was added since.
 - LINK checks `trip` for `ERR date` and `ERR trip` before it checks `next`. A trip that has kept an old timetable is linked by its own stops and times.
 - The minutes that a bus has waited count throughout its duty, and an UNLINK leaves them with the trip that it's on. A WAIT at a trip's first stop is forgotten if that trip is linked behind one that hasn't ended.
 - A timetable is the one that was last taken if all its values are the same, however the file is laid out. Any other has to be saved before the server starts, so it can't be taken on a full disk.
 - Once a changed zone has passed its own check, the timetable's other changes are checked by the new zone's clock, so they may still be refused. A zone on record that this build's zone data lacks counts as none.
-- A new timetable removes all of its altered trips' links before any duty is reconsidered. A day that no command can name any more keeps its answers.
+- A new timetable removes all of its altered trips' links, and gives the other trips its later buses, before any duty is reconsidered. A day that no command can name any more keeps its answers.
 - Times count from 12 hours before local noon, as in GTFS, so on a night when the clocks change, some in the small hours differ from the wall clock by an hour.
 - A route may have 32 requests on one trip, counting those at stops that the bus has left. A count of riders is at most 1,000, a name is at most 40 characters, and a line at most 1,024 bytes.
 - WATCH also lists the answers of recent days, until a change to a trip four or more days later removes them. It sends nothing for a canceled request.

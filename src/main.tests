@@ -1575,3 +1575,42 @@ test "a saved trip takes a new cost of the last bus and an added bus, and keeps 
     expect plan.contains("station 11:10 leaves=11:13 alighting=8 promised=11:13\n")
   })
 }
+
+test "a duty that's split isn't promised a wait that an added bus makes pointless" {
+  with_link(() => {
+    (starts, answer) =
+      each((`"10:12"`, "PROMISE 10:10"), (`"09:30", "10:12"`, "DECLINE cost saves=0 costs=336"))
+    expect send("red", "ASK {t} station r1 12 10:10") == "DECLINE cost saves=360 costs=1072"
+    expect restart_with(sample().replace(`"10:10"`, starts)) == :taken
+    expect send("red", "WATCH") == "OK\nUPDATE {t} station r1 {answer}"
+  })
+}
+
+test "a day that no command can name keeps its answers" {
+  with_server(() => {
+    (later, answer) = each((24h, "PROMISE 10:27"), (48h, "DECLINE cost saves=46 costs=96"))
+    expect send("red", "ASK {u} market r1 2 10:27") == "DECLINE cost saves=46 costs=96"
+    move_clock(later)
+    expect restart_with(without_last_bus()) == :taken
+    expect send("red", "WATCH") == "OK\nUPDATE {u} market r1 {answer}"
+  })
+}
+
+test "a trip that keeps its old timetable keeps its old later buses too" {
+  with_server(() => {
+    move_clock(70m)
+    expect send("blue", "DEPART {u} depot") == "GO 10:10"
+    expect restart_with(without_last_bus().replace(`"minutes": 42`, `"minutes": 44`)) == :taken
+    expect send("red", "ASK {u} market r1 2 10:27") == "DECLINE cost saves=46 costs=96"
+  })
+}
+
+test "whatever fails as a timetable is taken, saved trips end up with its later buses" {
+  with_server(() => {
+    expect send("red", "ASK {u} market r1 2 10:27") == "DECLINE cost saves=46 costs=96"
+    write_file("timetable.json", without_last_bus())
+    simulate(() => start([]))
+    crash_and_restart()
+    expect send("red", "WATCH") == "OK\nUPDATE {u} market r1 PROMISE 10:27"
+  })
+}

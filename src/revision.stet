@@ -35,8 +35,8 @@ fn is_awaited(trip: Trip, now: Int) -> Bool {
 fn is_under_way(trip: Trip, now: Int) -> Bool {
   claim result == trip.is_running(now)
 
-  trip.stops[0].left is not none
-    and trip.stops[trip.stops.size - 1].left is none
+  trip.stops.first()?.left is not none
+    and trip.stops.last()?.left is none
     and has_time_to_come(trip, now)
 }
 

@@ -135,7 +135,7 @@ pub fn State.reconsider(edit self, timetable: Timetable, id: TripId, now: Now) {
 
 pub spec fn State.only_gains_promises(self, before: State, id: TripId) -> Bool {
   was = before.saved(id) else return true
-  @saved(id) is some(trip) and trip.only_gains_promises(was)
+  @saved(id) is some(trip) and trip.only_gains_promises(was) and trip.headways == was.headways
 }
 
 // The trip and its answers are as they were.
@@ -172,8 +172,8 @@ pub fn State.forget_days_long_before(
 // The timetable alters these trips, or else changes their zone, and riders are counting on them.
 pub data Conflict { trips: List<TripId>, is_about_zone: Bool = false }
 
-// Unlinks the trips that this timetable alters, and forgets each that has to follow it, unless any
-// is in its way.
+// Unlinks the trips that this timetable alters, forgets each that has to follow it, and gives the
+// unaltered ones its later buses, unless any trip is in its way.
 pub fn State.adopt(edit self, timetable: Timetable, moment: Moment) {
   // The timetable that was last taken always starts, and changes nothing.
   spec is_new = (old self).last_taken() != timetable.file
@@ -186,7 +186,7 @@ pub fn State.adopt(edit self, timetable: Timetable, moment: Moment) {
         and is_new
         and (old self).saved(id) is some(trip)
         and trip.has_promise_from(timetable.minutes_into(id.0, moment)) {
-      @only_gains_promises(old self, id) and timetable.lists(id.1, trip)
+      @saved(id) is some(kept) and kept.only_gains_promises(trip) and timetable.lists(id.1, trip)
     }
   }
 
@@ -224,7 +224,7 @@ pub fn State.adopt(edit self, timetable: Timetable, moment: Moment) {
   claim fails == (is_new and any id: TripId { (old self).is_in_the_way(id, timetable, moment) })
 
   // The trips that go are just the altered ones with no request or departure. No other changes,
-  // except that one with a link may gain promises.
+  // except that one may take new headways, and one that does, or has a link, may gain promises.
   claim every id: TripId {
     if succeeds
         and is_new
@@ -232,6 +232,10 @@ pub fn State.adopt(edit self, timetable: Timetable, moment: Moment) {
         and not timetable.lists(id.1, trip)
         and (every stop in trip.stops { stop.requests.is_empty() and stop.left is none }) {
       @saved(id) is none
+    } else if (old self).saved(id) is some(was)
+        and @saved(id) is some(kept)
+        and kept.headways != was.headways {
+      timetable.lists(id.1, was) and kept.only_gains_promises(was)
     } else if (old self).has_link(id) {
       @only_gains_promises(old self, id)
     } else {
@@ -252,11 +256,17 @@ pub fn State.adopt(edit self, timetable: Timetable, moment: Moment) {
   @check_for_conflict(timetable, moment)
 
   forgotten = @trips_where((id, trip) => fate(timetable, id, trip, moment) is :forgotten)
-  @unlink_altered(timetable, moment)
-  spec unlinked = self
+
+  // These both come first, so that nothing is promised on the strength of a bus or a link that's
+  // about to go.
+  unlinked = @unlink_altered(timetable)
+  updated = @update_headways(timetable)
+  @reconsider_each(unlinked + updated, timetable, moment)
+
+  spec reconsidered = self
   for done, id in forgotten {
     invariant every other: TripId {
-      if forgotten[..done].has(other) { @saved(other) is none } else { @keeps(unlinked, other) }
+      if forgotten[..done].has(other) { @saved(other) is none } else { @keeps(reconsidered, other) }
     }
 
     @forget(id)
@@ -289,10 +299,58 @@ spec fn State.is_in_the_way(self, id: TripId, timetable: Timetable, moment: Mome
     or (trip.is_running(now) and not timetable.starts.has(id.1))
 }
 
-// All of the links go first, so that nothing is promised for a duty that's about to be split again.
-fn State.unlink_altered(edit self, timetable: Timetable, moment: Moment) {
-  claim every id: TripId { @only_gains_promises(old self, id) }
-  claim every id: TripId { (old self).has_link(id) or @keeps(old self, id) }
+// Gives each unaltered trip the timetable's headways, and returns those that had others.
+fn State.update_headways(edit self, timetable: Timetable) -> List<TripId> {
+  claim every id: TripId { @has_headways_of(timetable, id) }
+  claim every id: TripId {
+    if result.has(id) { @has_new_headways(old self, timetable, id) } else { @keeps(old self, id) }
+  }
+
+  var updated = List<TripId>()
+  ids = @trips_where((id, trip) => not timetable.alters(id.1, trip))
+  for done, id in ids {
+    invariant every other in ids[..done] { @has_headways_of(timetable, other) }
+    invariant every other: TripId {
+      if updated.has(other) {
+        @has_new_headways(old self, timetable, other)
+          and @saved(other)?.headways == timetable.headways(other.1)
+      } else {
+        @keeps(old self, other)
+      }
+    }
+
+    trip = @trips.get(id) else panic("those trips are saved")
+    headways = timetable.headways(id.1)
+    if trip.headways == headways { continue }
+    @trips.put(id, Trip(trip.stops, headways, trip.hold))
+    updated.push(id)
+  }
+
+  updated
+}
+
+// Or else the trip isn't saved, or is altered.
+spec fn State.has_headways_of(self, timetable: Timetable, id: TripId) -> Bool {
+  trip = @saved(id) else return true
+  not timetable.lists(id.1, trip) or timetable.bears_out(id.1, trip.headways)
+}
+
+// The trip is unaltered, and its headways are all that has changed.
+spec fn State.has_new_headways(self, before: State, timetable: Timetable, id: TripId) -> Bool {
+  before.saved(id) is some(was)
+    and @saved(id) is some(trip)
+    and timetable.lists(id.1, was)
+    and trip.headways != was.headways
+    and identical(trip.stops, was.stops)
+    and trip.hold == was.hold
+}
+
+// Returns the trips at both ends of each link that it removed.
+fn State.unlink_altered(edit self, timetable: Timetable) -> List<TripId> {
+  claim every id: TripId {
+    if result.has(id) or @has_link(id) { (old self).has_link(id) }
+  }
+
   claim every id: TripId {
     @link_from(id)
       == if (old self).loses_link(timetable, id) { none } else { (old self).link_from(id) }
@@ -317,12 +375,27 @@ fn State.unlink_altered(edit self, timetable: Timetable, moment: Moment) {
     }
   }
 
-  for id in ends {
+  ends
+}
+
+// Reconsiders each duty that has any of these trips, just once, since a long one can take seconds.
+fn State.reconsider_each(edit self, ids: [TripId], timetable: Timetable, moment: Moment) {
+  claim every id: TripId { @only_gains_promises(old self, id) }
+  claim every id: TripId { ids.has(id) or @has_link(id) or @keeps(old self, id) }
+
+  var done = Set<TripId>()
+  for id in ids {
     invariant every other: TripId { @only_gains_promises(old self, other) }
-    invariant every other: TripId { (old self).has_link(other) or @keeps(old self, other) }
+    invariant every other: TripId {
+      ids.has(other) or @has_link(other) or @keeps(old self, other)
+    }
+
+    if done.has(id) { continue }
 
     // Nothing more is promised on a day that no command can name.
-    if timetable.minute_of(id.0, moment) is some(now) { @reconsider(timetable, id, now) }
+    now = timetable.minute_of(id.0, moment) else continue
+    @reconsider(timetable, id, now)
+    done.extend(@links_on(id.0).duty_of(id.1).map(start => (id.0, start)))
   }
 }
 

@@ -86,10 +86,16 @@ fn invalid(take reason: LogLine) -> error.Error { config.invalid("--timetable", 
 
 // Returns the trip that starts then, as it is before anything has happened to it.
 pub fn Timetable.trip(self, start: Minute) -> Trip {
-  index = @starts.find(start) else fail Rejection.trip
+  if not @starts.has(start) { fail Rejection.trip }
   stops = @stops.map(stop => Stop(stop.name, start + stop.minutes, stop.slack, stop.alighting))
-  later: List<Minutes> = @starts[index + 1..].map(next => next - start)
-  Trip(stops, Headways { later, after_last: @last_bus_minutes })
+  Trip(stops, @headways(start))
+}
+
+pub fn Timetable.headways(self, start: Minute) -> Headways {
+  claim @bears_out(start, result)
+
+  later: List<Minutes> = @starts.filter(next => next > start).map(next => next - start)
+  Headways { later, after_last: @last_bus_minutes }
 }
 
 // Whether this drops a saved trip's start, or changes its stops' number, names, order or times.

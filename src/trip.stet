@@ -55,8 +55,7 @@ pub spec fn Trip.is_running(self, now: Int) -> Bool {
 
 // It has the same times, counts, requests and departures, and has lost no promise.
 pub spec fn Trip.only_gains_promises(self, before: Trip) -> Bool {
-  @headways == before.headways
-    and @stops.size == before.stops.size
+  @stops.size == before.stops.size
     and every at, stop in before.stops { @stops[at].only_gains_promises(stop) }
 }
 
