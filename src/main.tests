@@ -438,6 +438,34 @@ test "a feeder that has made up time can hand back what it doesn't need" {
   })
 }
 
+test "RELEASE gives up a wait that none of the riders can catch" {
+  with_server(() => {
+    expect send("red", "ASK {trip} market r1 8 09:26") == "PROMISE 09:26"
+    expect send("red", "ASK {trip} market r1 8 10:15")
+      == "DECLINE cost saves=40 costs=1470 promised=09:26"
+    expect send("green", "WATCH") == "OK"
+    expect send("green", "ASK {trip} depot g1 40 09:17") == """
+      DECLINE promise stop=market
+      UPDATE {trip} depot g1 DECLINE promise stop=market
+      """
+    expect send("red", "RELEASE {trip} market r1") == "OK"
+    expect receive("green") == "UPDATE {trip} depot g1 PROMISE 09:17"
+    expect send("red", "PLAN {trip}").contains("market 09:20 leaves=09:27 alighting=4\n")
+  })
+}
+
+test "RELEASE ends a wait when the last rider comes who can catch it" {
+  with_server(() => {
+    expect send("red", "ASK {trip} market r1 8 09:26") == "PROMISE 09:26"
+    ask = "ASK {trip} market r1 2 09:21-09:28"  // They come at 09:24 and 09:28.
+    expect send("red", ask) == "DECLINE cost saves=52 costs=62 promised=09:26"
+    for _ in 0..2 {
+      expect send("red", "RELEASE {trip} market r1") == "OK"
+      expect send("red", ask) == "DECLINE cost saves=52 costs=100 promised=09:24"
+    }
+  })
+}
+
 test "riders who have got on still count if their route sends CANCEL" {
   with_server(() => {
     expect send("red", "ASK {trip} depot r1 40 09:10") == "ONTIME 09:10"
