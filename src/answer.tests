@@ -80,9 +80,7 @@ fn Day.step(edit self) {
     }
     (4, some(party)) => {
       @duty.release(at, feeder_of(who))
-      is_needed = party.last > @model.places[at].due
-      promised = if is_needed { party.promised.map(time => min(time, party.last)) } else { none }
-      @model.put(Party { ..party, promised })
+      @model.release(party)
     }
     (5..=6, some(party)) => if @model.offer(party) is some(until) { @accept(party, until) }
     (7, some(party)) => @accept(party, party.first - 1 + @rng.below(party.last - party.first + 3))

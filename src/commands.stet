@@ -11,6 +11,7 @@ import ./rejection { Rejection }
 import ./replies { Reply }
 import ./request { Feeder }
 import ./state { State }
+import ./stop { strands_no_rider }
 import ./timetable { Timetable, TripId }
 import ./units { Name, Now, Turn }
 
@@ -242,7 +243,8 @@ spec fn Session.may_make(self, change: Change, at: Int, before: Duty, after: Dut
 
         match change {
           :ask(bus, _) if is_callers and bus == feeder.bus => keeps_promise
-          :release(bus) if is_callers and bus == feeder.bus => keeps_request
+          :release(bus) if is_callers and bus == feeder.bus =>
+            keeps_request and strands_no_rider(feeder, was, after.stops[i])
           :cancel(bus) if is_callers and bus == feeder.bus => true
           else => keeps_request and keeps_promise
         }

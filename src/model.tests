@@ -205,6 +205,12 @@ pub fn Model.settle(edit self) {
   }
 }
 
+pub fn Model.release(edit self, party: Party) {
+  held_for =
+    party.arrivals().filter(arrival => @places[party.at].due < arrival <= (party.promised else 0))
+  @put(Party { ..party, promised: held_for.max() })
+}
+
 // Takes a DEPARTED, and returns the reply.
 pub fn Model.report(edit self, first: Int, times: [Int]) -> Text {
   if first > 0 and @places[first - 1].left is none { return "ERR order" }

@@ -12,6 +12,8 @@ pub spec fn Estimate.share_by(self, time: Int) -> Int {
   @riders * max(0, min(time - @first + 1, minutes)) / minutes
 }
 
+pub spec fn Estimate.has_rider_at(self, time: Int) -> Bool { @share_by(time) > @share_by(time - 1) }
+
 // How many of them catch a bus that leaves at `time`, rounded down.
 pub fn Estimate.ready_by(self, time: Int) -> Riders {
   claim result == @share_by(time)

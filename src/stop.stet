@@ -131,14 +131,21 @@ pub fn Stop.promise(edit self, feeder: Feeder, until: Minute) {
   @promises[feeder] = max(until, @promises.get(feeder) else until)
 }
 
-// The feeder can still count on each minute that its latest estimate needs, and on no others. If
-// the timetable covers them all, it holds no promise that could be in another wait's way.
+// Each of the feeder's riders who could count on the bus still can.
+pub spec fn strands_no_rider(feeder: Feeder, before: Stop, after: Stop) -> Bool {
+  estimate = before.requests.get(feeder) else return true
+  every time: Minute {
+    if estimate.has_rider_at(time) and before.assures(feeder, time) { after.assures(feeder, time) }
+  }
+}
+
+// And any promise that's left ends just as one of them comes, who would miss the bus without it.
 pub spec fn keeps_what_is_needed(feeder: Feeder, before: Stop, after: Stop) -> Bool {
   estimate = before.requests.get(feeder) else return false
-  needed = max(estimate.last, before.scheduled)
-  (needed > before.scheduled or not after.promises.has(feeder)) and every time: Minute {
-    after.assures(feeder, time) == (before.assures(feeder, time) and time <= needed)
-  }
+  strands_no_rider(feeder, before, after)
+    and if after.promises.get(feeder) is some(time) {
+      time > before.scheduled and estimate.has_rider_at(time) and before.assures(feeder, time)
+    }
 }
 
 // Gives up as much of a promise as the feeder's latest estimate doesn't need.
