@@ -23,6 +23,24 @@ pub fn Estimate.ready_by(self, time: Int) -> Riders {
   @riders * (time - @first + 1) / (@last - @first + 1)
 }
 
+// When the last of them comes, of those who come after the one time and by the other.
+pub fn Estimate.last_arrival(self, after: Minute, until: Minute) -> Minute? {
+  claim if result is some(time) { after < time <= until and @has_rider_at(time) }
+  claim every time: Minute {
+    if (result else after) < time <= until { not @has_rider_at(time) }
+  }
+
+  for time in reverse after + 1..until + 1 {
+    invariant every later: Minute {
+      if time <= later <= until { not @has_rider_at(later) }
+    }
+
+    if @ready_by(time) > @ready_by(time - 1) { return time }
+  }
+
+  none
+}
+
 test "riders arrive evenly through the window" {
   estimate = Estimate { riders: 7, first: 10, last: 12 }
   expect [9, 10, 11, 12, 13].map(time => estimate.ready_by(time)) == [0, 2, 4, 7, 7]

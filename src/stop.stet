@@ -148,7 +148,7 @@ pub spec fn keeps_what_is_needed(feeder: Feeder, before: Stop, after: Stop) -> B
     }
 }
 
-// Gives up as much of a promise as the feeder's latest estimate doesn't need.
+// Ends a promise when the last rider comes that it holds the bus for, by the latest estimate.
 pub fn Stop.release(edit self, feeder: Feeder) {
   claim changes_only(feeder, old self, self)
   claim if (old @requests).has(feeder) {
@@ -159,10 +159,10 @@ pub fn Stop.release(edit self, feeder: Feeder) {
 
   estimate = @requests.get(feeder) else fail Rejection.request
   promised = @promises.get(feeder) else return
-  if estimate.last <= @scheduled {
-    @promises.retain((holder, _) => holder != feeder)
+  if estimate.last_arrival(after: @scheduled, until: promised) is some(time) {
+    @promises[feeder] = time
   } else {
-    @promises[feeder] = min(promised, estimate.last)
+    @promises.retain((holder, _) => holder != feeder)
   }
 }
 
