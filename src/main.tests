@@ -1642,3 +1642,29 @@ test "whatever fails as a timetable is taken, saved trips end up with its later 
     expect send("red", "WATCH") == "OK\nUPDATE {u} market r1 PROMISE 10:27"
   })
 }
+
+// ## Asking on a connection that's watching
+
+test "a watcher is told when its offer is ruled out by a request that came at the same time" {
+  with_server(() => {
+    expect send("red", "WATCH") == "OK"
+    expect send("green", "ASK {t} station g1 3 09:43") == "PROMISE 09:43"
+    (declined, offered) = ("DECLINE promise stop=station", "OFFER 09:27 saves=318 costs=84")
+    update = "UPDATE {t} market r1"
+    expect send("red", "ASK {t} market r1 33 09:36") == "{declined}\n{update} {declined}"
+    (reply, rival) = simulate(
+      only: [],
+      () => tasks.all(
+        () => send("red", "ASK {t} market r1 33 09:26-09:36"),
+        () => send("green", "ASK {t} station g2 2 09:41"),
+      ),
+    )
+    expect rival == "PROMISE 09:41"
+    outcomes = [
+      "{declined}",
+      "{offered}\n{update} {declined}",
+      "{offered}\n{update} {offered}\n{update} {declined}",
+    ]
+    expect outcomes.has("{reply}\n{receive("red")}".trim_end())
+  })
+}
