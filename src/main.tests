@@ -5,6 +5,7 @@
 //     leaves     09:10  09:20   09:28   09:40    09:52
 //     slack             0       1       3        2
 //     alighting         4       10      8        12
+import random
 import tasks
 import server/scenarios {
   close, checkpoint, move_clock, send_sigterm, wait, power_loss, set_disk_fault, start, stored_rows,
@@ -1666,5 +1667,51 @@ test "a watcher is told when its offer is ruled out by a request that came at th
       "{offered}\n{update} {offered}\n{update} {declined}",
     ]
     expect outcomes.has("{reply}\n{receive("red")}".trim_end())
+  })
+}
+
+const estimates: [Str] = ["33 09:36", "33 09:26-09:36", "1 09:27", "1 09:20"]
+
+// Each of these can change the answer to r1 at the market, or change it back.
+const rival_commands: List<(Text, Text)> = [
+  ("green", "ASK {t} station g2 2 09:41"),
+  ("green", "CANCEL {t} station g2"),
+  ("blue", "DEPART {t} market"),
+  ("blue", "STAY {t} market"),
+  ("blue", "COUNT {t} school 0"),
+  ("blue", "COUNT {t} school 90"),
+  ("red", "ASK {t} market r1 1 09:27"),
+  ("red", "ASK {t} market r1 1 09:20"),
+  ("red", "RELEASE {t} market r1"),
+  ("red", "CANCEL {t} market r1"),
+]
+
+test "whatever races with its ASK, a watcher ends up with the latest answer" (seed: u64) {
+  with_server(() => {
+    var rng = random.new(seed), rivals = List<(Text, Text)>()
+    for i, (route, line) in rival_commands {
+      sign_in("rival {i}", route)
+      rivals.push(("rival {i}", line))
+    }
+
+    sign_in("checker", "red")
+    expect send("green", "ASK {t} station g1 3 09:43") == "PROMISE 09:43"
+    move_clock(20m)
+    expect send("blue", "DEPARTED {t} depot 09:10") == "OK"
+    expect send("red", "WATCH") == "OK"
+
+    for _ in 0..20 {
+      rng.shuffle(edit rivals)
+      var lines = copy rivals[..5]
+      asked_at = rng.below(lines.size)
+      lines.insert(asked_at, ("red", "ASK {t} market r1 {estimates[rng.below(estimates.size)]}"))
+      replies =
+        simulate(only: [], () => tasks.map(lines, ((connection, line)) => send(connection, line)))
+
+      heard = "{replies[asked_at]}\n{receive("red")}"
+      update = "UPDATE {t} market r1 "
+      (_, listed) = send("checker", "WATCH").cut_text("OK\n{update}")
+      if listed is some(latest) { expect heard.lines().last()?.trim_prefix(update) == latest }
+    }
   })
 }
