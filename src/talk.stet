@@ -5,12 +5,14 @@ import server/auth_throttle
 import server/config
 import server/listener
 import server/rules
+import ./answer { Answer }
 import ./commands { Session }
 import ./protocol
 import ./rejection { Rejection }
 import ./replies
 import ./state { Answers, database }
-import ./timetable { Timetable }
+import ./timetable { Timetable, TripId }
+import ./units { Name }
 
 const max_line_size = 1_024
 
@@ -68,6 +70,12 @@ fn next_line(edit connection: listener.Connection, edit watcher: Watcher?) -> Li
 // A connection that has sent WATCH, and the answers that it has been sent since.
 type Watcher { route: Text, sent: Answers = Map() }
 
+// The answer may change back before the next look at the state. So after a reply that differs from
+// the last UPDATE, another is due, whatever the answer is by then.
+fn Watcher.note_reply(edit self, id: TripId, stop: Name, bus: Name, told: Answer) {
+  if @sent.get((id, stop, bus)) != told { @sent.swap_remove((id, stop, bus)) }
+}
+
 // A client that falls behind skips to the latest answers, so nothing queues up for it.
 fn Watcher.send_updates_until_line(edit self, edit connection: listener.Connection) -> List<u8> {
   loop {
@@ -96,9 +104,17 @@ fn respond(session: Session, edit watcher: Watcher?, line: [u8]) -> Text {
       "OK"
     }
     :plan(id) => session.plan(database.state(), Clock.now(), id)
-    :change(id, stop, change) => database.change(rules.no_caller(), (state, tx) => {
-      replies.for_change(session.apply(edit state, tx.now, id, stop, change))
-    })
+    :change(id, stop, change) => {
+      reply = database.change(rules.no_caller(), (state, tx) => {
+        session.apply(edit state, tx.now, id, stop, change)
+      })
+
+      if change is :ask(bus, _) and reply is :answer(told) and edit watcher is some(active) {
+        active.note_reply(id, stop, bus, told)
+      }
+
+      replies.for_change(reply)
+    }
     :link(id, next, turn) => database.change(rules.no_caller(), (state, tx) => {
       replies.for_change(session.link(edit state, tx.now, id, next, turn))
     })
