@@ -1,8 +1,5 @@
 # Notes
 
-## Open questions
-- **What should STAY do once the bus is on record as having left the next stop too?** The ticket answers every STAY with `OK`, and lets it change no other departure. But the bus would then have left a stop without leaving the one before, and its next GO there would be out of order, against rule 9. So that STAY gets `ERR order`, even if the next stop is on a linked trip. The bus can take back several departures, latest first.
-
 ## Rules that must always hold
 1. My bus never leaves a stop before the timetable says.
 2. If I was promised a wait, the bus doesn't leave before it's over, unless my own route gives it up.
@@ -16,6 +13,9 @@
 10. No command changes a request, promise or answer in a duty that it doesn't touch, apart from forgetting old days.
 11. The timetable that was last taken always starts, and changes no trip.
 12. STAY changes no other departure, and no request or count, and it shortens no promise.
+13. A STAY gets `ERR order` once the duty's next stop has been left, even if that's on a linked trip.
+14. RELEASE never makes one of my riders miss a bus that my promise held for them, and keeps no minute that none of them needs.
+15. Once commands stop, a watching route isn't left with an old answer.
 
 ## Other rules
 - A new estimate can lengthen a promise, but never shortens it. A promise also stands when it's no longer worth its cost, so a bus waits for nothing if the route that holds one forgets to give it up.
