@@ -2,7 +2,8 @@
 # Runs the built server on a long route: a promise survives a kill, the other two routes fill
 # their quotas with the largest requests, the bus sends the longest report and takes it all back,
 # and a timetable that moves the start is refused. Then one bus runs that route for all of a service
-# day, with full quotas on each trip. The test runner sets PROGRAM and PORT.
+# day, with full quotas on each trip, which stop a change of zone and are reconsidered for an added
+# bus. The test runner sets PROGRAM and PORT.
 set -e
 trap 'kill "$pid" 2> /dev/null || true' EXIT
 
@@ -37,6 +38,14 @@ expect_reply() {
 sign_in() {
   connect
   expect_reply "HELLO the-test-token-of-$1" 'OK blue'
+}
+
+# Exits with an error unless the timetable that the sed script $1 makes is refused for the trip $2.
+expect_refusal() {
+  sed "$1" timetable.json > other.json
+  code=0
+  timeout 20 "$PROGRAM" --listen "127.0.0.1:$PORT" --timetable other.json 2> refusal.txt || code=$?
+  [[ $code == 2 && $(< refusal.txt) == *" $2 "* ]] || { echo "$1 gave $code"; exit 1; }
 }
 
 start_server
@@ -82,10 +91,7 @@ expect_reply "DEPART $past s1" 'ERR order'
 kill "$pid"
 wait "$pid" || { echo "the server didn't exit cleanly on SIGTERM"; exit 1; }
 
-sed 's/12:00/12:01/' timetable.json > moved.json
-code=0
-timeout 20 "$PROGRAM" --listen "127.0.0.1:$PORT" --timetable moved.json 2> refusal.txt || code=$?
-[[ $code == 2 && $(< refusal.txt) == *" $trip "* ]] || { echo "a moved start gave $code"; exit 1; }
+expect_refusal 's/12:00/12:01/' "$trip"
 
 rm -r data
 sed -i 's/"12:00"/"00:00", "06:40", "13:20", "20:00", "26:40", "33:20", "40:00"/; s/2879/90/' \
@@ -113,6 +119,16 @@ start_server
 sign_in red
 expect_reply "ASK $(nth_trip 6) s1 b1 1000 40:03" 'PROMISE 40:03'
 expect_reply "ASK $(nth_trip 0) s1 b1 1000 47:59" "DECLINE promise stop=s1 trip=$(nth_trip 6)"
+
+kill "$pid"
+wait "$pid"
+expect_refusal 's,UTC,Asia/Tokyo,' "$(nth_trip 6)"
+sed -i 's/"40:00"/"40:00", "40:04"/' timetable.json
+start_server
+sign_in red
+expect_reply "ASK $(nth_trip 6) s1 b1 1000 40:06" 'DECLINE cost saves=0 * promised=40:03'
+expect_reply "RELEASE $(nth_trip 6) s1 b1" OK
+expect_reply "ASK $(nth_trip 6) s1 b1 1000 40:02" 'ONTIME 40:02'
 sign_in blue
 expect_reply "DEPART $(nth_trip 6) s0" 'ERR order'
 expect_reply "STAY $(nth_trip 6) s0" OK
