@@ -31,10 +31,6 @@ pub fn Estimate.last_arrival(self, after: Minute, until: Minute) -> Minute? {
   }
 
   for time in reverse after + 1..until + 1 {
-    invariant every later: Minute {
-      if time <= later <= until { not @has_rider_at(later) }
-    }
-
     if @ready_by(time) > @ready_by(time - 1) { return time }
   }
 

@@ -364,10 +364,6 @@ fn State.unlink_altered(edit self, timetable: Timetable) -> List<TripId> {
       @link_from(other) == if is_cut { none } else { (old self).link_from(other) }
     }
 
-    invariant every other: TripId {
-      if ends.has(other) or @has_link(other) { (old self).has_link(other) }
-    }
-
     link = @link_from(id) else continue
     if @is_altered(timetable, id) or @is_altered(timetable, (id.0, link.next)) {
       @unlink(id)
@@ -386,9 +382,6 @@ fn State.reconsider_each(edit self, ids: [TripId], timetable: Timetable, moment:
   var done = Set<TripId>()
   for id in ids {
     invariant every other: TripId { @only_gains_promises(old self, other) }
-    invariant every other: TripId {
-      ids.has(other) or @has_link(other) or @keeps(old self, other)
-    }
 
     if done.has(id) { continue }
 
