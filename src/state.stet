@@ -329,7 +329,7 @@ fn State.update_headways(edit self, timetable: Timetable) -> List<TripId> {
   updated
 }
 
-// Or else the trip isn't saved, or is altered.
+// This asks nothing of a trip that's altered, or isn't saved.
 spec fn State.has_headways_of(self, timetable: Timetable, id: TripId) -> Bool {
   trip = @saved(id) else return true
   not timetable.lists(id.1, trip) or timetable.bears_out(id.1, trip.headways)
