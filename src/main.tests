@@ -1715,3 +1715,97 @@ test "whatever races with its ASK, a watcher ends up with the latest answer" (se
     }
   })
 }
+
+// ## Odd cases
+
+test "LINK checks all of its first trip before its second" {
+  with_server(() => {
+    expect send("blue", "LINK 2027-03-01/09:11 2027-03-09/10:10 15") == "ERR trip"
+  })
+}
+
+test "requests at a stop that the bus has left still count toward their own route's limit" {
+  with_server(() => {
+    for bus in 1..=32 {
+      expect send("red", "ASK {t} depot r{bus} 1 09:10") == "ONTIME 09:10"
+    }
+
+    move_clock(10m)
+    expect send("blue", "DEPART {t} depot") == "GO 09:10"
+    expect send("red", "ASK {t} market r33 1 09:21") == "ERR many"
+    expect send("green", "ASK {t} market g1 1 09:21") == "PROMISE 09:21"
+  })
+}
+
+test "the minutes waited are forgotten if their trip is linked behind one that hasn't ended" {
+  with_server(() => {
+    (is_linked, answer) = each((false, "DECLINE cost saves=55 costs=68"), (true, "PROMISE 09:15"))
+    move_clock(10m)
+    expect send("red", "ASK {t} depot r1 1 09:14") == "PROMISE 09:14"
+    expect send("blue", "DEPART {t} depot") == "WAIT 09:14"
+    move_clock(4m)
+    expect send("red", "CANCEL {t} depot r1") == "OK"
+    if is_linked {
+      expect send("blue", "LINK {s} {t} 0") == "OK"
+      expect send("blue", "UNLINK {s}") == "OK"
+    }
+
+    expect send("red", "ASK {t} depot r1 1 09:15") == answer
+  })
+}
+
+test "changes that come with a new time zone are checked by its clock" {
+  with_server(() => {
+    move_clock(53m)
+    expect send("red", "ASK {t} market r1 1 09:20") == "ONTIME 09:20"
+    expect restart_with(with_market_moved().replace("Europe/London", "America/New_York"))
+      == :refused([t])
+    expect restart_with(in_zone("America/New_York")) == :taken
+  })
+}
+
+test "a refused timetable's log says whether its time zone or its trips are the cause" {
+  with_server(() => {
+    (changed, cause) = each(
+      (with_market_moved(), "it alters the trips above"),
+      (in_zone("GB"), "it changes the time zone of the trips above"),
+      (in_zone("GB").replace("09:10", "09:12"), "it changes the time zone of the trips above"),
+    )
+    expect send("red", "ASK {t} depot r1 8 09:14") == "PROMISE 09:14"
+    since = checkpoint()
+    expect restart_with(changed) == :refused([t])
+    expect since.was_logged(cause)
+  })
+}
+
+test "the bus may send WATCH, but is sent nothing" {
+  with_server(() => {
+    expect send("blue", "WATCH") == "OK"
+    expect send("red", "ASK {t} market r1 8 09:26") == "PROMISE 09:26"
+    expect send("red", "CANCEL {t} market r1") == "OK"
+    expect receive("blue") == ""
+  })
+}
+
+test "a line may have 1,024 bytes, and one more closes the connection" {
+  with_server(() => {
+    line = "DEPART {t} depot".pad_end(1_024)
+    expect send("blue", line) == "WAIT 09:10"
+    reply = write_bytes("blue", "{line} \n", 1s)
+    expect reply.bytes() == "ERR command\n"
+    expect reply.is_closed()
+  })
+}
+
+test "the server doesn't start with just one stop, or for a route that has no token" {
+  with_server(() => {
+    (through_depot, _) = sample().cut_text("},")
+    (broken, reason) = each(
+      (through_depot + "}]}", "a route needs at least two stops"),
+      (sample().replace("blue", "yellow"), "there's none for this route's own bus"),
+    )
+    since = checkpoint()
+    expect restart_with(broken) == :refused([])
+    expect since.was_logged(reason)
+  })
+}
