@@ -17,7 +17,6 @@ import ./units { format_time }
 with scenarios
 
 const timetable_file: [u8] = embed "../timetable.json"
-const trip = "2027-03-01/09:10"
 
 const routes: [Str] = ["blue", "red", "green"]
 
@@ -52,36 +51,36 @@ fn receive(connection: Str) -> Text {
 
 test "the bus leaves each stop in turn, and not before the timetable" {
   with_server(() => {
-    expect send("blue", "DEPART {trip} depot") == "WAIT 09:10"
+    expect send("blue", "DEPART {t} depot") == "WAIT 09:10"
     move_clock(9m)
-    expect send("blue", "DEPART {trip} depot") == "WAIT 09:10"
+    expect send("blue", "DEPART {t} depot") == "WAIT 09:10"
     move_clock(1m)
-    expect send("blue", "DEPART {trip} market") == "ERR order"
-    expect send("blue", "DEPART {trip} depot") == "GO 09:10"
-    expect send("blue", "DEPART {trip} market") == "WAIT 09:20"
+    expect send("blue", "DEPART {t} market") == "ERR order"
+    expect send("blue", "DEPART {t} depot") == "GO 09:10"
+    expect send("blue", "DEPART {t} market") == "WAIT 09:20"
     move_clock(5m)
-    expect send("blue", "DEPART {trip} depot") == "GO 09:10"
+    expect send("blue", "DEPART {t} depot") == "GO 09:10"
   })
 }
 
 test "a clock that's set back doesn't put departures out of order" {
   with_server(() => {
     move_clock(25m)
-    expect send("blue", "DEPART {trip} depot") == "GO 09:25"
+    expect send("blue", "DEPART {t} depot") == "GO 09:25"
     move_clock(-6m)
-    expect send("blue", "DEPART {trip} market") == "WAIT 09:20"
+    expect send("blue", "DEPART {t} market") == "WAIT 09:20"
     move_clock(5m)
-    expect send("blue", "DEPART {trip} market") == "ERR order"
+    expect send("blue", "DEPART {t} market") == "ERR order"
     move_clock(1m)
-    expect send("blue", "DEPART {trip} market") == "GO 09:25"
+    expect send("blue", "DEPART {t} market") == "GO 09:25"
     move_clock(-1m)
-    expect send("blue", "DEPART {trip} market") == "GO 09:25"
+    expect send("blue", "DEPART {t} market") == "GO 09:25"
   })
 }
 
 test "a command has to name a real trip and stop" {
   with_server(() => {
-    expect send("blue", "DEPART {trip} moon") == "ERR stop"
+    expect send("blue", "DEPART {t} moon") == "ERR stop"
     expect send("blue", "DEPART 2027-03-01/09:11 depot") == "ERR trip"
     expect send("blue", "DEPART 2027-03-02/09:10 depot") == "WAIT 09:10"
     expect send("blue", "DEPART 9999-12-31/09:10 depot") == "ERR date"
@@ -93,7 +92,7 @@ test "a command has to name a real trip and stop" {
 test "a line that isn't a command closes the connection" {
   with_server(() => {
     line = each("FLY", "x".repeat(2_000))
-    reply = write_bytes("blue", "{line}\nDEPART {trip} depot\n", 1s)
+    reply = write_bytes("blue", "{line}\nDEPART {t} depot\n", 1s)
     expect reply.bytes() == "ERR command\n"
     expect reply.is_closed()
   })
@@ -101,25 +100,25 @@ test "a line that isn't a command closes the connection" {
 
 test "a caller without a token is turned away" {
   with_server(() => {
-    line = each("HELLO guess", "HELLO", "DEPART {trip} depot")
-    reply = write_bytes("stranger", "{line}\nDEPART {trip} depot\n", 1s)
+    line = each("HELLO guess", "HELLO", "DEPART {t} depot")
+    reply = write_bytes("stranger", "{line}\nDEPART {t} depot\n", 1s)
     expect reply.bytes() == "ERR token\n"
     expect reply.is_closed()
   })
 }
 
 test "only the bus speaks for the bus" {
-  with_server(() => { expect send("red", "DEPART {trip} depot") == "ERR role" })
+  with_server(() => { expect send("red", "DEPART {t} depot") == "ERR role" })
 }
 
 test "the plan shows the bus's delay and its latest counts" {
   with_server(() => {
     move_clock(13m)
-    expect send("blue", "DEPART {trip} depot") == "GO 09:13"
-    expect send("blue", "COUNT {trip} school 25") == "OK"
-    expect send("blue", "COUNT {trip} school 1001") == "ERR value"
-    expect send("red", "COUNT {trip} school 0") == "ERR role"
-    expect send("red", "PLAN {trip}") == """
+    expect send("blue", "DEPART {t} depot") == "GO 09:13"
+    expect send("blue", "COUNT {t} school 25") == "OK"
+    expect send("blue", "COUNT {t} school 1001") == "ERR value"
+    expect send("red", "COUNT {t} school 0") == "ERR role"
+    expect send("red", "PLAN {t}") == """
       PLAN 5
       depot 09:10 left=09:13 alighting=0
       market 09:20 leaves=09:23 alighting=4
@@ -132,40 +131,39 @@ test "the plan shows the bus's delay and its latest counts" {
 
 test "a promise holds the bus" {
   with_server(() => {
-    expect send("red", "ASK {trip} market r1 6 09:24") == "PROMISE 09:24"
-    expect send("red", "PLAN {trip}")
-      .contains("market 09:20 leaves=09:24 alighting=4 promised=09:24")
+    expect send("red", "ASK {t} market r1 6 09:24") == "PROMISE 09:24"
+    expect send("red", "PLAN {t}").contains("market 09:20 leaves=09:24 alighting=4 promised=09:24")
     move_clock(10m)
-    expect send("blue", "DEPART {trip} depot") == "GO 09:10"
+    expect send("blue", "DEPART {t} depot") == "GO 09:10"
     move_clock(13m)
-    expect send("blue", "DEPART {trip} market") == "WAIT 09:24"
+    expect send("blue", "DEPART {t} market") == "WAIT 09:24"
     move_clock(1m)
-    expect send("blue", "DEPART {trip} market") == "GO 09:24"
-    expect send("green", "ASK {trip} market g1 50 09:25") == "LEFT 09:24"
+    expect send("blue", "DEPART {t} market") == "GO 09:24"
+    expect send("green", "ASK {t} market g1 50 09:25") == "LEFT 09:24"
   })
 }
 
 test "a refusal says why" {
   with_server(() => {
-    expect send("red", "ASK {trip} market r1 1 09:27") == "DECLINE cost saves=53 costs=96"
-    expect send("green", "ASK {trip} station g1 2 09:42") == "PROMISE 09:42"
-    expect send("red", "ASK {trip} market r1 40 09:27") == "DECLINE promise stop=station"
+    expect send("red", "ASK {t} market r1 1 09:27") == "DECLINE cost saves=53 costs=96"
+    expect send("green", "ASK {t} station g1 2 09:42") == "PROMISE 09:42"
+    expect send("red", "ASK {t} market r1 40 09:27") == "DECLINE promise stop=station"
   })
 }
 
 test "riders who are on time need no promise, and so don't block anyone" {
   with_server(() => {
-    expect send("green", "ASK {trip} station g1 2 09:40") == "ONTIME 09:40"
-    expect send("red", "ASK {trip} market r1 40 09:27") == "PROMISE 09:27"
+    expect send("green", "ASK {t} station g1 2 09:40") == "ONTIME 09:40"
+    expect send("red", "ASK {t} market r1 40 09:27") == "PROMISE 09:27"
   })
 }
 
 test "a new estimate can lengthen a promise, but never shortens it" {
   with_server(() => {
-    expect send("red", "ASK {trip} market r1 2 09:23") == "PROMISE 09:23"
-    expect send("red", "ASK {trip} market r1 2 09:24") == "PROMISE 09:24"
-    expect send("red", "ASK {trip} market r1 2 09:15") == "PROMISE 09:24"
-    expect send("red", "ASK {trip} market r1 2 09:30")
+    expect send("red", "ASK {t} market r1 2 09:23") == "PROMISE 09:23"
+    expect send("red", "ASK {t} market r1 2 09:24") == "PROMISE 09:24"
+    expect send("red", "ASK {t} market r1 2 09:15") == "PROMISE 09:24"
+    expect send("red", "ASK {t} market r1 2 09:30")
       == "DECLINE cost saves=100 costs=156 promised=09:24"
   })
 }
@@ -191,15 +189,15 @@ test "a connection is still worth something when the bus is later than the one b
 test "a request that makes no sense is rejected" {
   with_server(() => {
     for rest in ["0 09:24", "-1 09:24", "99999999999999999999 09:24", "1 09:25-09:24", "1 09:24-"] {
-      expect send("red", "ASK {trip} market r1 {rest}") == "ERR value"
+      expect send("red", "ASK {t} market r1 {rest}") == "ERR value"
     }
 
     for bus in ["r/1", "r".repeat(41)] {
-      expect send("red", "ASK {trip} market {bus} 1 09:21") == "ERR value"
+      expect send("red", "ASK {t} market {bus} 1 09:21") == "ERR value"
     }
 
-    expect send("red", "ASK {trip} hospital r1 1 09:53") == "ERR terminus"
-    expect send("blue", "ASK {trip} market b1 1 09:21") == "ERR role"
+    expect send("red", "ASK {t} hospital r1 1 09:53") == "ERR terminus"
+    expect send("blue", "ASK {t} market b1 1 09:21") == "ERR role"
   })
 }
 
@@ -208,11 +206,11 @@ test "when two routes ask at once for waits that only fit one way, no promise is
     (early, late) = simulate(
       only: [],
       () => tasks.all(
-        () => send("red", "ASK {trip} market r1 40 09:28"),
-        () => send("green", "ASK {trip} station g1 2 09:42"),
+        () => send("red", "ASK {t} market r1 40 09:28"),
+        () => send("green", "ASK {t} station g1 2 09:42"),
       ),
     )
-    plan = send("blue", "PLAN {trip}")
+    plan = send("blue", "PLAN {t}")
     red_was_first = early == "PROMISE 09:28" and plan.contains("station 09:40 leaves=09:44")
     green_was_first =
       early == "DECLINE promise stop=station" and plan.contains("station 09:40 leaves=09:42")
@@ -223,53 +221,48 @@ test "when two routes ask at once for waits that only fit one way, no promise is
 
 test "a cancellation that races with two requests never leaves the older promise broken" {
   with_server(() => {
-    expect send("red", "ASK {trip} depot r1 40 09:20") == "PROMISE 09:20"
-    expect send("green", "ASK {trip} station g1 2 09:41") == "PROMISE 09:41"
+    expect send("red", "ASK {t} depot r1 40 09:20") == "PROMISE 09:20"
+    expect send("green", "ASK {t} station g1 2 09:41") == "PROMISE 09:41"
     sign_in("second", "red")
     replies = simulate(
       only: [],
       () => tasks.all(
-        () => send("red", "CANCEL {trip} depot r1"),
-        () => send("second", "ASK {trip} market r2 40 09:30"),
-        () => send("green", "ASK {trip} school g2 40 09:37"),
+        () => send("red", "CANCEL {t} depot r1"),
+        () => send("second", "ASK {t} market r2 40 09:30"),
+        () => send("green", "ASK {t} school g2 40 09:37"),
       ),
     )
     expect replies == ("OK", "DECLINE promise stop=station", "DECLINE promise stop=station")
-    expect send("blue", "PLAN {trip}").contains("station 09:40 leaves=09:41")
+    expect send("blue", "PLAN {t}").contains("station 09:40 leaves=09:41")
   })
 }
 
 test "nothing is promised unless it can be saved" {
   with_server(() => {
     set_disk_fault(:full)
-    expect send("red", "ASK {trip} depot r1 6 09:12") == "ERR down"
+    expect send("red", "ASK {t} depot r1 6 09:12") == "ERR down"
     set_disk_fault(:ok)
-    expect send("blue", "DEPART {trip} depot") == "WAIT 09:10"
+    expect send("blue", "DEPART {t} depot") == "WAIT 09:10"
   })
 }
 
 test "whatever fails, a promise that was sent is kept" {
   with_server(() => {
-    reply = simulate(() => send("red", "ASK {trip} depot r1 6 09:12"))
-    power_loss()
-    start([])
-    sign_in("bus", "blue")
-    clearance = send("bus", "DEPART {trip} depot")
+    reply = simulate(() => send("red", "ASK {t} depot r1 6 09:12"))
+    crash_and_restart()
+    clearance = send("blue", "DEPART {t} depot")
     expect clearance == "WAIT 09:12" or (clearance == "WAIT 09:10" and reply != "PROMISE 09:12")
   })
 }
 
 test "so is a promise that only a watcher heard of" {
   with_server(() => {
-    sign_in("watcher", "red")
-    expect send("watcher", "WATCH") == "OK"
+    watch_as_red()
     (_, heard) = simulate(
-      () => tasks.all(() => send("red", "ASK {trip} depot r1 6 09:12"), () => receive("watcher"))
+      () => tasks.all(() => send("red", "ASK {t} depot r1 6 09:12"), () => receive("watcher"))
     )
-    power_loss()
-    start([])
-    sign_in("bus", "blue")
-    clearance = send("bus", "DEPART {trip} depot")
+    crash_and_restart()
+    clearance = send("blue", "DEPART {t} depot")
     expect clearance == "WAIT 09:12"
       or (clearance == "WAIT 09:10" and not heard.contains("PROMISE"))
   })
@@ -277,92 +270,92 @@ test "so is a promise that only a watcher heard of" {
 
 test "a shorter wait is offered, and only holds the bus once it's accepted" {
   with_server(() => {
-    expect send("red", "ASK {trip} market r1 8 09:21-09:36") == "OFFER 09:26 saves=162 costs=66"
-    expect send("red", "PLAN {trip}").contains("market 09:20 leaves=09:20")
+    expect send("red", "ASK {t} market r1 8 09:21-09:36") == "OFFER 09:26 saves=162 costs=66"
+    expect send("red", "PLAN {t}").contains("market 09:20 leaves=09:20")
     for _ in 0..2 {
-      expect send("red", "ACCEPT {trip} market r1 09:26") == "PROMISE 09:26"
+      expect send("red", "ACCEPT {t} market r1 09:26") == "PROMISE 09:26"
     }
 
-    expect send("red", "PLAN {trip}").contains("market 09:20 leaves=09:26")
+    expect send("red", "PLAN {t}").contains("market 09:20 leaves=09:26")
   })
 }
 
 test "a shorter wait is offered even if the bus is already held until then" {
   with_server(() => {
     (held, offered) = each(("09:26", "09:26"), ("09:27", "09:26"), ("09:28", "09:28"))
-    expect send("green", "ASK {trip} market g1 30 {held}") == "PROMISE {held}"
-    expect send("red", "ASK {trip} market r1 8 09:21-09:36") == "OFFER {offered} saves=0 costs=0"
-    expect send("red", "ACCEPT {trip} market r1 {offered}") == "PROMISE {offered}"
-    expect send("green", "CANCEL {trip} market g1") == "OK"
-    expect send("red", "PLAN {trip}").contains("market 09:20 leaves={offered}")
+    expect send("green", "ASK {t} market g1 30 {held}") == "PROMISE {held}"
+    expect send("red", "ASK {t} market r1 8 09:21-09:36") == "OFFER {offered} saves=0 costs=0"
+    expect send("red", "ACCEPT {t} market r1 {offered}") == "PROMISE {offered}"
+    expect send("green", "CANCEL {t} market g1") == "OK"
+    expect send("red", "PLAN {t}").contains("market 09:20 leaves={offered}")
   })
 }
 
 test "an offer may end when another route's riders come, if it's only worth it with them" {
   with_server(() => {
     // Red's first rider comes at 09:26, and green's at 09:27.
-    expect send("red", "ASK {trip} market r1 2 09:00-09:53") == "DECLINE cost saves=54 costs=876"
-    expect send("green", "ASK {trip} market g1 2 09:00-09:55") == "OFFER 09:27 saves=106 costs=96"
-    expect send("red", "ASK {trip} market r1 2 09:00-09:53") == "OFFER 09:27 saves=106 costs=96"
+    expect send("red", "ASK {t} market r1 2 09:00-09:53") == "DECLINE cost saves=54 costs=876"
+    expect send("green", "ASK {t} market g1 2 09:00-09:55") == "OFFER 09:27 saves=106 costs=96"
+    expect send("red", "ASK {t} market r1 2 09:00-09:53") == "OFFER 09:27 saves=106 costs=96"
   })
 }
 
 test "an offer that a later promise has overtaken can't be accepted" {
   with_server(() => {
-    expect send("red", "ASK {trip} market r1 8 09:21-09:36") == "OFFER 09:26 saves=162 costs=66"
-    expect send("green", "ASK {trip} station g1 2 09:41") == "PROMISE 09:41"
-    expect send("red", "ACCEPT {trip} market r1 09:26") == "ERR offer"
-    expect send("red", "ASK {trip} market r1 8 09:21-09:36") == "OFFER 09:24 saves=112 costs=30"
+    expect send("red", "ASK {t} market r1 8 09:21-09:36") == "OFFER 09:26 saves=162 costs=66"
+    expect send("green", "ASK {t} station g1 2 09:41") == "PROMISE 09:41"
+    expect send("red", "ACCEPT {t} market r1 09:26") == "ERR offer"
+    expect send("red", "ASK {t} market r1 8 09:21-09:36") == "OFFER 09:24 saves=112 costs=30"
   })
 }
 
 test "ACCEPT is safe to repeat after a promise has been made farther along" {
   with_server(() => {
-    expect send("red", "ASK {trip} market r1 8 09:21-09:36").starts_with("OFFER 09:26")
-    expect send("red", "ACCEPT {trip} market r1 09:26") == "PROMISE 09:26"
-    expect send("green", "ASK {trip} station g1 2 09:41") == "PROMISE 09:41"
-    expect send("red", "ACCEPT {trip} market r1 09:26") == "PROMISE 09:26"
+    expect send("red", "ASK {t} market r1 8 09:21-09:36").starts_with("OFFER 09:26")
+    expect send("red", "ACCEPT {t} market r1 09:26") == "PROMISE 09:26"
+    expect send("green", "ASK {t} station g1 2 09:41") == "PROMISE 09:41"
+    expect send("red", "ACCEPT {t} market r1 09:26") == "PROMISE 09:26"
   })
 }
 
 test "ACCEPT is no way around the rules" {
   with_server(() => {
-    expect send("red", "ASK {trip} market r1 8 09:21-09:36").starts_with("OFFER")
-    expect send("green", "ACCEPT {trip} market r1 09:26") == "ERR request"
+    expect send("red", "ASK {t} market r1 8 09:21-09:36").starts_with("OFFER")
+    expect send("green", "ACCEPT {t} market r1 09:26") == "ERR request"
     for time in ["09:00", "09:21", "09:36", "47:59"] {
-      expect send("red", "ACCEPT {trip} market r1 {time}") == "ERR offer"
+      expect send("red", "ACCEPT {t} market r1 {time}") == "ERR offer"
     }
   })
 }
 
 test "a refused request is granted once the promise in its way is canceled" {
   with_server(() => {
-    expect send("green", "ASK {trip} station g1 2 09:42") == "PROMISE 09:42"
-    expect send("red", "ASK {trip} market r1 40 09:27") == "DECLINE promise stop=station"
-    expect send("green", "CANCEL {trip} station g1") == "OK"
-    expect send("red", "PLAN {trip}").contains("market 09:20 leaves=09:27")
+    expect send("green", "ASK {t} station g1 2 09:42") == "PROMISE 09:42"
+    expect send("red", "ASK {t} market r1 40 09:27") == "DECLINE promise stop=station"
+    expect send("green", "CANCEL {t} station g1") == "OK"
+    expect send("red", "PLAN {t}").contains("market 09:20 leaves=09:27")
   })
 }
 
 test "a newer wait can't hide behind an older one, and break a promise once that's canceled" {
   with_server(() => {
-    expect send("red", "ASK {trip} depot r1 40 09:20") == "PROMISE 09:20"
-    expect send("green", "ASK {trip} station g1 2 09:41") == "PROMISE 09:41"
+    expect send("red", "ASK {t} depot r1 40 09:20") == "PROMISE 09:20"
+    expect send("green", "ASK {t} station g1 2 09:41") == "PROMISE 09:41"
     (stop, riders, time) =
       each(("market", 1, "09:30"), ("market", 40, "09:30"), ("depot", 1, "09:20"))
-    expect send("red", "ASK {trip} {stop} r2 {riders} {time}") == "DECLINE promise stop=station"
-    expect send("red", "CANCEL {trip} depot r1") == "OK"
-    expect send("green", "PLAN {trip}").contains("station 09:40 leaves=09:41")
+    expect send("red", "ASK {t} {stop} r2 {riders} {time}") == "DECLINE promise stop=station"
+    expect send("red", "CANCEL {t} depot r1") == "OK"
+    expect send("green", "PLAN {t}").contains("station 09:40 leaves=09:41")
   })
 }
 
 test "a wait can't hide behind a longer promise at the later stop either" {
   with_server(() => {
-    expect send("green", "ASK {trip} station g1 2 09:41") == "PROMISE 09:41"
-    expect send("red", "ASK {trip} station r1 40 09:46") == "PROMISE 09:46"
-    expect send("red", "ASK {trip} market r2 40 09:30") == "DECLINE promise stop=station"
-    expect send("green", "CANCEL {trip} station g1") == "OK"
-    expect send("red", "ASK {trip} market r2 40 09:30") == "PROMISE 09:30"
+    expect send("green", "ASK {t} station g1 2 09:41") == "PROMISE 09:41"
+    expect send("red", "ASK {t} station r1 40 09:46") == "PROMISE 09:46"
+    expect send("red", "ASK {t} market r2 40 09:30") == "DECLINE promise stop=station"
+    expect send("green", "CANCEL {t} station g1") == "OK"
+    expect send("red", "ASK {t} market r2 40 09:30") == "PROMISE 09:30"
   })
 }
 
@@ -370,61 +363,59 @@ test "a wait that's only cheap behind another isn't promised until that one has 
   with_server(() => {
     (riders, time, figures) =
       each((1, "09:30", "saves=50 costs=186"), (2, "09:31", "saves=98 costs=216"))
-    expect send("red", "ASK {trip} depot r1 40 09:20") == "PROMISE 09:20"
-    expect send("green", "ASK {trip} market g1 {riders} {time}") == "DECLINE cost {figures}"
+    expect send("red", "ASK {t} depot r1 40 09:20") == "PROMISE 09:20"
+    expect send("green", "ASK {t} market g1 {riders} {time}") == "DECLINE cost {figures}"
     if each(true, false) {
-      expect send("red", "CANCEL {trip} depot r1") == "OK"
-      expect send("green", "PLAN {trip}").contains("market 09:20 leaves=09:20")
+      expect send("red", "CANCEL {t} depot r1") == "OK"
+      expect send("green", "PLAN {t}").contains("market 09:20 leaves=09:20")
     } else {
       move_clock(20m)
-      expect send("blue", "DEPART {trip} depot") == "GO 09:20"
-      expect send("green", "PLAN {trip}").contains("leaves={time} alighting=4 promised={time}")
+      expect send("blue", "DEPART {t} depot") == "GO 09:20"
+      expect send("green", "PLAN {t}").contains("leaves={time} alighting=4 promised={time}")
     }
   })
 }
 
 test "asking a minute at a time doesn't get a wait that's refused as a whole" {
   with_server(() => {
-    expect send("red", "ASK {trip} market r1 1 09:25") == "PROMISE 09:25"
-    expect send("red", "ASK {trip} market r1 1 09:26")
+    expect send("red", "ASK {t} market r1 1 09:25") == "PROMISE 09:25"
+    expect send("red", "ASK {t} market r1 1 09:26")
       == "DECLINE cost saves=54 costs=66 promised=09:25"
   })
 }
 
 test "nor does an estimate that slips while the bus stands waiting" {
   with_server(() => {
-    expect send("red", "ASK {trip} market r1 1 09:25") == "PROMISE 09:25"
+    expect send("red", "ASK {t} market r1 1 09:25") == "PROMISE 09:25"
     move_clock(10m)
-    expect send("blue", "DEPART {trip} depot") == "GO 09:10"
+    expect send("blue", "DEPART {t} depot") == "GO 09:10"
     move_clock(10m)
-    expect send("blue", "DEPART {trip} market") == "WAIT 09:25"
+    expect send("blue", "DEPART {t} market") == "WAIT 09:25"
     move_clock(5m)
-    expect send("red", "ASK {trip} market r1 1 09:26")
+    expect send("red", "ASK {t} market r1 1 09:26")
       == "DECLINE cost saves=54 costs=66 promised=09:25"
-    expect send("blue", "DEPART {trip} market") == "GO 09:25"
+    expect send("blue", "DEPART {t} market") == "GO 09:25"
   })
 }
 
 test "the minutes waited still count after a restart, and a repeat for the stop before" {
   with_server(() => {
-    expect send("red", "ASK {trip} market r1 1 09:25") == "PROMISE 09:25"
+    expect send("red", "ASK {t} market r1 1 09:25") == "PROMISE 09:25"
     move_clock(10m)
-    expect send("blue", "DEPART {trip} depot") == "GO 09:10"
-    expect send("blue", "DEPART {trip} market") == "WAIT 09:25"
+    expect send("blue", "DEPART {t} depot") == "GO 09:10"
+    expect send("blue", "DEPART {t} market") == "WAIT 09:25"
     move_clock(15m)
-    expect send("blue", "DEPART {trip} depot") == "GO 09:10"
-    power_loss()
-    start([])
-    sign_in("again", "red")
-    expect send("again", "ASK {trip} market r1 1 09:26").starts_with("DECLINE cost")
+    expect send("blue", "DEPART {t} depot") == "GO 09:10"
+    crash_and_restart()
+    expect send("red", "ASK {t} market r1 1 09:26").starts_with("DECLINE cost")
   })
 }
 
 test "a bus that's late leaving for reasons of its own doesn't count that as a wait" {
   with_server(() => {
-    expect send("blue", "DEPART {trip} depot") == "WAIT 09:10"
+    expect send("blue", "DEPART {t} depot") == "WAIT 09:10"
     move_clock(25m)
-    expect send("red", "ASK {trip} depot r1 1 09:26") == "PROMISE 09:26"
+    expect send("red", "ASK {t} depot r1 1 09:26") == "PROMISE 09:26"
   })
 }
 
@@ -432,36 +423,36 @@ test "a feeder that has made up time can hand back what it doesn't need" {
   with_server(() => {
     (time, expected) =
       each(("09:22", "09:22 alighting=4 promised=09:22"), ("09:19", "09:20 alighting=4"))
-    expect send("red", "ASK {trip} market r1 6 09:25") == "PROMISE 09:25"
-    expect send("red", "ASK {trip} market r1 6 {time}") == "PROMISE 09:25"
-    expect send("red", "RELEASE {trip} market r1") == "OK"
-    expect send("red", "PLAN {trip}").contains("market 09:20 leaves={expected}\n")
+    expect send("red", "ASK {t} market r1 6 09:25") == "PROMISE 09:25"
+    expect send("red", "ASK {t} market r1 6 {time}") == "PROMISE 09:25"
+    expect send("red", "RELEASE {t} market r1") == "OK"
+    expect send("red", "PLAN {t}").contains("market 09:20 leaves={expected}\n")
   })
 }
 
 test "RELEASE gives up a wait that none of the riders can catch" {
   with_server(() => {
-    expect send("red", "ASK {trip} market r1 8 09:26") == "PROMISE 09:26"
-    expect send("red", "ASK {trip} market r1 8 10:15")
+    expect send("red", "ASK {t} market r1 8 09:26") == "PROMISE 09:26"
+    expect send("red", "ASK {t} market r1 8 10:15")
       == "DECLINE cost saves=40 costs=1470 promised=09:26"
     expect send("green", "WATCH") == "OK"
-    expect send("green", "ASK {trip} depot g1 40 09:17") == """
+    expect send("green", "ASK {t} depot g1 40 09:17") == """
       DECLINE promise stop=market
-      UPDATE {trip} depot g1 DECLINE promise stop=market
+      UPDATE {t} depot g1 DECLINE promise stop=market
       """
-    expect send("red", "RELEASE {trip} market r1") == "OK"
-    expect receive("green") == "UPDATE {trip} depot g1 PROMISE 09:17"
-    expect send("red", "PLAN {trip}").contains("market 09:20 leaves=09:27 alighting=4\n")
+    expect send("red", "RELEASE {t} market r1") == "OK"
+    expect receive("green") == "UPDATE {t} depot g1 PROMISE 09:17"
+    expect send("red", "PLAN {t}").contains("market 09:20 leaves=09:27 alighting=4\n")
   })
 }
 
 test "RELEASE ends a wait when the last rider comes who can catch it" {
   with_server(() => {
-    expect send("red", "ASK {trip} market r1 8 09:26") == "PROMISE 09:26"
-    ask = "ASK {trip} market r1 2 09:21-09:28"  // They come at 09:24 and 09:28.
+    expect send("red", "ASK {t} market r1 8 09:26") == "PROMISE 09:26"
+    ask = "ASK {t} market r1 2 09:21-09:28"  // They come at 09:24 and 09:28.
     expect send("red", ask) == "DECLINE cost saves=52 costs=62 promised=09:26"
     for _ in 0..2 {
-      expect send("red", "RELEASE {trip} market r1") == "OK"
+      expect send("red", "RELEASE {t} market r1") == "OK"
       expect send("red", ask) == "DECLINE cost saves=52 costs=100 promised=09:24"
     }
   })
@@ -469,12 +460,12 @@ test "RELEASE ends a wait when the last rider comes who can catch it" {
 
 test "riders who have got on still count if their route sends CANCEL" {
   with_server(() => {
-    expect send("red", "ASK {trip} depot r1 40 09:10") == "ONTIME 09:10"
+    expect send("red", "ASK {t} depot r1 40 09:10") == "ONTIME 09:10"
     move_clock(10m)
-    expect send("blue", "DEPART {trip} depot") == "GO 09:10"
-    expect send("green", "ASK {trip} market g1 1 09:25") == "DECLINE cost saves=55 costs=248"
-    reply = send("red", "CANCEL {trip} depot r1")
-    expect send("green", "ASK {trip} market g1 1 09:25") == "DECLINE cost saves=55 costs=248"
+    expect send("blue", "DEPART {t} depot") == "GO 09:10"
+    expect send("green", "ASK {t} market g1 1 09:25") == "DECLINE cost saves=55 costs=248"
+    reply = send("red", "CANCEL {t} depot r1")
+    expect send("green", "ASK {t} market g1 1 09:25") == "DECLINE cost saves=55 costs=248"
     expect reply == "ERR left"
   })
 }
@@ -482,18 +473,18 @@ test "riders who have got on still count if their route sends CANCEL" {
 test "nobody else can give up a route's promise" {
   with_server(() => {
     command = each("RELEASE", "CANCEL")
-    expect send("red", "ASK {trip} depot r1 6 09:12") == "PROMISE 09:12"
-    expect send("blue", "{command} {trip} depot r1") == "ERR role"
-    expect send("green", "{command} {trip} depot r1") == "ERR request"
-    expect send("green", "ASK {trip} depot r1 6 09:00") == "ONTIME 09:10"
-    expect send("green", "{command} {trip} depot r1") == "OK"
-    expect send("blue", "DEPART {trip} depot") == "WAIT 09:12"
+    expect send("red", "ASK {t} depot r1 6 09:12") == "PROMISE 09:12"
+    expect send("blue", "{command} {t} depot r1") == "ERR role"
+    expect send("green", "{command} {t} depot r1") == "ERR request"
+    expect send("green", "ASK {t} depot r1 6 09:00") == "ONTIME 09:10"
+    expect send("green", "{command} {t} depot r1") == "OK"
+    expect send("blue", "DEPART {t} depot") == "WAIT 09:12"
   })
 }
 
 test "a command leaves alone the same bus's promises at other stops and on other trips" {
   with_server(() => {
-    places = ["{trip} depot", "{trip} market", "2027-03-02/09:10 depot", "2027-03-01/10:10 depot"]
+    places = ["{t} depot", "{t} market", "2027-03-02/09:10 depot", "2027-03-01/10:10 depot"]
     times = ["09:12", "09:24", "09:12", "10:12"]
     for at, place in places {
       expect send("red", "ASK {place} r1 20 {times[at]}") == "PROMISE {times[at]}"
@@ -501,12 +492,10 @@ test "a command leaves alone the same bus's promises at other stops and on other
 
     expect send("green", "ASK {places[1]} r1 1 09:20") == "ONTIME 09:20"
     expect send("red", "CANCEL {places[0]} r1") == "OK"
-    power_loss()
-    start([])
-    sign_in("watcher", "red")
-    expect send("watcher", "WATCH") == """
+    crash_and_restart()
+    expect send("red", "WATCH") == """
       OK
-      UPDATE {trip} market r1 PROMISE 09:24
+      UPDATE {t} market r1 PROMISE 09:24
       UPDATE 2027-03-01/10:10 depot r1 PROMISE 10:12
       UPDATE 2027-03-02/09:10 depot r1 PROMISE 09:12
       """
@@ -515,37 +504,34 @@ test "a command leaves alone the same bus's promises at other stops and on other
 
 test "a late bus reconsiders before it pulls away" {
   with_server(() => {
-    expect send("red", "ASK {trip} depot r1 1 09:18") == "DECLINE cost saves=52 costs=158"
+    expect send("red", "ASK {t} depot r1 1 09:18") == "DECLINE cost saves=52 costs=158"
     move_clock(17m)
-    expect send("blue", "DEPART {trip} depot") == "WAIT 09:18"
+    expect send("blue", "DEPART {t} depot") == "WAIT 09:18"
   })
 }
 
 test "a watcher hears each change to its own route's answers, and to no others" {
   with_server(() => {
-    sign_in("watcher", "red")
-    expect send("watcher", "WATCH") == "OK"
+    watch_as_red()
     wait(2m)
-    expect send("red", "ASK {trip} market r1 1 09:27") == "DECLINE cost saves=53 costs=96"
-    expect receive("watcher") == "UPDATE {trip} market r1 DECLINE cost saves=53 costs=96"
-    expect send("green", "ASK {trip} market g1 1 09:40").starts_with("DECLINE")
+    expect send("red", "ASK {t} market r1 1 09:27") == "DECLINE cost saves=53 costs=96"
+    expect receive("watcher") == "UPDATE {t} market r1 DECLINE cost saves=53 costs=96"
+    expect send("green", "ASK {t} market g1 1 09:40").starts_with("DECLINE")
     expect receive("watcher") == ""
 
     // With green's new estimate, the two riders together are worth the wait.
-    expect send("green", "ASK {trip} market g1 1 09:27") == "PROMISE 09:27"
-    expect receive("watcher") == "UPDATE {trip} market r1 PROMISE 09:27"
-    expect send("watcher", "CANCEL {trip} market r1") == "OK"
+    expect send("green", "ASK {t} market g1 1 09:27") == "PROMISE 09:27"
+    expect receive("watcher") == "UPDATE {t} market r1 PROMISE 09:27"
+    expect send("watcher", "CANCEL {t} market r1") == "OK"
   })
 }
 
 test "a watcher catches up on what was decided while it was away" {
   with_server(() => {
-    expect send("red", "ASK {trip} market r1 1 09:27").starts_with("DECLINE")
-    expect send("blue", "COUNT {trip} school 0") == "OK"
-    power_loss()
-    start([])
-    sign_in("watcher", "red")
-    expect send("watcher", "WATCH") == "OK\nUPDATE {trip} market r1 PROMISE 09:27"
+    expect send("red", "ASK {t} market r1 1 09:27").starts_with("DECLINE")
+    expect send("blue", "COUNT {t} school 0") == "OK"
+    crash_and_restart()
+    expect send("red", "WATCH") == "OK\nUPDATE {t} market r1 PROMISE 09:27"
   })
 }
 
@@ -561,10 +547,10 @@ test "a shutdown doesn't wait for idle clients or watchers" {
 
 test "yesterday's promises are kept, and last week's are forgotten" {
   with_server(() => {
-    expect send("red", "ASK {trip} market r1 6 09:24") == "PROMISE 09:24"
+    expect send("red", "ASK {t} market r1 6 09:24") == "PROMISE 09:24"
     move_clock(24h)
     expect send("blue", "COUNT 2027-03-03/09:10 school 1") == "OK"
-    expect send("blue", "PLAN {trip}").contains("promised=09:24")
+    expect send("blue", "PLAN {t}").contains("promised=09:24")
     move_clock(24h * 6)
     expect send("blue", "COUNT 2027-03-08/09:10 school 1") == "OK"
     expect send("red", "WATCH") == "OK"
@@ -573,9 +559,9 @@ test "yesterday's promises are kept, and last week's are forgotten" {
 
 test "a trip's answers are kept until a change to a trip four days later" {
   with_server(() => {
-    expect send("red", "ASK {trip} market r1 6 09:24") == "PROMISE 09:24"
+    expect send("red", "ASK {t} market r1 6 09:24") == "PROMISE 09:24"
     move_clock(24h * 3)
-    (day, expected) = each(("04", "OK\nUPDATE {trip} market r1 PROMISE 09:24"), ("05", "OK"))
+    (day, expected) = each(("04", "OK\nUPDATE {t} market r1 PROMISE 09:24"), ("05", "OK"))
     expect send("blue", "COUNT 2027-03-{day}/09:10 school 1") == "OK"
     expect send("red", "WATCH") == expected
   })
@@ -613,23 +599,23 @@ fn restart_with(timetable: Str) -> Restart {
 
 test "a start can't be moved until its promises are given up" {
   with_server(() => {
-    expect send("red", "ASK {trip} depot r1 20 09:15") == "PROMISE 09:15"
-    expect restart_with(with_start_moved()) == :refused([trip])
+    expect send("red", "ASK {t} depot r1 20 09:15") == "PROMISE 09:15"
+    expect restart_with(with_start_moved()) == :refused([t])
     expect restart_with(sample()) == :taken
-    expect send("blue", "DEPART {trip} depot") == "WAIT 09:15"
-    expect send("red", "CANCEL {trip} depot r1") == "OK"
+    expect send("blue", "DEPART {t} depot") == "WAIT 09:15"
+    expect send("red", "CANCEL {t} depot r1") == "OK"
     expect restart_with(with_start_moved()) == :taken
-    expect send("blue", "PLAN {trip}") == "ERR trip"
+    expect send("blue", "PLAN {t}") == "ERR trip"
   })
 }
 
 test "a trip with no requests follows the new timetable, and loses its counts" {
   with_server(() => {
-    expect send("red", "ASK {trip} market r1 8 09:22") == "PROMISE 09:22"
-    expect send("red", "CANCEL {trip} market r1") == "OK"
-    expect send("blue", "COUNT {trip} school 25") == "OK"
+    expect send("red", "ASK {t} market r1 8 09:22") == "PROMISE 09:22"
+    expect send("red", "CANCEL {t} market r1") == "OK"
+    expect send("blue", "COUNT {t} school 25") == "OK"
     expect restart_with(with_market_moved()) == :taken
-    plan = send("blue", "PLAN {trip}")
+    plan = send("blue", "PLAN {t}")
     expect plan.contains("market 09:23 leaves=09:23 alighting=4\n")
     expect plan.contains("school 09:28 leaves=09:28 alighting=10\n")
   })
@@ -637,28 +623,28 @@ test "a trip with no requests follows the new timetable, and loses its counts" {
 
 test "a request only stands in the way of a change to its own trip, until that trip's last time" {
   with_server(() => {
-    expect send("red", "ASK {trip} depot r1 20 09:15") == "PROMISE 09:15"
+    expect send("red", "ASK {t} depot r1 20 09:15") == "PROMISE 09:15"
     expect restart_with(sample().replace(`"10:40"`, `"10:40", "11:10"`)) == :taken
-    expect send("blue", "DEPART {trip} depot") == "WAIT 09:15"
+    expect send("blue", "DEPART {t} depot") == "WAIT 09:15"
     move_clock(52m)
-    expect restart_with(with_start_moved()) == :refused([trip])
+    expect restart_with(with_start_moved()) == :refused([t])
     move_clock(1m)
     expect restart_with(with_start_moved()) == :taken
-    expect send("blue", "PLAN {trip}").lines()[1].ends_with("promised=09:15")
+    expect send("blue", "PLAN {t}").lines()[1].ends_with("promised=09:15")
   })
 }
 
 test "a bus that has set out keeps its timetable, unless a request ahead of it stops the change" {
   with_server(() => {
     move_clock(10m)
-    expect send("blue", "DEPART {trip} depot") == "GO 09:10"
+    expect send("blue", "DEPART {t} depot") == "GO 09:10"
     move_clock(1m)
     if each(true, false) {
       expect restart_with(with_market_moved()) == :taken
-      expect send("blue", "DEPART {trip} market") == "WAIT 09:20"
+      expect send("blue", "DEPART {t} market") == "WAIT 09:20"
     } else {
-      expect send("red", "ASK {trip} station r1 2 09:39") == "ONTIME 09:40"
-      expect restart_with(with_market_moved()) == :refused([trip])
+      expect send("red", "ASK {t} station r1 2 09:39") == "ONTIME 09:40"
+      expect restart_with(with_market_moved()) == :refused([t])
     }
   })
 }
@@ -666,10 +652,10 @@ test "a bus that has set out keeps its timetable, unless a request ahead of it s
 test "a running bus's start can't be moved until its last time has passed" {
   with_server(() => {
     move_clock(10m)
-    expect send("blue", "DEPART {trip} depot") == "GO 09:10"
-    expect restart_with(with_start_moved()) == :refused([trip])
+    expect send("blue", "DEPART {t} depot") == "GO 09:10"
+    expect restart_with(with_start_moved()) == :refused([t])
     move_clock(42m)
-    expect restart_with(with_start_moved()) == :refused([trip])
+    expect restart_with(with_start_moved()) == :refused([t])
     move_clock(1m)
     expect restart_with(with_start_moved()) == :taken
   })
@@ -679,18 +665,18 @@ test "a refusal names each trip that's in the way, and forgets no other" {
   with_server(() => {
     expect send("blue", "COUNT 2027-03-01/08:10 school 25") == "OK"
     expect send("red", "ASK 2027-02-28/09:10 market r1 1 09:20") == "ONTIME 09:20"
-    expect send("red", "ASK {trip} market r1 1 09:27").starts_with("DECLINE")
+    expect send("red", "ASK {t} market r1 1 09:27").starts_with("DECLINE")
     expect send("red", "ASK 2027-03-02/07:10 depot r1 20 07:15") == "PROMISE 07:15"
     swapped = sample().replace("market", "?").replace("school", "market").replace("?", "school")
-    expect restart_with(swapped) == :refused([trip, "2027-03-02/07:10"])
+    expect restart_with(swapped) == :refused([t, "2027-03-02/07:10"])
   })
 }
 
 test "a promise that runs past the trip's last time stands in the way until it's over" {
   with_server(() => {
-    expect send("red", "ASK {trip} station r1 40 09:58") == "PROMISE 09:58"
+    expect send("red", "ASK {t} station r1 40 09:58") == "PROMISE 09:58"
     move_clock(58m)
-    expect restart_with(with_start_moved()) == :refused([trip])
+    expect restart_with(with_start_moved()) == :refused([t])
     move_clock(1m)
     expect restart_with(with_start_moved()) == :taken
   })
@@ -699,45 +685,45 @@ test "a promise that runs past the trip's last time stands in the way until it's
 test "a trip that kept its old timetable is only checked again by a different one" {
   with_server(() => {
     move_clock(10m)
-    expect send("blue", "DEPART {trip} depot") == "GO 09:10"
+    expect send("blue", "DEPART {t} depot") == "GO 09:10"
     expect restart_with(with_market_moved()) == :taken
-    expect send("red", "ASK {trip} market r1 8 09:22") == "PROMISE 09:22"
+    expect send("red", "ASK {t} market r1 8 09:22") == "PROMISE 09:22"
     expect send("red", "ASK 2027-03-01/10:10 market r1 8 10:24") == "PROMISE 10:24"
-    expect restart_with(with_market_moved().replace(`"slack": 3`, `"slack": 2`)) == :refused([trip])
+    expect restart_with(with_market_moved().replace(`"slack": 3`, `"slack": 2`)) == :refused([t])
     expect restart_with(sample()) == :refused(["2027-03-01/10:10"])
     expect restart_with(with_market_moved().replace("\n", " ")) == :taken
-    expect send("blue", "DEPART {trip} market") == "WAIT 09:22"
+    expect send("blue", "DEPART {t} market") == "WAIT 09:22"
   })
 }
 
 test "the timetable that was last taken doesn't forget a trip that it had kept" {
   with_server(() => {
-    expect send("red", "ASK {trip} market r1 1 09:20") == "ONTIME 09:20"
+    expect send("red", "ASK {t} market r1 1 09:20") == "ONTIME 09:20"
     move_clock(60m)
     expect restart_with(with_market_moved()) == :taken
-    expect send("red", "CANCEL {trip} market r1") == "OK"
+    expect send("red", "CANCEL {t} market r1") == "OK"
     expect restart_with(with_market_moved()) == :taken
-    expect send("blue", "PLAN {trip}").contains("market 09:20")
+    expect send("blue", "PLAN {t}").contains("market 09:20")
   })
 }
 
 test "a full disk doesn't stop a start with the timetable that was last taken" {
   with_server(() => {
-    expect send("red", "ASK {trip} depot r1 20 09:15") == "PROMISE 09:15"
+    expect send("red", "ASK {t} depot r1 20 09:15") == "PROMISE 09:15"
     set_disk_fault(:full, optional: true)
     expect restart_with(sample()) == :taken
-    expect send("blue", "PLAN {trip}").contains("promised=09:15")
+    expect send("blue", "PLAN {t}").contains("promised=09:15")
   })
 }
 
 test "whatever fails as a timetable is taken, promises are kept and idle trips follow it" {
   with_server(() => {
-    expect send("blue", "COUNT {trip} school 25") == "OK"
+    expect send("blue", "COUNT {t} school 25") == "OK"
     expect send("red", "ASK 2027-03-01/10:10 depot r1 20 10:12") == "PROMISE 10:12"
     write_file("timetable.json", with_start_moved())
     simulate(() => start([]))
     sign_in("bus", "blue")
-    expect send("bus", "PLAN {trip}") == "ERR trip"
+    expect send("bus", "PLAN {t}") == "ERR trip"
     expect send("bus", "PLAN 2027-03-01/10:10").contains("promised=10:12")
   })
 }
@@ -801,17 +787,17 @@ data Standing { is_awaited: Bool, is_under_way: Bool }
 
 fn play(history: History) -> Standing {
   stops = samples.stops()
-  place = "{trip} {stops[history.asked_at].name}"
+  place = "{t} {stops[history.asked_at].name}"
   until = stops[history.asked_at].scheduled + history.minutes_late
   expect send("red", "ASK {place} r1 100 {format_time(until)}").ends_with(format_time(until))
   if history.is_canceled { expect send("red", "CANCEL {place} r1") == "OK" }
-  expect send("blue", "COUNT {trip} hospital 7") == "OK"
+  expect send("blue", "COUNT {t} hospital 7") == "OK"
 
   var now: Int = samples.clock("09:00")
   for at, passed in stops[..history.stops_left] {
     now = max(now, if at == history.asked_at { until } else { passed.scheduled })
     set_clock(now)
-    expect send("blue", "DEPART {trip} {passed.name}") == "GO {format_time(now)}"
+    expect send("blue", "DEPART {t} {passed.name}") == "GO {format_time(now)}"
   }
 
   now += history.minutes_later
@@ -827,18 +813,18 @@ fn play(history: History) -> Standing {
 fn try_revision(history: History, choice: Int) {
   with_server(() => {
     standing = play(history)
-    plan = send("blue", "PLAN {trip}")
+    plan = send("blue", "PLAN {t}")
     (text, replacement, is_altered) = revisions[choice]
     revised = sample().replace(text, replacement)
     restart = restart_with(revised)
     if (standing.is_awaited and is_altered)
         or (standing.is_under_way and not revised.contains("09:10")) {
-      expect restart == :refused([trip])
+      expect restart == :refused([t])
       return
     }
 
     expect restart == :taken
-    new_plan = send("blue", "PLAN {trip}")
+    new_plan = send("blue", "PLAN {t}")
     if is_altered and history.is_canceled and history.stops_left == 0 {
       move_clock(24h)  // Nothing has been sent about the next day's trip.
       expect new_plan == send("blue", "PLAN 2027-03-02/09:10")
@@ -852,11 +838,11 @@ fn try_revision(history: History, choice: Int) {
 
 test "the time zone can't be changed until a promise is given up" {
   with_server(() => {
-    expect send("red", "ASK {trip} depot r1 8 09:14") == "PROMISE 09:14"
-    expect restart_with(in_zone("Asia/Tokyo")) == :refused([trip])
+    expect send("red", "ASK {t} depot r1 8 09:14") == "PROMISE 09:14"
+    expect restart_with(in_zone("Asia/Tokyo")) == :refused([t])
     expect restart_with(sample()) == :taken
-    expect send("blue", "DEPART {trip} depot") == "WAIT 09:14"
-    expect send("red", "CANCEL {trip} depot r1") == "OK"
+    expect send("blue", "DEPART {t} depot") == "WAIT 09:14"
+    expect send("red", "CANCEL {t} depot r1") == "OK"
     expect restart_with(in_zone("Asia/Tokyo")) == :taken
   })
 }
@@ -864,21 +850,21 @@ test "the time zone can't be changed until a promise is given up" {
 test "a running bus stops a change of time zone, but not one of its stops' times" {
   with_server(() => {
     move_clock(10m)
-    expect send("blue", "DEPART {trip} depot") == "GO 09:10"
-    expect restart_with(in_zone("Asia/Tokyo")) == :refused([trip])
+    expect send("blue", "DEPART {t} depot") == "GO 09:10"
+    expect restart_with(in_zone("Asia/Tokyo")) == :refused([t])
     expect restart_with(sample().replace(`"minutes": 42`, `"minutes": 44`)) == :taken
-    expect send("blue", "PLAN {trip}").ends_with("hospital 09:52 leaves=09:52 alighting=12")
+    expect send("blue", "PLAN {t}").ends_with("hospital 09:52 leaves=09:52 alighting=12")
   })
 }
 
 test "a refused time zone names the trips that are still to come in the old one" {
   with_server(() => {
-    for asked in ["2027-03-01/07:10", trip, "2027-03-02/07:10"] {
+    for asked in ["2027-03-01/07:10", t, "2027-03-02/07:10"] {
       expect send("red", "ASK {asked} depot r1 1 07:00").starts_with("ONTIME")
     }
 
     expect restart_with(in_zone(each("Asia/Tokyo", "America/New_York")))
-      == :refused([trip, "2027-03-02/07:10"])
+      == :refused([t, "2027-03-02/07:10"])
   })
 }
 
@@ -889,7 +875,7 @@ test "a change of time zone waits for just what a dropped start does, by the old
   with_server(() => {
     standing = play(history)
     expect restart_with(in_zone(each("Asia/Tokyo", "America/New_York", "GB")))
-      == if standing.is_awaited or standing.is_under_way { :refused([trip]) } else { :taken }
+      == if standing.is_awaited or standing.is_under_way { :refused([t]) } else { :taken }
   })
 }
 
@@ -897,45 +883,42 @@ test "a change of time zone waits for just what a dropped start does, by the old
 
 test "a bus that lost its signal isn't held for a rider who was declined" {
   with_server(() => {
-    expect send("red", "ASK {trip} market r1 1 09:27") == "DECLINE cost saves=53 costs=96"
+    expect send("red", "ASK {t} market r1 1 09:27") == "DECLINE cost saves=53 costs=96"
     move_clock(20m)
-    expect send("blue", "DEPARTED {trip} depot 09:10") == "OK"
-    expect send("blue", "DEPART {trip} market") == "GO 09:20"
+    expect send("blue", "DEPARTED {t} depot 09:10") == "OK"
+    expect send("blue", "DEPART {t} market") == "GO 09:20"
   })
 }
 
 test "requests are only reconsidered once all of a report is recorded" {
   with_server(() => {
-    expect send("red", "ASK {trip} market r1 1 09:27") == "DECLINE cost saves=53 costs=96"
-    expect send("red", "ASK {trip} school r2 1 09:37") == "DECLINE cost saves=51 costs=96"
+    expect send("red", "ASK {t} market r1 1 09:27") == "DECLINE cost saves=53 costs=96"
+    expect send("red", "ASK {t} school r2 1 09:37") == "DECLINE cost saves=51 costs=96"
     move_clock(28m)
     for _ in 0..2 {
-      expect send("blue", "DEPARTED {trip} depot 09:10 09:20") == "OK"
+      expect send("blue", "DEPARTED {t} depot 09:10 09:20") == "OK"
     }
 
-    power_loss()
-    start([])
-    sign_in("bus", "blue")
-    sign_in("again", "red")
-    expect send("bus", "DEPART {trip} school") == "GO 09:28"
-    expect send("again", "ASK {trip} market r1 1 09:27") == "LEFT 09:20"
-    expect not send("bus", "PLAN {trip}").contains("promised")
+    crash_and_restart()
+    expect send("blue", "DEPART {t} school") == "GO 09:28"
+    expect send("red", "ASK {t} market r1 1 09:27") == "LEFT 09:20"
+    expect not send("blue", "PLAN {t}").contains("promised")
   })
 }
 
 test "a report that can't be true is rejected as a whole" {
   with_server(() => {
-    expect send("red", "ASK {trip} depot r1 20 09:15") == "PROMISE 09:15"
+    expect send("red", "ASK {t} depot r1 20 09:15") == "PROMISE 09:15"
     move_clock(20m)
-    expect send("blue", "DEPARTED {trip} market 09:20") == "ERR order"
-    expect send("blue", "DEPARTED {trip} depot 09:21") == "ERR value"
-    expect send("blue", "DEPARTED {trip} depot 09:16 09:15") == "ERR value"
-    expect send("blue", "DEPARTED {trip} depot 09:14") == "ERR early"
-    expect send("blue", "DEPARTED {trip} depot 09:15 09:19") == "ERR early"
-    expect not send("blue", "PLAN {trip}").contains("left")
-    expect send("red", "DEPARTED {trip} depot 09:15") == "ERR role"
-    expect send("blue", "DEPARTED {trip} depot 09:15") == "OK"
-    plan = send("blue", "PLAN {trip}")
+    expect send("blue", "DEPARTED {t} market 09:20") == "ERR order"
+    expect send("blue", "DEPARTED {t} depot 09:21") == "ERR value"
+    expect send("blue", "DEPARTED {t} depot 09:16 09:15") == "ERR value"
+    expect send("blue", "DEPARTED {t} depot 09:14") == "ERR early"
+    expect send("blue", "DEPARTED {t} depot 09:15 09:19") == "ERR early"
+    expect not send("blue", "PLAN {t}").contains("left")
+    expect send("red", "DEPARTED {t} depot 09:15") == "ERR role"
+    expect send("blue", "DEPARTED {t} depot 09:15") == "OK"
+    plan = send("blue", "PLAN {t}")
     expect plan.contains("depot 09:10 left=09:15 alighting=0 promised=09:15\n")
     expect plan.contains("market 09:20 leaves=09:25 alighting=4\n")
   })
@@ -945,61 +928,61 @@ test "the first fault that applies is the one that rejects a report" {
   with_server(() => {
     move_clock(60m)
     for (rest, word) in [
-      ("{trip} moon 9:10", "value"),
-      ("{trip} market 09:20 48:00", "value"),
+      ("{t} moon 9:10", "value"),
+      ("{t} market 09:20 48:00", "value"),
       ("2027-03-09/09:10 depot 09:10", "date"),
       ("2027-03-01/09:11 depot 09:11", "trip"),
-      ("{trip} moon 10:01", "stop"),
-      ("{trip} hospital 09:00 10:01", "order"),
-      ("{trip} depot 09:09 10:01", "value"),
-      ("{trip} depot 09:09 09:30 09:29", "value"),
-      ("{trip} depot 09:09 09:20 09:28 09:40 09:52 09:53", "value"),
+      ("{t} moon 10:01", "stop"),
+      ("{t} hospital 09:00 10:01", "order"),
+      ("{t} depot 09:09 10:01", "value"),
+      ("{t} depot 09:09 09:30 09:29", "value"),
+      ("{t} depot 09:09 09:20 09:28 09:40 09:52 09:53", "value"),
       ("2027-03-02/09:10 depot 09:10", "value"),
-      ("{trip} depot 09:10 09:20 09:28 09:40 09:51", "early"),
+      ("{t} depot 09:10 09:20 09:28 09:40 09:51", "early"),
     ] {
       expect send("blue", "DEPARTED {rest}") == "ERR {word}"
     }
 
-    expect send("blue", "DEPARTED {trip} depot 09:10 09:28 09:28 09:40 10:00") == "OK"
-    expect send("blue", "DEPARTED {trip} depot") == "ERR command"
+    expect send("blue", "DEPARTED {t} depot 09:10 09:28 09:28 09:40 10:00") == "OK"
+    expect send("blue", "DEPARTED {t} depot") == "ERR command"
   })
 }
 
 test "a stop that's already left keeps its time, whatever a report gives for it" {
   with_server(() => {
     move_clock(22m)
-    expect send("blue", "DEPART {trip} depot") == "GO 09:22"
+    expect send("blue", "DEPART {t} depot") == "GO 09:22"
     move_clock(8m)
     ignored = each("09:00", "09:29", "47:59")
-    expect send("blue", "DEPARTED {trip} depot {ignored} 09:21") == "ERR value"
-    expect send("blue", "DEPARTED {trip} depot {ignored} 09:25") == "OK"
-    expect send("blue", "DEPART {trip} depot") == "GO 09:22"
-    expect send("blue", "DEPART {trip} market") == "GO 09:25"
+    expect send("blue", "DEPARTED {t} depot {ignored} 09:21") == "ERR value"
+    expect send("blue", "DEPARTED {t} depot {ignored} 09:25") == "OK"
+    expect send("blue", "DEPART {t} depot") == "GO 09:22"
+    expect send("blue", "DEPART {t} market") == "GO 09:25"
   })
 }
 
 test "a report ends the minutes waited at its own stop, and a repeat leaves the next stop's" {
   with_server(() => {
-    expect send("red", "ASK {trip} depot r1 1 09:14") == "PROMISE 09:14"
-    expect send("blue", "DEPART {trip} depot") == "WAIT 09:14"
+    expect send("red", "ASK {t} depot r1 1 09:14") == "PROMISE 09:14"
+    expect send("blue", "DEPART {t} depot") == "WAIT 09:14"
     move_clock(30m)
-    expect send("blue", "DEPARTED {trip} depot 09:14") == "OK"
-    expect send("green", "ASK {trip} market g1 1 09:31") == "PROMISE 09:31"
-    expect send("blue", "DEPART {trip} market") == "WAIT 09:31"
+    expect send("blue", "DEPARTED {t} depot 09:14") == "OK"
+    expect send("green", "ASK {t} market g1 1 09:31") == "PROMISE 09:31"
+    expect send("blue", "DEPART {t} market") == "WAIT 09:31"
     move_clock(1m)
-    expect send("blue", "DEPARTED {trip} depot 09:14") == "OK"
-    expect send("green", "ASK {trip} market g1 1 09:32").starts_with("DECLINE cost")
+    expect send("blue", "DEPARTED {t} depot 09:14") == "OK"
+    expect send("green", "ASK {t} market g1 1 09:32").starts_with("DECLINE cost")
   })
 }
 
 test "a promise that's made before the report comes stands, even at a stop that the bus has left" {
   with_server(() => {
     move_clock(20m)
-    expect send("red", "ASK {trip} depot r1 1 09:12") == "PROMISE 09:12"
-    expect send("red", "ASK {trip} market r2 1 09:27") == "PROMISE 09:27"
-    expect send("blue", "DEPARTED {trip} depot 09:10") == "ERR early"
-    expect send("blue", "DEPARTED {trip} depot 09:12") == "OK"
-    expect send("blue", "DEPART {trip} market") == "WAIT 09:27"
+    expect send("red", "ASK {t} depot r1 1 09:12") == "PROMISE 09:12"
+    expect send("red", "ASK {t} market r2 1 09:27") == "PROMISE 09:27"
+    expect send("blue", "DEPARTED {t} depot 09:10") == "ERR early"
+    expect send("blue", "DEPARTED {t} depot 09:12") == "OK"
+    expect send("blue", "DEPART {t} market") == "WAIT 09:27"
   })
 }
 
@@ -1009,8 +992,8 @@ test "when a report races with a request, no departure is recorded before a prom
     replies = simulate(
       only: [],
       () => tasks.all(
-        () => send("blue", "DEPARTED {trip} depot 09:10"),
-        () => send("red", "ASK {trip} depot r1 1 09:12"),
+        () => send("blue", "DEPARTED {t} depot 09:10"),
+        () => send("red", "ASK {t} depot r1 1 09:12"),
       ),
     )
     expect replies == ("OK", "LEFT 09:10") or replies == ("ERR early", "PROMISE 09:12")
@@ -1026,7 +1009,7 @@ test "wherever its signal is lost, a bus that has promised nothing keeps to its 
   with_server(() => {
     stops = samples.stops()
     for at, visit in visits {
-      place = "{trip} {stops[at].name}"
+      place = "{t} {stops[at].name}"
       time = format_time(stops[at].scheduled + visit.minutes_late)
       if not send("red", "ASK {place} r1 1 {time}").starts_with("DECLINE") {
         expect send("red", "CANCEL {place} r1") == "OK"
@@ -1044,14 +1027,14 @@ test "wherever its signal is lost, a bus that has promised nothing keeps to its 
 
       if not unreported.is_empty() {
         times = unreported.join(" ")
-        expect send("blue", "DEPARTED {trip} {stops[at - unreported.size].name} {times}") == "OK"
+        expect send("blue", "DEPARTED {t} {stops[at - unreported.size].name} {times}") == "OK"
         unreported.clear()
       }
 
-      expect send("blue", "DEPART {trip} {reached.name}") == "GO {time}"
+      expect send("blue", "DEPART {t} {reached.name}") == "GO {time}"
     }
 
-    expect not send("blue", "PLAN {trip}").contains("promised")
+    expect not send("blue", "PLAN {t}").contains("promised")
   })
 }
 
@@ -1067,8 +1050,7 @@ fn with_link(scenario: fn()) {
   with_server(() => {
     move_clock(-60m)
     expect send("blue", "LINK {t} {u} 15") == "OK"
-    sign_in("watcher", "red")
-    expect send("watcher", "WATCH") == "OK"
+    watch_as_red()
     scenario()
   })
 }
@@ -1342,9 +1324,10 @@ test "a bus that turns faster than it said still makes the wait that looked free
 
 // ## Departures that are taken back
 
-fn watch_as_red() {
+// Red sends WATCH on a new connection named "watcher", and has to be sent just what's `listed`.
+fn watch_as_red(listed: Str = "") {
   sign_in("watcher", "red")
-  expect send("watcher", "WATCH").starts_with("OK")
+  expect send("watcher", "WATCH") == "OK\n{listed}".trim_end()
 }
 
 // Returns what the bus is told at the market, at 09:20.
@@ -1378,7 +1361,7 @@ test "a departure that's taken back stays so after a crash, until the next GO" {
 test "a request at a stop that the bus hasn't left after all is reconsidered, and can be canceled" {
   with_server(() => {
     expect send("red", "ASK {t} market r1 1 09:27") == "DECLINE cost saves=53 costs=96"
-    watch_as_red()
+    watch_as_red(listed: "UPDATE {t} market r1 DECLINE cost saves=53 costs=96")
     expect run_to_market() == "GO 09:20"
     expect receive("watcher") == "UPDATE {t} market r1 LEFT 09:20"
     move_clock(6m)
@@ -1411,7 +1394,7 @@ test "the minutes waited count until a departure is taken back" {
     expect send("red", "ASK {t} market r1 1 09:27")
       == "DECLINE cost saves=53 costs=96 promised=09:25"
     expect send("blue", "DEPART {t} market") == "GO 09:25"
-    watch_as_red()
+    watch_as_red(listed: "UPDATE {t} market r1 LEFT 09:25")
     expect send("blue", "STAY {t} market") == "OK"
     expect receive("watcher") == "UPDATE {t} market r1 PROMISE 09:27"
   })
