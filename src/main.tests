@@ -255,7 +255,7 @@ test "whatever fails, a promise that was sent is kept" {
   })
 }
 
-test "so is a promise that only a watcher heard of" {
+test "whatever fails, a promise that only a watcher heard of is kept" {
   with_server(() => {
     watch_as_red()
     (_, heard) = simulate(
@@ -349,7 +349,7 @@ test "a newer wait can't hide behind an older one, and break a promise once that
   })
 }
 
-test "a wait can't hide behind a longer promise at the later stop either" {
+test "a wait can't hide behind a longer promise at the later stop" {
   with_server(() => {
     expect send("green", "ASK {t} station g1 2 09:41") == "PROMISE 09:41"
     expect send("red", "ASK {t} station r1 40 09:46") == "PROMISE 09:46"
@@ -384,7 +384,7 @@ test "asking a minute at a time doesn't get a wait that's refused as a whole" {
   })
 }
 
-test "nor does an estimate that slips while the bus stands waiting" {
+test "an estimate that slips while the bus waits doesn't get a wait that's refused as a whole" {
   with_server(() => {
     expect send("red", "ASK {t} market r1 1 09:25") == "PROMISE 09:25"
     move_clock(10m)
@@ -763,13 +763,13 @@ test "whatever changes, the bus still sees each request, and no idle trip keeps 
   try_revision(history, choice % revisions.size)
 }
 
-test "so it is for each change to a trip that's overdue" {
+test "each change to an overdue trip keeps its request, or gives it the new times if it has none" {
   is_canceled = each(true, false)
   history = History { asked_at: 0, minutes_late: 0, is_canceled, stops_left: 0, minutes_later: 11 }
   try_revision(history, each(0..revisions.size))
 }
 
-test "and for a moved start or a renamed stop, wherever the bus has got to" {
+test "wherever a bus is on its way, its start can't be moved, but a stop can be renamed" {
   stops_left = each(0..=5)
   history = History {
     asked_at: 0,
@@ -1459,7 +1459,7 @@ test "departures are only taken back latest first, so they stay in order" {
   })
 }
 
-test "that order runs through a link" {
+test "departures are only taken back latest first, even across a link" {
   with_link(() => {
     set_clock(samples.clock("10:10"))
     expect send("blue", "DEPARTED {t} depot 09:10 09:20 09:28 09:40 09:52") == "OK"
