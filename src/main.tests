@@ -1,53 +1,16 @@
-// These tests run the real main on a simulated network, disk and clock. Each starts just after
-// 09:00 on 2027-03-01, ten minutes before this trip does:
-//
-//     stop       depot  market  school  station  hospital
-//     leaves     09:10  09:20   09:28   09:40    09:52
-//     slack             0       1       3        2
-//     alighting         4       10      8        12
 import random
 import tasks
 import server/scenarios {
-  close, checkpoint, move_clock, send_sigterm, wait, power_loss, set_disk_fault, start, stored_rows,
-  write_bytes, write_file,
+  checkpoint, move_clock, send_sigterm, set_disk_fault, start, wait, write_bytes, write_file,
 }
 import ./samples
 import ./units { format_time }
+import ./scenes/helpers {
+  crash_and_restart, in_zone, receive, restart_with, run_to_market, s, sample, send, set_clock,
+  sign_in, t, u, v, watch_as_red, with_link, with_market_moved, with_server, with_start_moved,
+}
 
 with scenarios
-
-const timetable_file: [u8] = embed "../timetable.json"
-
-const routes: [Str] = ["blue", "red", "green"]
-
-fn token_of(route: Str) -> Text { "the-test-token-of-{route}" }
-
-// Each route starts out signed in, on a connection that has its name. This server's own is blue.
-fn with_server(scenario: fn()) {
-  tokens = routes.map(route => "{route}:{token_of(route)}").join(",")
-  scenarios.run(
-    main,
-    settings: ["--listen", "127.0.0.1:8090", "--timetable", "timetable.json", "TOKENS={tokens}"],
-    files: [("timetable.json", timetable_file)],
-    () => {
-      for route in routes { sign_in(route, route) }
-      scenario()
-    },
-  )
-}
-
-fn sign_in(connection: Str, route: Str) {
-  expect send(connection, "HELLO {token_of(route)}") == "OK blue"
-}
-
-// Sends a line on the named connection, which stays open, and returns what comes back.
-fn send(connection: Str, line: Str) -> Text {
-  write_bytes(connection, "{line}\n", 5s).bytes().utf8_lossy().trim_end()
-}
-
-fn receive(connection: Str) -> Text {
-  write_bytes(connection, "", 1s).bytes().utf8_lossy().trim_end()
-}
 
 test "the bus leaves each stop in turn, and not before the timetable" {
   with_server(() => {
@@ -569,34 +532,6 @@ test "a trip's answers are kept until a change to a trip four days later" {
 
 // ## A changed timetable
 
-fn sample() -> Text { timetable_file.utf8_lossy() }
-fn with_start_moved() -> Text { sample().replace("09:10", "09:12") }
-fn with_market_moved() -> Text { sample().replace(`"minutes": 10`, `"minutes": 13`) }
-fn in_zone(name: Str) -> Text { sample().replace("Europe/London", name) }
-
-type Restart = taken | refused(named_trips: List<Text>)
-
-// If the timetable is taken, each route signs in again. If it isn't, no saved row may change.
-fn restart_with(timetable: Str) -> Restart {
-  if scenarios.program_is_running() {
-    for route in routes { close(route) }
-    send_sigterm()
-  }
-
-  write_file("timetable.json", timetable)
-  (rows, since) = (stored_rows(), checkpoint())
-  start([])
-  if since.exit_codes().is_empty() {
-    for route in routes { sign_in(route, route) }
-    return :taken
-  }
-
-  expect since.exit_codes() == [2]
-  expect stored_rows() == rows
-  log = since.log_lines().join(" ")
-  :refused(log.words().filter(word => word.starts_with("2027-")).map(word => "{word}"))
-}
-
 test "a start can't be moved until its promises are given up" {
   with_server(() => {
     expect send("red", "ASK {t} depot r1 20 09:15") == "PROMISE 09:15"
@@ -750,10 +685,6 @@ data History {
   is_canceled: Bool,
   stops_left: Int where 0 <= it <= 5,
   minutes_later: Int where 0 <= it <= 65,
-}
-
-fn set_clock(time: Int) {
-  move_clock(1m * (time - checkpoint().at / 60_000 % units.minutes_per_day))
 }
 
 test "whatever changes, the bus still sees each request, and no idle trip keeps old times" (
@@ -1040,30 +971,6 @@ test "wherever its signal is lost, a bus that has promised nothing keeps to its 
 
 // ## Linked trips
 
-const s = "2027-03-01/08:10"
-const t = "2027-03-01/09:10"
-const u = "2027-03-01/10:10"
-const v = "2027-03-01/10:40"
-
-// It's 08:00, the 09:10's bus then runs the 10:10, and red is watching on a connection of its own.
-fn with_link(scenario: fn()) {
-  with_server(() => {
-    move_clock(-60m)
-    expect send("blue", "LINK {t} {u} 15") == "OK"
-    watch_as_red()
-    scenario()
-  })
-}
-
-fn crash_and_restart() {
-  power_loss()
-  start([])
-  for route in routes {
-    close(route)
-    sign_in(route, route)
-  }
-}
-
 test "a wait costs the next trip's riders, but a promise that's made before the link stands" {
   with_link(() => {
     expect send("red", "ASK {t} station r1 12 10:10") == "DECLINE cost saves=360 costs=1072"
@@ -1323,20 +1230,6 @@ test "a bus that turns faster than it said still makes the wait that looked free
 }
 
 // ## Departures that are taken back
-
-// Red sends WATCH on a new connection named "watcher", and has to be sent just what's `listed`.
-fn watch_as_red(listed: Str = "") {
-  sign_in("watcher", "red")
-  expect send("watcher", "WATCH") == "OK\n{listed}".trim_end()
-}
-
-// Returns what the bus is told at the market, at 09:20.
-fn run_to_market() -> Text {
-  set_clock(samples.clock("09:10"))
-  expect send("blue", "DEPART {t} depot") == "GO 09:10"
-  move_clock(10m)
-  send("blue", "DEPART {t} market")
-}
 
 test "a departure that's taken back stays so after a crash, until the next GO" {
   with_server(() => {
