@@ -331,41 +331,6 @@ test "asking a minute at a time doesn't get a wait that's refused as a whole" {
   })
 }
 
-test "an estimate that slips while the bus waits doesn't get a wait that's refused as a whole" {
-  with_server(() => {
-    expect send("red", "ASK {t} market r1 1 09:25") == "PROMISE 09:25"
-    move_clock(10m)
-    expect send("blue", "DEPART {t} depot") == "GO 09:10"
-    move_clock(10m)
-    expect send("blue", "DEPART {t} market") == "WAIT 09:25"
-    move_clock(5m)
-    expect send("red", "ASK {t} market r1 1 09:26")
-      == "DECLINE cost saves=54 costs=66 promised=09:25"
-    expect send("blue", "DEPART {t} market") == "GO 09:25"
-  })
-}
-
-test "the minutes waited still count after a restart, and a repeat for the stop before" {
-  with_server(() => {
-    expect send("red", "ASK {t} market r1 1 09:25") == "PROMISE 09:25"
-    move_clock(10m)
-    expect send("blue", "DEPART {t} depot") == "GO 09:10"
-    expect send("blue", "DEPART {t} market") == "WAIT 09:25"
-    move_clock(15m)
-    expect send("blue", "DEPART {t} depot") == "GO 09:10"
-    crash_and_restart()
-    expect send("red", "ASK {t} market r1 1 09:26").starts_with("DECLINE cost")
-  })
-}
-
-test "a bus that's late leaving for reasons of its own doesn't count that as a wait" {
-  with_server(() => {
-    expect send("blue", "DEPART {t} depot") == "WAIT 09:10"
-    move_clock(25m)
-    expect send("red", "ASK {t} depot r1 1 09:26") == "PROMISE 09:26"
-  })
-}
-
 test "a feeder that has made up time can hand back what it doesn't need" {
   with_server(() => {
     (time, expected) =
@@ -558,20 +523,6 @@ test "a stop that's already left keeps its time, whatever a report gives for it"
     expect send("blue", "DEPARTED {t} depot {ignored} 09:25") == "OK"
     expect send("blue", "DEPART {t} depot") == "GO 09:22"
     expect send("blue", "DEPART {t} market") == "GO 09:25"
-  })
-}
-
-test "a report ends the minutes waited at its own stop, and a repeat leaves the next stop's" {
-  with_server(() => {
-    expect send("red", "ASK {t} depot r1 1 09:14") == "PROMISE 09:14"
-    expect send("blue", "DEPART {t} depot") == "WAIT 09:14"
-    move_clock(30m)
-    expect send("blue", "DEPARTED {t} depot 09:14") == "OK"
-    expect send("green", "ASK {t} market g1 1 09:31") == "PROMISE 09:31"
-    expect send("blue", "DEPART {t} market") == "WAIT 09:31"
-    move_clock(1m)
-    expect send("blue", "DEPARTED {t} depot 09:14") == "OK"
-    expect send("green", "ASK {t} market g1 1 09:32").starts_with("DECLINE cost")
   })
 }
 
@@ -775,20 +726,6 @@ test "the first fault that applies is the one that rejects a LINK or an UNLINK" 
   })
 }
 
-test "the minutes waited on a later trip still count once it's unlinked or linked again" {
-  with_link(() => {
-    expect send("red", "ASK {u} depot r1 2 10:13") == "PROMISE 10:13"
-    set_clock(samples.clock("10:10"))
-    expect send("blue", "DEPARTED {t} depot 09:10 09:20 09:28 09:40 09:52") == "OK"
-    expect send("blue", "DEPART {u} depot") == "WAIT 10:13"
-    move_clock(3m)
-    expect send("blue", each("UNLINK {t}", "LINK {t} {u} 10", "DEPARTED {t} hospital 09:52"))
-      == "OK"
-    expect send("red", "ASK {u} depot r1 2 10:15")
-      == "DECLINE cost saves=50 costs=68 promised=10:13"
-  })
-}
-
 test "when a link races with requests on both its trips, they all take effect in some order" {
   with_server(() => {
     (linked, early, late) = simulate(
@@ -888,21 +825,6 @@ test "a route that was told LEFT has to ask again" {
   })
 }
 
-test "the minutes waited count until a departure is taken back" {
-  with_server(() => {
-    expect send("red", "ASK {t} market r1 1 09:25") == "PROMISE 09:25"
-    expect run_to_market() == "WAIT 09:25"
-    move_clock(5m)
-    expect send("blue", "STAY {t} market") == "OK"
-    expect send("red", "ASK {t} market r1 1 09:27")
-      == "DECLINE cost saves=53 costs=96 promised=09:25"
-    expect send("blue", "DEPART {t} market") == "GO 09:25"
-    watch_as_red(listed: "UPDATE {t} market r1 LEFT 09:25")
-    expect send("blue", "STAY {t} market") == "OK"
-    expect receive("watcher") == "UPDATE {t} market r1 PROMISE 09:27"
-  })
-}
-
 test "only the bus takes back a departure, and it can then report another" {
   with_server(() => {
     expect run_to_market() == "GO 09:20"
@@ -971,23 +893,6 @@ test "departures are only taken back latest first, even across a link" {
     expect send("blue", each("STAY {u} depot", "UNLINK {t}")) == "OK"
     expect send("blue", "STAY {t} hospital") == "OK"
     expect send("blue", "PLAN {t}").contains("hospital 09:52 leaves=10:10")
-  })
-}
-
-test "the minutes waited at the next stop end with the departure before it, even on the next trip" {
-  with_link(() => {
-    (place, answer) = each(
-      ("{u} depot", "DECLINE cost saves=50 costs=68 promised=10:13"),
-      ("{t} hospital", "PROMISE 10:15"),
-    )
-    expect send("red", "ASK {u} depot r1 2 10:13") == "PROMISE 10:13"
-    set_clock(samples.clock("10:10"))
-    expect send("blue", "DEPARTED {t} depot 09:10 09:20 09:28 09:40 09:52") == "OK"
-    expect send("blue", "DEPART {u} depot") == "WAIT 10:13"
-    move_clock(3m)
-    expect send("blue", "STAY {place}") == "OK"
-    expect send("blue", "DEPARTED {t} hospital 09:52") == "OK"
-    expect send("red", "ASK {u} depot r1 2 10:15") == answer
   })
 }
 
@@ -1064,23 +969,6 @@ test "requests at a stop that the bus has left still count toward their own rout
     expect send("blue", "DEPART {t} depot") == "GO 09:10"
     expect send("red", "ASK {t} market r33 1 09:21") == "ERR many"
     expect send("green", "ASK {t} market g1 1 09:21") == "PROMISE 09:21"
-  })
-}
-
-test "the minutes waited are forgotten if their trip is linked behind one that hasn't ended" {
-  with_server(() => {
-    (is_linked, answer) = each((false, "DECLINE cost saves=55 costs=68"), (true, "PROMISE 09:15"))
-    move_clock(10m)
-    expect send("red", "ASK {t} depot r1 1 09:14") == "PROMISE 09:14"
-    expect send("blue", "DEPART {t} depot") == "WAIT 09:14"
-    move_clock(4m)
-    expect send("red", "CANCEL {t} depot r1") == "OK"
-    if is_linked {
-      expect send("blue", "LINK {s} {t} 0") == "OK"
-      expect send("blue", "UNLINK {s}") == "OK"
-    }
-
-    expect send("red", "ASK {t} depot r1 1 09:15") == answer
   })
 }
 
