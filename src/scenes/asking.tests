@@ -73,6 +73,19 @@ test "a request that makes no sense is rejected" {
   })
 }
 
+test "requests at a stop that the bus has left still count toward their own route's limit" {
+  with_server(() => {
+    for bus in 1..=32 {
+      expect send("red", "ASK {t} depot r{bus} 1 09:10") == "ONTIME 09:10"
+    }
+
+    move_clock(10m)
+    expect send("blue", "DEPART {t} depot") == "GO 09:10"
+    expect send("red", "ASK {t} market r33 1 09:21") == "ERR many"
+    expect send("green", "ASK {t} market g1 1 09:21") == "PROMISE 09:21"
+  })
+}
+
 // ## Waits that depend on other promises
 
 test "a refused request is granted once the promise in its way is canceled" {
