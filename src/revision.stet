@@ -1,13 +1,149 @@
-// What becomes of a saved trip when the server starts, perhaps with another timetable.
-import ./timetable { Timetable, TripId }
-import ./trip { Trip }
+// Takes the timetable that the server starts with, which may not be the one that its trips were
+// saved under. README.md has the rules, under "Changing it".
+part of state
 
-pub type Fate =
+// The timetable alters these trips, or else changes their zone, and riders are counting on them.
+pub data Conflict { trips: List<TripId>, is_about_zone: Bool = false }
+
+// Unlinks the trips that this timetable alters, forgets each that has to follow it, and gives the
+// unaltered ones its later buses, unless any trip is in its way.
+pub fn State.adopt(edit self, timetable: Timetable, moment: Moment) {
+  // The timetable that was last taken always starts, and changes nothing.
+  spec is_new = (old self).last_taken() != timetable.file
+  claim if succeeds { @last_taken() == timetable.file } else { identical(self, old self) }
+  claim is_new or (succeeds and identical(self, old self))
+
+  // A promise that's still to come is kept, on a trip that the bus will still make.
+  claim every id: TripId {
+    if succeeds
+        and is_new
+        and (old self).saved(id) is some(trip)
+        and trip.has_promise_from(timetable.minutes_into(id.0, moment)) {
+      @saved(id) is some(kept) and kept.only_gains_promises(trip) and timetable.lists(id.1, trip)
+    }
+  }
+
+  // A running bus keeps its start, so the other routes go on asking for the trip that it's on.
+  claim every id: TripId {
+    if succeeds
+        and is_new
+        and (old self).saved(id) is some(trip)
+        and trip.is_running(timetable.minutes_into(id.0, moment)) {
+      @saved(id) is not none and timetable.starts.has(id.1)
+    }
+  }
+
+  // Those times go on meaning the same moments. What's still to come goes by the zone that they
+  // were given in.
+  claim every id: TripId {
+    if succeeds
+        and (old self).saved(id) is some(trip)
+        and (old self).last_taken() is some(previous)
+        and tzdata.load(previous.zone) is some(old_zone) {
+      now = local_minute(old_zone, id.0, moment)
+      if trip.has_promise_from(now) or trip.is_running(now) { timetable.file.zone == previous.zone }
+    }
+  }
+
+  // No trip that it lists counts on a bus that doesn't run, or ignores one that does.
+  claim every id: TripId {
+    if succeeds and is_new and (old self).saved(id) is some(was) and timetable.lists(id.1, was) {
+      @saved(id) is some(trip) and timetable.bears_out(id.1, trip.headways)
+    }
+  }
+
+  // It's refused just if it alters a trip that has a request ahead of the bus, or lacks the start
+  // of one that's running, or changes the zone of either.
+  claim fails == (is_new and any id: TripId { (old self).is_in_the_way(id, timetable, moment) })
+
+  // The trips that go are just the altered ones with no request or departure. No other changes,
+  // except that one may take new headways, and one that does, or has a link, may gain promises.
+  claim every id: TripId {
+    if succeeds
+        and is_new
+        and (old self).saved(id) is some(trip)
+        and not timetable.lists(id.1, trip)
+        and (every stop in trip.stops { stop.requests.is_empty() and stop.left is none }) {
+      @saved(id) is none
+    } else if (old self).saved(id) is some(was)
+        and @saved(id) is some(kept)
+        and kept.headways != was.headways {
+      timetable.lists(id.1, was) and kept.only_gains_promises(was)
+    } else if (old self).has_link(id) {
+      @only_gains_promises(old self, id)
+    } else {
+      @keeps(old self, id)
+    }
+  }
+
+  // The links that go are just those to or from an altered trip.
+  claim every id: TripId {
+    if succeeds and is_new and (old self).loses_link(timetable, id) {
+      @link_from(id) is none
+    } else {
+      @link_from(id) == (old self).link_from(id)
+    }
+  }
+
+  if @last_taken() == timetable.file { return }
+  @check_for_conflict(timetable, moment)
+
+  forgotten = @trips_where((id, trip) => fate(timetable, id, trip, moment) is :forgotten)
+
+  // These both come first, so that nothing is promised on the strength of a bus or a link that's
+  // about to go.
+  unlinked = @unlink_altered(timetable)
+  updated = @update_headways(timetable)
+  @reconsider_each(unlinked + updated, timetable, moment)
+
+  spec reconsidered = self
+  for done, id in forgotten {
+    invariant every other: TripId {
+      if forgotten[..done].has(other) { @saved(other) is none } else { @keeps(reconsidered, other) }
+    }
+
+    @forget(id)
+  }
+
+  @timetable.put("taken", timetable.file)
+}
+
+fn State.last_taken(self) -> TimetableFile? { @timetable.get("taken") }
+
+// ## What becomes of each trip
+
+fn State.check_for_conflict(self, timetable: Timetable, moment: Moment) {
+  claim fails == any id: TripId { @is_in_the_way(id, timetable, moment) }
+
+  if @replaced_zone(timetable) is some(old_zone) {
+    needed = @trips_where((id, trip) => needs_its_start(trip, local_minute(old_zone, id.0, moment)))
+    if not needed.is_empty() { fail Conflict { trips: needed, is_about_zone: true } }
+  }
+
+  in_the_way = @trips_where((id, trip) => fate(timetable, id, trip, moment) is :in_the_way)
+  if not in_the_way.is_empty() { fail Conflict { trips: in_the_way } }
+}
+
+// The zone that the saved times are in, if this timetable names another.
+fn State.replaced_zone(self, timetable: Timetable) -> zone.Zone? {
+  previous = try @last_taken()
+  if previous.zone == timetable.file.zone { none } else { tzdata.load(previous.zone) }
+}
+
+fn State.trips_where(self, is_wanted: pure fn(TripId, Trip) -> Bool) -> List<TripId> {
+  claim every id: TripId {
+    result.has(id) == (@saved(id) is some(trip) and is_wanted(id, trip))
+  }
+
+  @trips.all().keys().filter(id => @trips.get(id) is some(trip) and is_wanted(id, trip))
+}
+
+type Fate =
   | kept
   | forgotten   // So it follows the new timetable.
   | in_the_way  // The server mustn't start.
 
-pub fn fate(timetable: Timetable, id: TripId, trip: Trip, moment: Moment) -> Fate {
+fn fate(timetable: Timetable, id: TripId, trip: Trip, moment: Moment) -> Fate {
   if not timetable.alters(id.1, trip) { return :kept }
   now = timetable.minutes_into(id.0, moment)
   is_in_the_way = if timetable.starts.has(id.1) {
@@ -21,7 +157,7 @@ pub fn fate(timetable: Timetable, id: TripId, trip: Trip, moment: Moment) -> Fat
 }
 
 // Such a start can neither be dropped, nor be read in another time zone.
-pub fn needs_its_start(trip: Trip, now: Int) -> Bool {
+fn needs_its_start(trip: Trip, now: Int) -> Bool {
   is_awaited(trip, now) or is_under_way(trip, now)
 }
 
@@ -49,4 +185,124 @@ fn has_time_to_come(trip: Trip, now: Int) -> Bool {
 
 fn is_idle(trip: Trip) -> Bool {
   trip.stops.all(stop => stop.left is none and stop.requests.is_empty())
+}
+
+// ## Carrying that out
+
+// Returns the trips at both ends of each link that it removed.
+fn State.unlink_altered(edit self, timetable: Timetable) -> List<TripId> {
+  claim every id: TripId {
+    if result.has(id) or @has_link(id) { (old self).has_link(id) }
+  }
+
+  claim every id: TripId {
+    @link_from(id)
+      == if (old self).loses_link(timetable, id) { none } else { (old self).link_from(id) }
+  }
+
+  var ends = List<TripId>()
+  ids = @trips.all().keys()
+  for done, id in ids {
+    invariant every other: TripId {
+      is_cut = ids[..done].has(other) and (old self).loses_link(timetable, other)
+      @link_from(other) == if is_cut { none } else { (old self).link_from(other) }
+    }
+
+    link = @link_from(id) else continue
+    if @is_altered(timetable, id) or @is_altered(timetable, (id.0, link.next)) {
+      @unlink(id)
+      ends.extend([id, (id.0, link.next)])
+    }
+  }
+
+  ends
+}
+
+fn State.is_altered(self, timetable: Timetable, id: TripId) -> Bool {
+  @trips.get(id) is some(trip) and timetable.alters(id.1, trip)
+}
+
+// Gives each unaltered trip the timetable's headways, and returns those that had others.
+fn State.update_headways(edit self, timetable: Timetable) -> List<TripId> {
+  claim every id: TripId { @has_headways_of(timetable, id) }
+  claim every id: TripId {
+    if result.has(id) { @has_new_headways(old self, timetable, id) } else { @keeps(old self, id) }
+  }
+
+  var updated = List<TripId>()
+  ids = @trips_where((id, trip) => not timetable.alters(id.1, trip))
+  for done, id in ids {
+    invariant every other in ids[..done] { @has_headways_of(timetable, other) }
+    invariant every other: TripId {
+      if updated.has(other) {
+        @has_new_headways(old self, timetable, other)
+          and @saved(other)?.headways == timetable.headways(other.1)
+      } else {
+        @keeps(old self, other)
+      }
+    }
+
+    trip = @trips.get(id) else panic("those trips are saved")
+    headways = timetable.headways(id.1)
+    if trip.headways == headways { continue }
+    @trips.put(id, Trip(trip.stops, headways, trip.hold))
+    updated.push(id)
+  }
+
+  updated
+}
+
+// Reconsiders each duty that has any of these trips, just once, since a long one can take seconds.
+fn State.reconsider_each(edit self, ids: [TripId], timetable: Timetable, moment: Moment) {
+  claim every id: TripId { @only_gains_promises(old self, id) }
+  claim every id: TripId { ids.has(id) or @has_link(id) or @keeps(old self, id) }
+
+  var done = Set<TripId>()
+  for id in ids {
+    invariant every other: TripId { @only_gains_promises(old self, other) }
+
+    if done.has(id) { continue }
+
+    // Nothing more is promised on a day that no command can name.
+    now = timetable.minute_of(id.0, moment) else continue
+    @reconsider(timetable, id, now)
+    done.extend(@links_on(id.0).duty_of(id.1).map(start => (id.0, start)))
+  }
+}
+
+// ## The terms of the claims
+
+spec fn State.is_in_the_way(self, id: TripId, timetable: Timetable, moment: Moment) -> Bool {
+  trip = @saved(id) else return false
+  if @replaced_zone(timetable) is some(old_zone) {
+    old_now = local_minute(old_zone, id.0, moment)
+    if trip.has_request_ahead(old_now) or trip.is_running(old_now) { return true }
+  }
+
+  now = timetable.minutes_into(id.0, moment)
+  (trip.has_request_ahead(now) and not timetable.lists(id.1, trip))
+    or (trip.is_running(now) and not timetable.starts.has(id.1))
+}
+
+spec fn State.loses_link(self, timetable: Timetable, id: TripId) -> Bool {
+  trip = @saved(id) else return false
+  link = @links.row(id.0)?.by_start.get(id.1) else return false
+  not timetable.lists(id.1, trip)
+    or (@saved((id.0, link.next)) is some(next) and not timetable.lists(link.next, next))
+}
+
+// This asks nothing of a trip that's altered, or isn't saved.
+spec fn State.has_headways_of(self, timetable: Timetable, id: TripId) -> Bool {
+  trip = @saved(id) else return true
+  not timetable.lists(id.1, trip) or timetable.bears_out(id.1, trip.headways)
+}
+
+// The trip is unaltered, and its headways are all that has changed.
+spec fn State.has_new_headways(self, before: State, timetable: Timetable, id: TripId) -> Bool {
+  before.saved(id) is some(was)
+    and @saved(id) is some(trip)
+    and timetable.lists(id.1, was)
+    and trip.headways != was.headways
+    and identical(trip.stops, was.stops)
+    and trip.hold == was.hold
 }
