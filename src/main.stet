@@ -2,6 +2,7 @@
 //
 // One bus route's agent, which answers other routes' requests to wait. README.md has the protocol.
 import cli
+import error
 import net
 import system
 import tasks
@@ -14,7 +15,7 @@ import ./duty
 import ./state { database }
 import ./stop
 import ./talk
-import ./timetable as timetables { Timetable }
+import ./timetable as timetables { Timetable, TripId }
 
 // No command can make a promise without weighing it.
 claim never uses stop.Stop.promise except [duty.Duty.grant]
@@ -54,19 +55,21 @@ fn adopt(timetable: Timetable) {
   database.change(rules.no_caller(), (saved, tx) => {
     saved.adopt(timetable, tx.now)
   }) catch state.Conflict(conflict) {
-    for id in conflict.trips {
-      trip = timetables.format_trip(id)
-      Log.line("the trip {trip} has a request at a stop that's still to come, or is under way")
+    fail match conflict {
+      :changes_zone(trips) => refuse(trips, "it changes the time zone of the trips above")
+      :alters_trips(trips) => refuse(trips, "it alters the trips above")
     }
-
-    reason: LogLine = if conflict.is_about_zone {
-      "it changes the time zone of the trips above, which riders are counting on"
-    } else {
-      "it alters the trips above, which riders are counting on"
-    }
-
-    fail config.invalid("--timetable", reason)
   }
+}
+
+// Logs each trip that's in the timetable's way, and returns the failure that ends the start.
+fn refuse(trips: [TripId], cause: LogLine) -> error.Error {
+  for id in trips {
+    trip = timetables.format_trip(id)
+    Log.line("the trip {trip} has a request at a stop that's still to come, or is under way")
+  }
+
+  config.invalid("--timetable", "{cause}, which riders are counting on")
 }
 
 fn serve(address: net.Address, timetable: Timetable, tokens: config.Tokens) {

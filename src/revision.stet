@@ -2,8 +2,8 @@
 // saved under. README.md has the rules, under "Changing it".
 part of state
 
-// The timetable alters these trips, or else changes their zone, and riders are counting on them.
-pub data Conflict { trips: List<TripId>, is_about_zone: Bool = false }
+// Why a timetable is refused, and the trips that riders are counting on.
+pub type Conflict = changes_zone(trips: List<TripId>) | alters_trips(trips: List<TripId>)
 
 // Unlinks the trips that this timetable alters, forgets each that has to follow it, and gives the
 // unaltered ones its later buses, unless any trip is in its way.
@@ -86,42 +86,32 @@ pub fn State.adopt(edit self, timetable: Timetable, moment: Moment) {
   }
 
   if @last_taken() == timetable.file { return }
-  @check_for_conflict(timetable, moment)
+  @check_zone(timetable, moment)
 
-  forgotten = @trips_where((id, trip) => fate(timetable, id, trip, moment) is :forgotten)
+  fates = @fates(timetable, moment)
+  in_the_way = trips_with(fates, :in_the_way)
+  if not in_the_way.is_empty() { fail Conflict.alters_trips(in_the_way) }
 
   // These both come first, so that nothing is promised on the strength of a bus or a link that's
   // about to go.
-  unlinked = @unlink_altered(timetable)
-  updated = @update_headways(timetable)
+  unlinked = @unlink_altered(fates)
+  updated = @update_headways(trips_with(fates, :unaltered), timetable)
   @reconsider_each(unlinked + updated, timetable, moment)
-
-  spec reconsidered = self
-  for done, id in forgotten {
-    invariant every other: TripId {
-      if forgotten[..done].has(other) { @saved(other) is none } else { @keeps(reconsidered, other) }
-    }
-
-    @forget(id)
-  }
-
+  @forget_each(trips_with(fates, :forgotten))
   @timetable.put("taken", timetable.file)
 }
 
 fn State.last_taken(self) -> TimetableFile? { @timetable.get("taken") }
 
-// ## What becomes of each trip
+// ## A changed time zone
 
-fn State.check_for_conflict(self, timetable: Timetable, moment: Moment) {
-  claim fails == any id: TripId { @is_in_the_way(id, timetable, moment) }
+// A trip stands in the way of a new zone if, by the old zone's clock, it needs its start.
+fn State.check_zone(self, timetable: Timetable, moment: Moment) {
+  claim fails == any id: TripId { @blocks_new_zone(id, timetable, moment) }
 
-  if @replaced_zone(timetable) is some(old_zone) {
-    needed = @trips_where((id, trip) => needs_its_start(trip, local_minute(old_zone, id.0, moment)))
-    if not needed.is_empty() { fail Conflict { trips: needed, is_about_zone: true } }
-  }
-
-  in_the_way = @trips_where((id, trip) => fate(timetable, id, trip, moment) is :in_the_way)
-  if not in_the_way.is_empty() { fail Conflict { trips: in_the_way } }
+  old_zone = @replaced_zone(timetable) else return
+  needed = @trips_where((id, trip) => needs_its_start(trip, local_minute(old_zone, id.0, moment)))
+  if not needed.is_empty() { fail Conflict.changes_zone(needed) }
 }
 
 // The zone that the saved times are in, if this timetable names another.
@@ -138,13 +128,40 @@ fn State.trips_where(self, is_wanted: pure fn(TripId, Trip) -> Bool) -> List<Tri
   @trips.all().keys().filter(id => @trips.get(id) is some(trip) and is_wanted(id, trip))
 }
 
+// ## What becomes of each trip
+
 type Fate =
-  | kept
-  | forgotten   // So it follows the new timetable.
-  | in_the_way  // The server mustn't start.
+  | unaltered       // It takes the new timetable's later buses.
+  | kept_as_it_was  // It's altered, but keeps its old timetable.
+  | forgotten       // It's altered, and follows the new timetable.
+  | in_the_way      // It's altered, and the server mustn't start.
+
+// Every saved trip's fate, in order of date and start.
+type Fates = Map<TripId, Fate>
+
+fn State.fates(self, timetable: Timetable, moment: Moment) -> Fates {
+  claim every id: TripId {
+    result.get(id)
+      == if @saved(id) is some(trip) { fate(timetable, id, trip, moment) } else { none }
+  }
+
+  var fates: Fates = Map()
+  for id in @trips.all().keys() {
+    trip = @trips.get(id) else panic("those trips are saved")
+    fates[id] = fate(timetable, id, trip, moment)
+  }
+
+  fates
+}
+
+fn trips_with(fates: Fates, wanted: Fate) -> List<TripId> {
+  claim every id: TripId { result.has(id) == (fates.get(id) == wanted) }
+
+  fates.keys().filter(id => fates.get(id) == wanted)
+}
 
 fn fate(timetable: Timetable, id: TripId, trip: Trip, moment: Moment) -> Fate {
-  if not timetable.alters(id.1, trip) { return :kept }
+  if not timetable.alters(id.1, trip) { return :unaltered }
   now = timetable.minutes_into(id.0, moment)
   is_in_the_way = if timetable.starts.has(id.1) {
     is_awaited(trip, now)
@@ -153,7 +170,7 @@ fn fate(timetable: Timetable, id: TripId, trip: Trip, moment: Moment) -> Fate {
   }
 
   if is_in_the_way { return :in_the_way }
-  if is_idle(trip) { :forgotten } else { :kept }
+  if is_idle(trip) { :forgotten } else { :kept_as_it_was }
 }
 
 // Such a start can neither be dropped, nor be read in another time zone.
@@ -190,26 +207,26 @@ fn is_idle(trip: Trip) -> Bool {
 // ## Carrying that out
 
 // Returns the trips at both ends of each link that it removed.
-fn State.unlink_altered(edit self, timetable: Timetable) -> List<TripId> {
+fn State.unlink_altered(edit self, fates: Fates) -> List<TripId> {
   claim every id: TripId {
     if result.has(id) or @has_link(id) { (old self).has_link(id) }
   }
 
   claim every id: TripId {
     @link_from(id)
-      == if (old self).loses_link(timetable, id) { none } else { (old self).link_from(id) }
+      == if (old self).links_altered_trip(fates, id) { none } else { (old self).link_from(id) }
   }
 
   var ends = List<TripId>()
-  ids = @trips.all().keys()
+  ids = fates.keys()
   for done, id in ids {
     invariant every other: TripId {
-      is_cut = ids[..done].has(other) and (old self).loses_link(timetable, other)
+      is_cut = ids[..done].has(other) and (old self).links_altered_trip(fates, other)
       @link_from(other) == if is_cut { none } else { (old self).link_from(other) }
     }
 
     link = @link_from(id) else continue
-    if @is_altered(timetable, id) or @is_altered(timetable, (id.0, link.next)) {
+    if is_altered(fates, id) or is_altered(fates, (id.0, link.next)) {
       @unlink(id)
       ends.extend([id, (id.0, link.next)])
     }
@@ -218,21 +235,24 @@ fn State.unlink_altered(edit self, timetable: Timetable) -> List<TripId> {
   ends
 }
 
-fn State.is_altered(self, timetable: Timetable, id: TripId) -> Bool {
-  @trips.get(id) is some(trip) and timetable.alters(id.1, trip)
+fn is_altered(fates: Fates, id: TripId) -> Bool {
+  fates.get(id) is some(:kept_as_it_was | :forgotten | :in_the_way)
 }
 
-// Gives each unaltered trip the timetable's headways, and returns those that had others.
-fn State.update_headways(edit self, timetable: Timetable) -> List<TripId> {
+// Gives the unaltered trips the timetable's headways, and returns those that had others.
+fn State.update_headways(edit self, unaltered: [TripId], timetable: Timetable) -> List<TripId> {
+  proved require every id: TripId {
+    unaltered.has(id) == (@saved(id) is some(trip) and timetable.lists(id.1, trip))
+  }
+
   claim every id: TripId { @has_headways_of(timetable, id) }
   claim every id: TripId {
     if result.has(id) { @has_new_headways(old self, timetable, id) } else { @keeps(old self, id) }
   }
 
   var updated = List<TripId>()
-  ids = @trips_where((id, trip) => not timetable.alters(id.1, trip))
-  for done, id in ids {
-    invariant every other in ids[..done] { @has_headways_of(timetable, other) }
+  for done, id in unaltered {
+    invariant every other in unaltered[..done] { @has_headways_of(timetable, other) }
     invariant every other: TripId {
       if updated.has(other) {
         @has_new_headways(old self, timetable, other)
@@ -270,18 +290,35 @@ fn State.reconsider_each(edit self, ids: [TripId], timetable: Timetable, moment:
   }
 }
 
+fn State.forget_each(edit self, ids: [TripId]) {
+  claim every id: TripId {
+    if ids.has(id) { @saved(id) is none } else { @keeps(old self, id) }
+  }
+
+  for done, id in ids {
+    invariant every other: TripId {
+      if ids[..done].has(other) { @saved(other) is none } else { @keeps(old self, other) }
+    }
+
+    @forget(id)
+  }
+}
+
 // ## The terms of the claims
 
 spec fn State.is_in_the_way(self, id: TripId, timetable: Timetable, moment: Moment) -> Bool {
   trip = @saved(id) else return false
-  if @replaced_zone(timetable) is some(old_zone) {
-    old_now = local_minute(old_zone, id.0, moment)
-    if trip.has_request_ahead(old_now) or trip.is_running(old_now) { return true }
-  }
-
   now = timetable.minutes_into(id.0, moment)
-  (trip.has_request_ahead(now) and not timetable.lists(id.1, trip))
+  @blocks_new_zone(id, timetable, moment)
+    or (trip.has_request_ahead(now) and not timetable.lists(id.1, trip))
     or (trip.is_running(now) and not timetable.starts.has(id.1))
+}
+
+spec fn State.blocks_new_zone(self, id: TripId, timetable: Timetable, moment: Moment) -> Bool {
+  trip = @saved(id) else return false
+  old_zone = @replaced_zone(timetable) else return false
+  now = local_minute(old_zone, id.0, moment)
+  trip.has_request_ahead(now) or trip.is_running(now)
 }
 
 spec fn State.loses_link(self, timetable: Timetable, id: TripId) -> Bool {
@@ -289,6 +326,12 @@ spec fn State.loses_link(self, timetable: Timetable, id: TripId) -> Bool {
   link = @links.row(id.0)?.by_start.get(id.1) else return false
   not timetable.lists(id.1, trip)
     or (@saved((id.0, link.next)) is some(next) and not timetable.lists(link.next, next))
+}
+
+// Whether the trip is saved and has a link, with an altered trip at either end.
+spec fn State.links_altered_trip(self, fates: Fates, id: TripId) -> Bool {
+  link = @links.row(id.0)?.by_start.get(id.1) else return false
+  fates.has(id) and (is_altered(fates, id) or is_altered(fates, (id.0, link.next)))
 }
 
 // This asks nothing of a trip that's altered, or isn't saved.

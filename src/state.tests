@@ -17,7 +17,7 @@ test "a time zone on record that this build doesn't know counts as none" {
   expect replies.for_change(reply) == "PROMISE 09:14"
 
   state.timetable.put("taken", TimetableFile { ..sample.file, zone: "Europe/Lisbon" })
-  expect state.adopt(sample, moment) fails Conflict { .. }
+  expect state.adopt(sample, moment) fails :changes_zone(_)
 
   state.timetable.put("taken", TimetableFile { ..sample.file, zone: "Europe/Atlantis" })
   state.adopt(sample, moment)
