@@ -104,7 +104,7 @@ fn Town.model(self, member: Int) -> Model {
   var turn = 0
   for start in @duty_of(member) {
     trip = @state.trip(@timetable, trip_at(start))
-    if trip.hold is some(hold) { model.waited = max(min(@now, hold.until) - hold.from, 0) }
+    if trip.waited is some(waited) { model.waited = max(min(@now, waited.until) - waited.from, 0) }
     for i, stop in trip.stops {
       for feeder, asked in stop.requests {
         (riders, first, last, promised) =

@@ -8,14 +8,14 @@ import ./rejection { Rejection }
 import ./request { Estimate, Feeder }
 import ./stop { changes_only, Clearance, keeps_what_is_needed, Stop }
 import ./timetable { TripId }
-import ./trip { Hold, Trip }
+import ./trip { Trip, Waited }
 import ./units { Minute, Minutes, Name, Now, Riders, Turn }
 import ./weighing { Scales }
 
 pub type Duty {
   pub readonly stops: List<Stop>,
   pub readonly legs: List<Leg>,
-  pub readonly hold: Hold? = none,
+  pub readonly waited: Waited? = none,
 }
   claim are_end_to_end(@legs, @stops.size)
   claim every i, leg in @legs {
@@ -64,14 +64,14 @@ spec fn keeps_promises(before: Duty, after: Duty) -> Bool {
     and every at in 0..before.stops.size { after.stops[at].keeps_promises_of(before.stops[at]) }
 }
 
-spec fn keeps_requests(before: Duty, after: Duty) -> Bool {
+pub spec fn keeps_requests(before: Duty, after: Duty) -> Bool {
   after.stops.size == before.stops.size
     and every at, stop in before.stops { identical(after.stops[at].requests, stop.requests) }
 }
 
-// What the bus has reported: its counts, its departures and when it was ready to leave.
+// What the bus has reported: its counts, its departures and the minutes that it has waited.
 pub spec fn keeps_reports(before: Duty, after: Duty) -> Bool {
-  after.hold == before.hold
+  after.waited == before.waited
     and after.stops.size == before.stops.size
     and every at, stop in before.stops {
       after.stops[at].alighting == stop.alighting and after.stops[at].left == stop.left

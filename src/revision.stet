@@ -265,7 +265,7 @@ fn State.update_headways(edit self, unaltered: [TripId], timetable: Timetable) -
     trip = @trips.get(id) else panic("those trips are saved")
     headways = timetable.headways(id.1)
     if trip.headways == headways { continue }
-    @trips.put(id, Trip(trip.stops, headways, trip.hold))
+    @trips.put(id, Trip(trip.stops, headways, trip.waited))
     updated.push(id)
   }
 
@@ -347,5 +347,5 @@ spec fn State.has_new_headways(self, before: State, timetable: Timetable, id: Tr
     and timetable.lists(id.1, was)
     and trip.headways != was.headways
     and identical(trip.stops, was.stops)
-    and trip.hold == was.hold
+    and trip.waited == was.waited
 }

@@ -4,31 +4,32 @@ import ./headways { Headways }
 import ./stop { Stop }
 import ./units { Minute, Minutes, Turn }
 
-// The bus has been told to WAIT at its stop until then. It could have left at `from`, had there
-// been no promises.
-pub data Hold { from: Minute, until: Minute }
+// The minutes for which promises keep the bus at its stop, each of which counts once it has passed.
+// It could have left at `from` had there been no promises, and its last WAIT was for `until`.
+pub data Waited { from: Minute, until: Minute }
 
 pub type Trip {
   pub readonly stops: List<Stop>,
   pub readonly headways: Headways,
-  pub readonly hold: Hold? = none,
+  pub readonly waited: Waited? = none,
 }
 
 pub Trip is store.Row {
   version = 2
+  waited as "hold"
 
   // Only the next bus was saved, so these trips are weighed as they were before.
   fn upgrade(take old: TripV1) -> Trip {
     headways = Headways { later: [old.headway], after_last: 0 }
-    Trip { stops: old.stops, headways, hold: old.hold }
+    Trip { stops: old.stops, headways, waited: old.hold }
   }
 }
 
-data TripV1 { stops: List<Stop>, headway: Minutes, hold: Hold? = none }
+data TripV1 { stops: List<Stop>, headway: Minutes, hold: Waited? = none }
 pub TripV1 is store.Row
 
-pub fn Trip.new(take stops: List<Stop>, take headways: Headways, hold: Hold? = none) -> Trip {
-  Trip { stops, headways, hold }
+pub fn Trip.new(take stops: List<Stop>, take headways: Headways, waited: Waited? = none) -> Trip {
+  Trip { stops, headways, waited }
 }
 
 // Whether the bus has yet to make a wait that's promised until this minute or later.

@@ -33,10 +33,14 @@ pub fn Duty.depart(edit self, at: Size, now: Now) -> Clearance {
 
   clearance = @stops[at].depart(now)
   if clearance is :wait(until) {
+    // Minutes that have been waited already carry over, so `from` is that many before the present.
+    // If there are none, the count starts once the timetable would let the bus go, since only a
+    // promise keeps it after that.
     ready = @ready_since(now)
-    @hold = Hold { from: if ready < now { ready } else { max(now, @stops[at].scheduled) }, until }
+    from = if ready < now { ready } else { max(now, @stops[at].scheduled) }
+    @waited = Waited { from, until }
   } else if not is_repeat {
-    @hold = none
+    @waited = none
   }
 
   clearance
@@ -45,8 +49,8 @@ pub fn Duty.depart(edit self, at: Size, now: Now) -> Clearance {
 // The present, less the minutes for which promises have kept the bus at its stop. If it has stayed
 // past the time that it was given, that's lateness of its own.
 pub fn Duty.ready_since(self, now: Now) -> Now {
-  hold = @hold else return now
-  min(now, hold.from + max(now - hold.until, 0))
+  waited = @waited else return now
+  min(now, waited.from + max(now - waited.until, 0))
 }
 
 // Records that the bus left the stop with index `first`, and each one after it in turn, at these
@@ -64,7 +68,7 @@ pub fn Duty.report_departures(edit self, first: Size, times: [Minute], now: Now)
 
     if @stops[first + i].left is not none { continue }
     _ = @stops[first + i].depart(time)
-    @hold = none
+    @waited = none
   }
 }
 
@@ -127,7 +131,7 @@ pub fn Duty.stay(edit self, at: Size) {
   // The bus would have left the next stop before this one.
   if @stops.get(at + 1)?.left is not none { fail Rejection.order }
   @stops[at].stay()
-  @hold = none
+  @waited = none
 }
 
 pub fn Duty.recount(edit self, at: Size, alighting: Riders) {
@@ -154,7 +158,7 @@ pub spec fn Duty.has_recorded(self, before: Duty, first: Int, times: [Minute]) -
 // This stop has no departure, and every other departure and count is as it was. The minutes waited
 // are forgotten just if it had one.
 pub spec fn Duty.has_taken_back(self, before: Duty, at: Int) -> Bool {
-  @hold == (if before.stops.get(at)?.left is none { before.hold } else { none })
+  @waited == (if before.stops.get(at)?.left is none { before.waited } else { none })
     and @stops.size == before.stops.size
     and every i, stop in before.stops {
       @stops[i].alighting == stop.alighting

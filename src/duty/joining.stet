@@ -11,19 +11,19 @@ pub fn Duty.new(runs: [Run]) -> Duty {
 
   claim joins(runs, result.stops, result.legs)
   claim every leg in result.legs { knows_other_buses(leg, runs) }
-  claim if runs.size == 1 { result.hold == runs[0].trip.hold }
+  claim if runs.size == 1 { result.waited == runs[0].trip.waited }
 
   starts = Set.of(runs.map(run => Int(run.id.1)))
   prove every start: Int {
     starts.has(start) == any run in runs { run.id.1 == start }
   }
 
-  var stops = List<Stop>(), legs = List<Leg>(), hold: Hold? = none
+  var stops = List<Stop>(), legs = List<Leg>(), waited: Waited? = none
   for i, run in runs {
     invariant are_end_to_end(legs, stops.size) and joins(runs[..i], stops, legs)
 
     first = stops.size
-    if has_reached(stops, first) { hold = run.trip.hold }
+    if has_reached(stops, first) { waited = run.trip.waited }
     stops.extend(run.trip.stops)
     if i > 0 {
       gap = stops[first].scheduled - stops[first - 1].scheduled
@@ -35,17 +35,17 @@ pub fn Duty.new(runs: [Run]) -> Duty {
     prove knows_other_buses(legs[i], runs)
   }
 
-  Duty { stops, legs, hold }
+  Duty { stops, legs, waited }
 }
 
-// One of its trips, as it's saved. The hold goes with the trip that the bus is on. Its first stop
-// keeps the slack of the turn, which has no effect once it's unlinked.
+// One of its trips, as it's saved. The minutes waited go with the trip that the bus is on. Its
+// first stop keeps the slack of the turn, which has no effect once it's unlinked.
 pub fn Duty.trip(self, leg: Leg) -> Trip {
   claim if @legs.has(leg) { @has_trip(leg, result) }
 
   is_over = leg.end < @stops.size and has_reached(@stops, leg.end)
-  hold = if has_reached(@stops, leg.first) and not is_over { @hold } else { none }
-  Trip(@stops[leg.first..leg.end], leg.headways, hold)
+  waited = if has_reached(@stops, leg.first) and not is_over { @waited } else { none }
+  Trip(@stops[leg.first..leg.end], leg.headways, waited)
 }
 
 // Whether the bus has left the stop before this one.
@@ -71,5 +71,5 @@ spec fn knows_other_buses(leg: Leg, runs: [Run]) -> Bool {
 }
 
 pub spec fn Duty.has_trip(self, leg: Leg, trip: Trip) -> Bool {
-  leg.spans(trip, @stops) and (@legs.size > 1 or trip.hold == @hold)
+  leg.spans(trip, @stops) and (@legs.size > 1 or trip.waited == @waited)
 }
