@@ -13,6 +13,7 @@ import ./request { Feeder }
 import ./state { State }
 import ./stop { strands_no_rider }
 import ./timetable { Timetable, TripId }
+import ./trip { Trip }
 import ./units { Name, Now, Turn }
 
 // `route` is the one whose token the caller gave.
@@ -25,6 +26,15 @@ fn Session.feeder(self, bus: Name) -> Feeder { Feeder { route: @route, bus } }
 
 fn Session.now_for(self, id: TripId, moment: Moment) -> Now {
   @timetable.minute_of(id.0, moment) else fail Rejection.date
+}
+
+// A trip that a command names, and the present on its day.
+data NamedTrip { trip: Trip, now: Now }
+
+// Rejects a trip whose day isn't open, and then one that's neither saved nor in the timetable.
+fn Session.find_trip(self, state: State, id: TripId, moment: Moment) -> NamedTrip {
+  now = @now_for(id, moment)
+  NamedTrip { trip: state.trip(@timetable, id), now }
 }
 
 table is_for_own_bus(change: Change) -> Bool {
@@ -104,8 +114,10 @@ fn Session.change_duty(self, edit duty: Duty, at: Size, change: Change, now: Now
     }
     :ask(bus, estimate) => {
       duty.ask(at, @feeder(bus), estimate)
+
+      // The answer depends on what's granted, so here the duty is reconsidered before the reply.
       duty.reconsider(now)
-      :answer(answer(duty, at, @feeder(bus), estimate, now))
+      return :answer(answer(duty, at, @feeder(bus), estimate, now))
     }
     :accept(bus, until) => {
       duty.accept(@feeder(bus), Wait { at, until }, now)
@@ -121,6 +133,7 @@ fn Session.change_duty(self, edit duty: Duty, at: Size, change: Change, now: Now
     }
   }
 
+  // Any change can make room for a wait that was refused.
   duty.reconsider(now)
   reply
 }
@@ -133,7 +146,7 @@ pub fn Session.link(
   next: TripId,
   turn: Turn,
 ) -> Reply {
-  // Only this route's bus makes a link, and no other link changes.
+  // Only this route's bus makes a link.
   claim if succeeds {
     @route == @timetable.route
       and next.0 == id.0
@@ -141,17 +154,9 @@ pub fn Session.link(
   }
 
   claim if fails { identical(state, old state) }
-  claim every other: TripId {
-    other == id
-      or state.link_from(other) == (old state).link_from(other)
-      or @timetable.is_never_open(other.0, moment)
-  }
+  claim @keeps_promises_and_other_links(id, old state, state, moment)
 
-  // Every promise stands, and no other duty is touched.
-  claim every other: TripId {
-    state.only_gains_promises(old state, other) or state.is_past(other, @timetable, moment)
-  }
-
+  // No other duty is touched.
   claim every other: TripId {
     state.shares_duty(id, other)
       or state.keeps(old state, other)
@@ -159,36 +164,26 @@ pub fn Session.link(
   }
 
   if not @is_own_bus() { fail Rejection.role }
-  now = @now_for(id, moment)
-  earlier = state.trip(@timetable, id)
-  _ = @now_for(next, moment)
-  later = state.trip(@timetable, next)
-  if next.0 != id.0 or not earlier.can_lead_to(later, turn) { fail Rejection.link }
+  earlier = @find_trip(state, id, moment)
+  later = @find_trip(state, next, moment)
+  if next.0 != id.0 or not earlier.trip.can_lead_to(later.trip, turn) { fail Rejection.link }
 
   var links = state.links_on(id.0)
   links.add(id.1, Link { next: next.1, turn })
-  if later.stops[0].left is not none { fail Rejection.left }
+  if later.trip.stops[0].left is not none { fail Rejection.left }
   state.set_links(id.0, links)
-  state.reconsider(@timetable, id, now)
+  state.reconsider(@timetable, id, earlier.now)
   state.forget_days_long_before(id.0, @timetable, moment)
   :done
 }
 
 pub fn Session.unlink(self, edit state: State, moment: Moment, id: TripId) -> Reply {
-  // Only this route's bus removes a link, and no other link changes.
+  // Only this route's bus removes a link.
   claim if succeeds { @route == @timetable.route and state.link_from(id) is none }
   claim if fails { identical(state, old state) }
-  claim every other: TripId {
-    other == id
-      or state.link_from(other) == (old state).link_from(other)
-      or @timetable.is_never_open(other.0, moment)
-  }
+  claim @keeps_promises_and_other_links(id, old state, state, moment)
 
-  // Every promise stands, and no other duty is touched.
-  claim every other: TripId {
-    state.only_gains_promises(old state, other) or state.is_past(other, @timetable, moment)
-  }
-
+  // No other duty is touched.
   claim every other: TripId {
     state.shares_duty(id, other)
       or ((old state).link_from(id) is some(link) and state.shares_duty((id.0, link.next), other))
@@ -197,9 +192,7 @@ pub fn Session.unlink(self, edit state: State, moment: Moment, id: TripId) -> Re
   }
 
   if not @is_own_bus() { fail Rejection.role }
-  now = @now_for(id, moment)
-  _ = state.trip(@timetable, id)
-
+  now = @find_trip(state, id, moment).now
   if state.link_from(id) is some(link) {
     state.unlink(id)
     state.reconsider(@timetable, (id.0, link.next), now)
@@ -250,6 +243,24 @@ spec fn Session.may_make(self, change: Change, at: Int, before: Duty, after: Dut
         }
       }
     }
+}
+
+// Every promise stands, and no link changes but the one from this trip, apart from forgetting old
+// days. Nor does any request, count or departure.
+spec fn Session.keeps_promises_and_other_links(
+  self,
+  id: TripId,
+  before: State,
+  after: State,
+  moment: Moment,
+) -> Bool {
+  every other: TripId {
+    keeps_link = other == id
+      or after.link_from(other) == before.link_from(other)
+      or @timetable.is_never_open(other.0, moment)
+    keeps_link
+      and (after.only_gains_promises(before, other) or after.is_past(other, @timetable, moment))
+  }
 }
 
 spec fn Session.is_told_the_truth(
