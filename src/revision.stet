@@ -321,6 +321,7 @@ spec fn State.blocks_new_zone(self, id: TripId, timetable: Timetable, moment: Mo
   trip.has_request_ahead(now) or trip.is_running(now)
 }
 
+// Whether the trip is saved and has a link, with an altered trip at either end.
 spec fn State.loses_link(self, timetable: Timetable, id: TripId) -> Bool {
   trip = @saved(id) else return false
   link = @links.row(id.0)?.by_start.get(id.1) else return false
@@ -328,10 +329,11 @@ spec fn State.loses_link(self, timetable: Timetable, id: TripId) -> Bool {
     or (@saved((id.0, link.next)) is some(next) and not timetable.lists(link.next, next))
 }
 
-// Whether the trip is saved and has a link, with an altered trip at either end.
+// The same, going by the trips' fates.
 spec fn State.links_altered_trip(self, fates: Fates, id: TripId) -> Bool {
+  own = fates.get(id) else return false
   link = @links.row(id.0)?.by_start.get(id.1) else return false
-  fates.has(id) and (is_altered(fates, id) or is_altered(fates, (id.0, link.next)))
+  own != :unaltered or (fates.get((id.0, link.next)) is some(next) and next != :unaltered)
 }
 
 // This asks nothing of a trip that's altered, or isn't saved.
