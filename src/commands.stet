@@ -274,7 +274,7 @@ spec fn Session.is_told_the_truth(
   if not (0 <= at < duty.stops.size) { return false }
   stop = duty.stops[at]
   match change {
-    :depart => reply is :clearance(clearance) and stop.bears_out(clearance, now)
+    :depart => reply is :clearance(clearance) and stop.agrees_with(clearance, now)
     :count(alighting) => reply is :done and stop.alighting == alighting
     :ask(bus, estimate) => reply is :answer(told)
       and (stop.left is not none or stop.requests.get(Feeder { route: @route, bus }) == estimate)

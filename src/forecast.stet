@@ -5,7 +5,7 @@ import ./units { Minute, Now }
 // Holding the bus at the stop with index `at`.
 pub data Wait { at: Size, until: Minute }
 
-// Any promise may yet be given up, so a trip is also projected as if they all had been.
+// Any promise may yet be given up, so a duty is also projected as if they all had been.
 pub type Basis = as_promised | unpromised
 
 fn hold(stop: Stop, basis: Basis) -> Minute {
@@ -69,7 +69,7 @@ pub proof fn time_only_delays(stops: [Stop], since: Now, now: Now, at: Int) {
   if 0 < at < stops.size { time_only_delays(stops, since, now, at - 1) }
 }
 
-// Once a wait has been promised, the trip goes just as it was projected to with that wait.
+// Once a wait has been promised, the duty goes just as it was projected to with that wait.
 pub proof fn promise_has_projected_effect(
   before: [Stop],
   after: [Stop],
@@ -94,7 +94,7 @@ pub proof fn promise_has_projected_effect(
   }
 }
 
-// Whether `later` is the same trip, with any promises at all, after time has passed in which the
+// Whether `later` is the same duty, with any promises at all, after time has passed in which the
 // bus has made up no more delay than its slack. A departure from any stop before the index
 // `wait_at` may have been taken back, and recorded anew at no earlier a time.
 pub spec fn may_follow(stops: [Stop], now: Now, wait_at: Int, later: [Stop], then: Now) -> Bool {

@@ -19,16 +19,18 @@ pub fn State.adopt(edit self, timetable: Timetable, moment: Moment) {
         and is_new
         and (old self).saved(id) is some(trip)
         and trip.has_promise_from(timetable.minutes_into(id.0, moment)) {
-      @saved(id) is some(kept) and kept.only_gains_promises(trip) and timetable.lists(id.1, trip)
+      @saved(id) is some(kept)
+        and kept.stops_only_gain_promises(trip)
+        and timetable.lists(id.1, trip)
     }
   }
 
-  // A running bus keeps its start, so the other routes go on asking for the trip that it's on.
+  // A trip that's under way keeps its start, so its bus still sees the other routes' requests.
   claim every id: TripId {
     if succeeds
         and is_new
         and (old self).saved(id) is some(trip)
-        and trip.is_running(timetable.minutes_into(id.0, moment)) {
+        and trip.is_under_way(timetable.minutes_into(id.0, moment)) {
       @saved(id) is not none and timetable.starts.has(id.1)
     }
   }
@@ -41,19 +43,21 @@ pub fn State.adopt(edit self, timetable: Timetable, moment: Moment) {
         and (old self).last_taken() is some(previous)
         and tzdata.load(previous.zone) is some(old_zone) {
       now = local_minute(old_zone, id.0, moment)
-      if trip.has_promise_from(now) or trip.is_running(now) { timetable.file.zone == previous.zone }
+      if trip.has_promise_from(now) or trip.is_under_way(now) {
+        timetable.file.zone == previous.zone
+      }
     }
   }
 
   // No trip that it lists counts on a bus that doesn't run, or ignores one that does.
   claim every id: TripId {
     if succeeds and is_new and (old self).saved(id) is some(was) and timetable.lists(id.1, was) {
-      @saved(id) is some(trip) and timetable.bears_out(id.1, trip.headways)
+      @saved(id) is some(trip) and timetable.lists_headways(id.1, trip.headways)
     }
   }
 
   // It's refused just if it alters a trip that has a request ahead of the bus, or lacks the start
-  // of one that's running, or changes the zone of either.
+  // of one that's under way, or changes the zone of either.
   claim fails == (is_new and any id: TripId { (old self).is_in_the_way(id, timetable, moment) })
 
   // The trips that go are just the altered ones with no request or departure. No other changes,
@@ -68,7 +72,7 @@ pub fn State.adopt(edit self, timetable: Timetable, moment: Moment) {
     } else if (old self).saved(id) is some(was)
         and @saved(id) is some(kept)
         and kept.headways != was.headways {
-      timetable.lists(id.1, was) and kept.only_gains_promises(was)
+      timetable.lists(id.1, was) and kept.stops_only_gain_promises(was)
     } else if (old self).has_link(id) {
       @only_gains_promises(old self, id)
     } else {
@@ -131,10 +135,10 @@ fn State.trips_where(self, is_wanted: pure fn(TripId, Trip) -> Bool) -> List<Tri
 // ## What becomes of each trip
 
 type Fate =
-  | unaltered       // It takes the new timetable's later buses.
-  | kept_as_it_was  // It's altered, but keeps its old timetable.
-  | forgotten       // It's altered, and follows the new timetable.
-  | in_the_way      // It's altered, and the server mustn't start.
+  | unaltered        // It takes the new timetable's later buses.
+  | keeps_old_times  // It's altered, but keeps its old timetable.
+  | forgotten        // It's altered, and follows the new timetable.
+  | in_the_way       // It's altered, and the server mustn't start.
 
 // Every saved trip's fate, in order of date and start.
 type Fates = Map<TripId, Fate>
@@ -170,7 +174,7 @@ fn fate(timetable: Timetable, id: TripId, trip: Trip, moment: Moment) -> Fate {
   }
 
   if is_in_the_way { return :in_the_way }
-  if is_idle(trip) { :forgotten } else { :kept_as_it_was }
+  if is_idle(trip) { :forgotten } else { :keeps_old_times }
 }
 
 // Such a start can neither be dropped, nor be read in another time zone.
@@ -186,7 +190,7 @@ fn is_awaited(trip: Trip, now: Int) -> Bool {
 }
 
 fn is_under_way(trip: Trip, now: Int) -> Bool {
-  claim result == trip.is_running(now)
+  claim result == trip.is_under_way(now)
 
   trip.stops.first()?.left is not none
     and trip.stops.last()?.left is none
@@ -236,7 +240,7 @@ fn State.unlink_altered(edit self, fates: Fates) -> List<TripId> {
 }
 
 fn is_altered(fates: Fates, id: TripId) -> Bool {
-  fates.get(id) is some(:kept_as_it_was | :forgotten | :in_the_way)
+  fates.get(id) is some(:keeps_old_times | :forgotten | :in_the_way)
 }
 
 // Gives the unaltered trips the timetable's headways, and returns those that had others.
@@ -311,14 +315,14 @@ spec fn State.is_in_the_way(self, id: TripId, timetable: Timetable, moment: Mome
   now = timetable.minutes_into(id.0, moment)
   @blocks_new_zone(id, timetable, moment)
     or (trip.has_request_ahead(now) and not timetable.lists(id.1, trip))
-    or (trip.is_running(now) and not timetable.starts.has(id.1))
+    or (trip.is_under_way(now) and not timetable.starts.has(id.1))
 }
 
 spec fn State.blocks_new_zone(self, id: TripId, timetable: Timetable, moment: Moment) -> Bool {
   trip = @saved(id) else return false
   old_zone = @replaced_zone(timetable) else return false
   now = local_minute(old_zone, id.0, moment)
-  trip.has_request_ahead(now) or trip.is_running(now)
+  trip.has_request_ahead(now) or trip.is_under_way(now)
 }
 
 // Whether the trip is saved and has a link, with an altered trip at either end.
@@ -339,7 +343,7 @@ spec fn State.links_altered_trip(self, fates: Fates, id: TripId) -> Bool {
 // This asks nothing of a trip that's altered, or isn't saved.
 spec fn State.has_headways_of(self, timetable: Timetable, id: TripId) -> Bool {
   trip = @saved(id) else return true
-  not timetable.lists(id.1, trip) or timetable.bears_out(id.1, trip.headways)
+  not timetable.lists(id.1, trip) or timetable.lists_headways(id.1, trip.headways)
 }
 
 // The trip is unaltered, and its headways are all that has changed.

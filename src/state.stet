@@ -122,7 +122,7 @@ pub fn State.save(edit self, duty: Duty, now: Now) {
   }
 }
 
-// Reconsiders the duty that has this trip, once its links have changed.
+// Reconsiders the duty that has this trip, once its links or its later buses have changed.
 pub fn State.reconsider(edit self, timetable: Timetable, id: TripId, now: Now) {
   claim every other: TripId { (old self).shares_duty(id, other) or @keeps(old self, other) }
   claim every other: TripId { other == id or @has_link(other) or @keeps(old self, other) }
@@ -178,9 +178,10 @@ pub spec fn State.keeps(self, before: State, id: TripId) -> Bool {
   identical(@saved(id), before.saved(id)) and identical(@notices.row(id), before.notices.row(id))
 }
 
+// If the trip was saved, it still is, with the same headways, and its stops only gain promises.
 pub spec fn State.only_gains_promises(self, before: State, id: TripId) -> Bool {
   was = before.saved(id) else return true
-  @saved(id) is some(trip) and trip.only_gains_promises(was) and trip.headways == was.headways
+  @saved(id) is some(trip) and trip.stops_only_gain_promises(was) and trip.headways == was.headways
 }
 
 // The trip has been forgotten, and can never be named again.

@@ -185,7 +185,7 @@ pub fn Stop.recount(edit self, alighting: Riders) { @alighting = alighting }
 pub type Clearance = go(left: Minute) | wait(until: Minute)
 
 // GO gives the time that's recorded, and WAIT the very minute from which the bus may leave.
-pub spec fn Stop.bears_out(self, clearance: Clearance, now: Now) -> Bool {
+pub spec fn Stop.agrees_with(self, clearance: Clearance, now: Now) -> Bool {
   match clearance {
     :go(time) => @left == time
     :wait(until) => @left is none and now < until and @is_held_until(until)
@@ -194,7 +194,7 @@ pub spec fn Stop.bears_out(self, clearance: Clearance, now: Now) -> Bool {
 
 // Records that the bus leaves now, if it may. It's safe to repeat after a lost reply.
 pub fn Stop.depart(edit self, now: Now) -> Clearance {
-  claim @bears_out(result, now)
+  claim @agrees_with(result, now)
   claim if result is :go(time) { time == ((old @left) else now) } else { identical(self, old self) }
 
   if @left is some(time) { return :go(time) }

@@ -92,7 +92,7 @@ pub fn Timetable.trip(self, start: Minute) -> Trip {
 }
 
 pub fn Timetable.headways(self, start: Minute) -> Headways {
-  claim @bears_out(start, result)
+  claim @lists_headways(start, result)
 
   later: List<Minutes> = @starts.filter(next => next > start).map(next => next - start)
   Headways { later, after_last: @last_bus_minutes }
@@ -118,7 +118,7 @@ pub spec fn Timetable.lists(self, start: Minute, trip: Trip) -> Bool {
 }
 
 // Whether the trip's later buses, and the cost of missing the last, are just this timetable's.
-pub spec fn Timetable.bears_out(self, start: Minute, headways: Headways) -> Bool {
+pub spec fn Timetable.lists_headways(self, start: Minute, headways: Headways) -> Bool {
   headways.after_last == @last_bus_minutes and every gap: Minutes {
     headways.later.has(gap) == (gap > 0 and any next in @starts { next == start + gap })
   }

@@ -32,6 +32,14 @@ pub fn Trip.new(take stops: List<Stop>, take headways: Headways, waited: Waited?
   Trip { stops, headways, waited }
 }
 
+// Whether one bus could run this trip and then that one, on the same day.
+pub fn Trip.can_lead_to(self, next: Trip, turn: Turn) -> Bool {
+  @stops.map(stop => stop.name) == next.stops.map(stop => stop.name)
+    and @stops[@stops.size - 1].scheduled + turn <= next.stops[0].scheduled
+}
+
+// ## The terms of the claims
+
 // Whether the bus has yet to make a wait that's promised until this minute or later.
 pub spec fn Trip.has_promise_from(self, now: Int) -> Bool {
   any stop in @stops {
@@ -50,18 +58,14 @@ pub spec fn Trip.has_request_ahead(self, now: Int) -> Bool {
   @has_time_from(now) and any stop in @stops { stop.left is none and not stop.requests.is_empty() }
 }
 
-pub spec fn Trip.is_running(self, now: Int) -> Bool {
+// The bus has left its first stop but not its last, and isn't yet past all of its times.
+pub spec fn Trip.is_under_way(self, now: Int) -> Bool {
   @has_time_from(now) and @stops.first()?.left is not none and @stops.last()?.left is none
 }
 
-// It has the same times, counts, requests and departures, and has lost no promise.
-pub spec fn Trip.only_gains_promises(self, before: Trip) -> Bool {
+// Its stops have the same times, counts, requests and departures, and have lost no promise. Its
+// headways may differ.
+pub spec fn Trip.stops_only_gain_promises(self, before: Trip) -> Bool {
   @stops.size == before.stops.size
     and every at, stop in before.stops { @stops[at].only_gains_promises(stop) }
-}
-
-// Whether one bus could run this trip and then that one, on the same day.
-pub fn Trip.can_lead_to(self, next: Trip, turn: Turn) -> Bool {
-  @stops.map(stop => stop.name) == next.stops.map(stop => stop.name)
-    and @stops[@stops.size - 1].scheduled + turn <= next.stops[0].scheduled
 }

@@ -13,7 +13,7 @@ pub fn Duty.depart(edit self, at: Size, now: Now) -> Clearance {
     == (at == 0
       or ((old @stops)[at - 1].left is some(time)
         and not (before.left is none and @stops[at].held_until() <= now < time)))
-  claim if succeeds { @stops[at].bears_out(result, now) }
+  claim if succeeds { @stops[at].agrees_with(result, now) }
   claim if succeeds and result is :wait(_) { @is_settled(now) }
 
   // Each minute of a WAIT past the timetable counts as waited, on top of any before it.

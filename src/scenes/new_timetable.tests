@@ -73,7 +73,7 @@ test "a bus that has set out keeps its timetable, unless a request ahead of it s
   })
 }
 
-test "a running bus's start can't be moved until its last time has passed" {
+test "a trip that's under way keeps its start until its last time has passed" {
   with_server(() => {
     move_clock(10m)
     expect send("blue", "DEPART {t} depot") == "GO 09:10"
@@ -171,7 +171,7 @@ test "the time zone can't be changed until a promise is given up" {
   })
 }
 
-test "a running bus stops a change of time zone, but not one of its stops' times" {
+test "a trip that's under way stops a change of time zone, but not one of its stops' times" {
   with_server(() => {
     move_clock(10m)
     expect send("blue", "DEPART {t} depot") == "GO 09:10"
