@@ -19,7 +19,7 @@ import ./units { Name, Now, Turn }
 // `route` is the one whose token the caller gave.
 pub data Session { timetable: read Timetable, route: Text }
 
-fn Session.is_own_bus(self) -> Bool { @route == @timetable.route }
+fn Session.is_own_bus(self) -> Bool { @route == @timetable.file.route }
 
 // A caller can only name its own route's buses.
 fn Session.feeder(self, bus: Name) -> Feeder { Feeder { route: @route, bus } }
@@ -148,7 +148,7 @@ pub fn Session.link(
 ) -> Reply {
   // Only this route's bus makes a link.
   claim if succeeds {
-    @route == @timetable.route
+    @route == @timetable.file.route
       and next.0 == id.0
       and state.link_from(id) == Link { next: next.1, turn }
   }
@@ -179,7 +179,10 @@ pub fn Session.link(
 
 pub fn Session.unlink(self, edit state: State, moment: Moment, id: TripId) -> Reply {
   // Only this route's bus removes a link.
-  claim if succeeds { @route == @timetable.route and state.link_from(id) is none }
+  claim if succeeds {
+    @route == @timetable.file.route and state.link_from(id) is none
+  }
+
   claim if fails { identical(state, old state) }
   claim @keeps_promises_and_other_links(id, old state, state, moment)
 
@@ -217,12 +220,12 @@ spec fn Session.may_make(self, change: Change, at: Int, before: Duty, after: Dut
   keeps_timetable(before, after)
     and keeps_departures_in_order(before, after)
     and (if change is :stay {
-      @route == @timetable.route and after.has_taken_back(before, at)
+      @route == @timetable.file.route and after.has_taken_back(before, at)
     } else {
       keeps_riders_aboard(before, after)
     })
     and (keeps_reports(before, after)
-      or (@route == @timetable.route and change is :depart | :departed(_) | :stay | :count(_)))
+      or (@route == @timetable.file.route and change is :depart | :departed(_) | :stay | :count(_)))
     and (if change is :departed(times) { after.has_recorded(before, at, times) })
     and every i, was in before.stops {
       every feeder: Feeder {

@@ -89,7 +89,7 @@ fn main() {
   options = cli.read<Options>("holder")
   timetable = timetables.load(options.timetable.path())
   tokens = config.tokens_from_env("TOKENS")
-  if not tokens.has(timetable.route) {
+  if not tokens.has(timetable.file.route) {
     fail config.invalid("TOKENS", "there's none for this route's own bus")
   }
 

@@ -27,7 +27,7 @@ pub fn handle_connection(
   tokens: config.Tokens,
 ) {
   route = sign_in(edit connection, tokens) else return connection.send("ERR token\n")
-  connection.send("OK {timetable.route}\n")
+  connection.send("OK {timetable.file.route}\n")
 
   // An agent may be quiet for hours. TCP keepalive drops a dead one.
   connection.idle_timeout = forever

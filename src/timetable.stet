@@ -28,13 +28,11 @@ pub data TimetableFile is Json {
   stops: List<ListedStop>,
 }
 
+// A file that has been checked, with its zone loaded and its starts parsed.
 pub type Timetable {
-  pub readonly file: TimetableFile,  // As it was read.
-  pub readonly route: Name,
+  pub readonly file: TimetableFile,
   zone: zone.Zone,
   pub readonly starts: List<Minute>,
-  last_bus_minutes: Minutes,
-  stops: List<ListedStop>,
 }
 
 // allow(mass-assignment): the file is the operator's own, and is only saved to check the next one.
@@ -44,11 +42,8 @@ fn from_file(file: TimetableFile) -> Timetable {
   check_stops(file.stops)
   Timetable {
     file,
-    route: file.route,
     zone: tzdata.load(file.zone) else fail invalid("the time zone is unknown"),
     starts: parse_starts(file.starts, file.stops[file.stops.size - 1].minutes),
-    last_bus_minutes: file.last_bus_minutes,
-    stops: file.stops,
   }
 }
 
@@ -87,7 +82,7 @@ fn invalid(take reason: LogLine) -> error.Error { config.invalid("--timetable", 
 // Returns the trip that starts then, as it is before anything has happened to it.
 pub fn Timetable.trip(self, start: Minute) -> Trip {
   if not @starts.has(start) { fail Rejection.trip }
-  stops = @stops.map(stop => Stop(stop.name, start + stop.minutes, stop.slack, stop.alighting))
+  stops = @file.stops.map(stop => Stop(stop.name, start + stop.minutes, stop.slack, stop.alighting))
   Trip(stops, @headways(start))
 }
 
@@ -95,16 +90,18 @@ pub fn Timetable.headways(self, start: Minute) -> Headways {
   claim @lists_headways(start, result)
 
   later: List<Minutes> = @starts.filter(next => next > start).map(next => next - start)
-  Headways { later, after_last: @last_bus_minutes }
+  Headways { later, after_last: @file.last_bus_minutes }
 }
 
 // Whether this drops a saved trip's start, or changes its stops' number, names, order or times.
 pub fn Timetable.alters(self, start: Minute, saved: Trip) -> Bool {
   claim result != @lists(start, saved)
 
-  if not @starts.has(start) or saved.stops.size != @stops.size { return true }
+  if not @starts.has(start) or saved.stops.size != @file.stops.size { return true }
   for at, stop in saved.stops {
-    if stop.name != @stops[at].name or stop.scheduled != start + @stops[at].minutes { return true }
+    if stop.name != @file.stops[at].name or stop.scheduled != start + @file.stops[at].minutes {
+      return true
+    }
   }
 
   false
@@ -112,14 +109,14 @@ pub fn Timetable.alters(self, start: Minute, saved: Trip) -> Bool {
 
 // Whether a bus that goes by this timetable makes just that trip.
 pub spec fn Timetable.lists(self, start: Minute, trip: Trip) -> Bool {
-  @starts.has(start) and trip.stops.size == @stops.size and every at, stop in trip.stops {
-    stop.name == @stops[at].name and stop.scheduled - start == @stops[at].minutes
+  @starts.has(start) and trip.stops.size == @file.stops.size and every at, stop in trip.stops {
+    stop.name == @file.stops[at].name and stop.scheduled - start == @file.stops[at].minutes
   }
 }
 
 // Whether the trip's later buses, and the cost of missing the last, are just this timetable's.
 pub spec fn Timetable.lists_headways(self, start: Minute, headways: Headways) -> Bool {
-  headways.after_last == @last_bus_minutes and every gap: Minutes {
+  headways.after_last == @file.last_bus_minutes and every gap: Minutes {
     headways.later.has(gap) == (gap > 0 and any next in @starts { next == start + gap })
   }
 }

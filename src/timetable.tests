@@ -37,7 +37,8 @@ test "however late the bus is, a rider is saved the time until one they could ca
   now = start + rng.below(120)
   until = now + 1
   duty.ask(0, red, Estimate { riders: 1, first: until, last: until })
-  otherwise = starts.first_where(other => other >= until) else (now + timetable.last_bus_minutes)
+  otherwise =
+    starts.first_where(other => other >= until) else (now + timetable.file.last_bus_minutes)
   balance = Balance { saved: otherwise - until, cost: 0 }
   expect duty.scales(now).weigh(Wait { at: 0, until })
     == if balance.saved > 0 { :allowed(balance) } else { :refused(:costs_too_much(balance)) }
