@@ -31,27 +31,20 @@ pub spec fn departure(stops: [Stop], now: Now, basis: Basis, wait: Wait?, at: In
   if wait is some(extra) and extra.at == at { max(ready, extra.until) } else { ready }
 }
 
-// Returns when the bus leaves each stop, or would leave it if it also made `wait`.
-pub fn departures(
-  stops: [Stop],
-  now: Now,
-  wait: Wait? = none,
-  basis: Basis = :as_promised,
-) -> List<Int> {
+// Returns when the bus leaves each stop.
+pub fn departures(stops: [Stop], now: Now, basis: Basis = :as_promised) -> List<Int> {
   claim result.size == stops.size
-  claim every at, time in result { time == departure(stops, now, basis, wait, at) }
+  claim every at, time in result { time == departure(stops, now, basis, none, at) }
 
   var times = List<Int>(), delay = 0
   for at, stop in stops {
     // The times so far are the ones that `departure` defines.
     invariant times.size == at
-      and every i in 0..at { times[i] == departure(stops, now, basis, wait, i) }
+      and every i in 0..at { times[i] == departure(stops, now, basis, none, i) }
     invariant delay == if at == 0 { 0 } else { times[at - 1] - stops[at - 1].scheduled }
 
     arrival = max(stop.scheduled + stop.remaining_delay(delay), now)
-    var earliest = max(arrival, hold(stop, basis))
-    if wait is some(extra) and extra.at == at { earliest = max(earliest, extra.until) }
-    time = stop.left else earliest
+    time = stop.left else max(arrival, hold(stop, basis))
     times.push(time)
     delay = time - stop.scheduled
   }

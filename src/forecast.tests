@@ -1,10 +1,12 @@
-import ./samples { clock, depot, market }
+import ./samples { clock, depot, estimate, market, red }
 
 fn shown(times: [Int]) -> Text { times.map(units.format_time).join(" ") }
 
 test "slack wears a wait down, but never makes the bus early" {
-  wait = Wait { at: market, until: clock("09:25") }
-  expect shown(departures(samples.stops(), 0, wait)) == "09:10 09:25 09:32 09:41 09:52"
+  var stops = samples.stops()
+  stops[market].record(red, estimate(1, "09:25"))
+  stops[market].promise(red, clock("09:25"))
+  expect shown(departures(stops, 0)) == "09:10 09:25 09:32 09:41 09:52"
 }
 
 test "a bus that's overdue can't leave before now" {

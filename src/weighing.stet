@@ -23,7 +23,7 @@ type Baseline { times: List<Int>, changing: List<Int> }
 fn Baseline.new(stops: [Stop], now: Now, basis: Basis) -> Baseline {
   claim result.describes(stops, now, basis)
 
-  times = departures(stops, now, none, basis)
+  times = departures(stops, now, basis)
   Baseline { changing: List.filled_by(stops.size, at => stops[at].ready_by(times[at])), times }
 }
 
