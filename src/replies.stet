@@ -3,6 +3,7 @@ import ./answer { Answer }
 import ./duty { Duty }
 import ./forecast
 import ./links { Link }
+import ./rejection { Rejection }
 import ./stop { Clearance }
 import ./timetable { format_trip, TripId }
 import ./units { Minute, Name, format_time, Now }
@@ -19,6 +20,8 @@ pub fn for_change(reply: Reply) -> Text {
     :promise(until) => for_promise(until)
   }
 }
+
+pub fn for_rejection(reason: Rejection) -> Text { "ERR {reason.name}" }
 
 pub fn for_clearance(clearance: Clearance) -> Text {
   match clearance {

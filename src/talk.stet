@@ -26,7 +26,10 @@ pub fn handle_connection(
   timetable: Timetable,
   tokens: config.Tokens,
 ) {
-  route = sign_in(edit connection, tokens) else return connection.send("ERR token\n")
+  route = sign_in(edit connection, tokens) catch Rejection(reason) {
+    return connection.send("{replies.for_rejection(reason)}\n")
+  }
+
   connection.send("OK {timetable.file.route}\n")
 
   // An agent may be quiet for hours. TCP keepalive drops a dead one.
@@ -38,8 +41,8 @@ pub fn handle_connection(
     reply = respond(session, edit watcher, line) catch e {
       match e {
         // The client may be speaking another protocol, so its later lines mustn't be run.
-        Rejection(:command) => return connection.send("ERR command\n")
-        Rejection(reason) => "ERR {reason.name}"
+        Rejection(:command) => return connection.send("{replies.for_rejection(:command)}\n")
+        Rejection(reason) => replies.for_rejection(reason)
         error.Error(failure) => {
           Log.line("can't save a change: {failure}")
           "ERR down"
@@ -52,12 +55,12 @@ pub fn handle_connection(
 }
 
 // Returns the name of the route that's calling.
-fn sign_in(edit connection: listener.Connection, tokens: config.Tokens) -> Text? {
+fn sign_in(edit connection: listener.Connection, tokens: config.Tokens) -> Text {
   connection.mark_idle()
-  token = try protocol.parse_hello(connection.read_line(max_line_size))
+  token = protocol.parse_hello(connection.read_line(max_line_size)) else fail Rejection.token
   match auth_throttle.verify_token_text(connection.socket, token, tokens) {
     :valid(route) => route
-    :invalid | :try_later => none
+    :invalid | :try_later => fail Rejection.token
   }
 }
 
@@ -127,7 +130,7 @@ fn respond(session: Session, edit watcher: Watcher?, line: [u8]) -> Text {
 pub fn send_goodbye(socket: net.Conn, reason: listener.EndReason) {
   match reason {
     :full => _ = Net.write(socket, "ERR busy\n")
-    :too_long => _ = Net.write(socket, "ERR command\n")
+    :too_long => _ = Net.write(socket, "{replies.for_rejection(:command)}\n")
     :draining | :idle | :stopped(_) | :closed | :aborted => {}
   }
 }
