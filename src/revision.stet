@@ -299,13 +299,7 @@ fn State.forget_each(edit self, ids: [TripId]) {
     if ids.has(id) { @saved(id) is none } else { @keeps(old self, id) }
   }
 
-  for done, id in ids {
-    invariant every other: TripId {
-      if ids[..done].has(other) { @saved(other) is none } else { @keeps(old self, other) }
-    }
-
-    @forget(id)
-  }
+  for id in ids { @forget(id) }
 }
 
 // ## The terms of the claims
