@@ -26,7 +26,7 @@
 - The minutes waited count throughout a duty, and an UNLINK leaves them with the trip that the bus is on. A WAIT at a trip's first stop is forgotten if that trip is linked behind one that hasn't ended.
 - ACCEPT takes any wait that could have been offered, and not just the best one.
 - When several requests could be granted together, earlier stops go first, and then shorter waits.
-- Time passing reconsiders nothing by itself, and so sends no UPDATE. Every DEPART, DEPARTED, LINK and UNLINK that isn't rejected does, even a repeat or an UNLINK that finds no link.
+- Time passing reconsiders nothing by itself, and so sends no UPDATE. Every DEPART, DEPARTED, LINK and UNLINK that isn't rejected reconsiders its duty, even a repeat or an UNLINK that finds no link.
 
 **Departures**
 - Until a bus is told GO at a stop, or reports it by DEPARTED, it's taken not to have left there, however late that makes it.
